@@ -1,0 +1,77 @@
+import ./stroke { stroke_of }
+
+// Its notch has sides of 100, and its two large corners have sides of 300 or more.
+const notched = stroke_of([100, 900, 100, 300, 400, 300, 400, 200, 500, 200, 900, 200, 900, 900])
+
+test "a scribe drops the corners of a small notch, and keeps the large ones" {
+  worn = Habit.drops_corners(150).copy_of(notched)
+  expect worn == stroke_of([100, 900, 100, 300, 400, 200, 900, 200, 900, 900])
+}
+
+test "a side of exactly the stated length is long enough" {
+  expect Habit.drops_corners(100).copy_of(notched) == notched
+  expect Habit.drops_corners(101).copy_of(notched) != notched
+}
+
+test "a small loop can wear away to a blot" {
+  loop_of_ink = stroke_of([100, 100, 150, 100, 150, 150, 100, 100])
+  expect Habit.drops_corners(100).copy_of(loop_of_ink).points == [at(100, 100)]
+}
+
+test "a scribe straightens a gentle arch, but not a sharp zigzag, however small" {
+  arch = stroke_of([100, 500, 300, 440, 500, 420, 700, 440, 900, 500])
+  zigzag = stroke_of([100, 100, 120, 130, 140, 100, 160, 130])
+  expect Habit.straightens(45).copy_of(arch) == stroke_of([100, 500, 900, 500])
+  expect Habit.straightens(45).copy_of(zigzag) == zigzag
+}
+
+test "a bend of exactly the stated angle is sharp enough" {
+  bent = stroke_of([0, 500, 500, 500, 800, 200])
+  expect Habit.straightens(45).copy_of(bent) == bent
+  expect Habit.straightens(46).copy_of(bent) == stroke_of([0, 500, 800, 200])
+}
+
+test "a tilt to the right is clockwise" {
+  hook = stroke_of([400, 200, 400, 800, 600, 800])
+  expect Habit.tilts(90).copy_of(hook) == stroke_of([800, 400, 200, 400, 200, 600])
+  expect Habit.tilts(-90).copy_of(hook) == stroke_of([200, 600, 800, 600, 800, 400])
+}
+
+test "a tilted sign that wouldn't fit is shrunk, and isn't cut off" {
+  square = stroke_of([0, 0, 1000, 0, 1000, 1000, 0, 1000, 0, 0])
+  expect Habit.tilts(45).copy_of(square)
+    == stroke_of([500, 0, 1000, 500, 500, 1000, 0, 500, 500, 0])
+}
+
+expect Habit.mirrors.copy_of(stroke_of([100, 200, 300, 900])) == stroke_of([900, 200, 700, 900])
+
+test "each scribe copies the last copy, so their tilts add up" {
+  copies = descend(stroke_of([500, 200, 500, 800]), [:tilts(90), :tilts(90)])
+  expect copies[2] == stroke_of([500, 800, 500, 200])
+}
+
+// This counts changes of heading by the angles of the sides, and shares no code with `is_corner`.
+fn count_turns(points: [Point]) -> Int {
+  headings = List.filled_by(points.size - 1, i => {
+    (dx, dy) = (points[i + 1].x - points[i].x, points[i + 1].y - points[i].y)
+    (dx / dx.gcd(dy), dy / dx.gcd(dy))
+  })
+
+  List.filled_by(max(headings.size - 1, 0), i => headings[i] != headings[i + 1]).count(it => it)
+}
+
+test "no copy changes direction more often than the one before it" (
+  first: Point,
+  rest: List<Point>,
+  habits: List<Habit>,
+) {
+  copies = descend(Stroke.through([first] + rest), habits)
+  for i in 1..copies.size {
+    expect count_turns(copies[i].points) == copies[i].corners().size
+    expect count_turns(copies[i].points) <= count_turns(copies[i - 1].points)
+  }
+}
+
+expect Habit.drops_corners(150).description() == "Drops any corner with a side under 1.5 squares"
+expect Habit.drops_corners(200).description() == "Drops any corner with a side under 2 squares"
+expect Habit.tilts(-20).description() == "Tilts the sign 20° to the left"
