@@ -1,0 +1,38 @@
+// The reader, who has the originals to go by, and one worn sign at a time.
+import ./shape { Shape, likeness }
+
+// `likenesses` has a figure for each original, and `choice` is the position of the one that the
+// sign was taken for. It's none if the sign is unreadable.
+pub type Reading { pub readonly likenesses: List<Int>, pub readonly choice: Int? }
+  claim if @choice is some(chosen) { 0 <= chosen < @likenesses.size }
+  claim every i in 0..@likenesses.size { (@choice == i) == stands_out(@likenesses, i) }
+
+spec fn stands_out(likenesses: [Int], chosen: Int) -> Bool {
+  every i in 0..likenesses.size { i == chosen or likenesses[i] < likenesses[chosen] }
+}
+
+// The reader is given only shapes, so can't know what was meant, or guess it from the message.
+pub fn read_sign(worn: Shape, originals: [Shape]) -> Reading {
+  claim result.likenesses == originals.map(original => likeness(worn, original))
+
+  // The reader never guesses between two originals that look the same.
+  claim every i in 0..originals.size {
+    every j in 0..originals.size {
+      if i != j and identical(originals[i], originals[j]) { result.choice != i }
+    }
+  }
+
+  likenesses = originals.map(original => likeness(worn, original))
+  Reading { choice: sole_highest(likenesses), likenesses }
+}
+
+fn sole_highest(likenesses: [Int]) -> Int? {
+  highest = try likenesses.max()
+  first = try likenesses.find(highest)
+  if likenesses.find_last(highest) == first { first } else { none }
+}
+
+// Whether no other original is more like the worn sign than this one. In a tie, several are.
+pub fn Reading.is_closest(self, original: Int) -> Bool {
+  @likenesses.all(other => other <= @likenesses[original])
+}
