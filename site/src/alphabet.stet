@@ -1,0 +1,35 @@
+// The signs that the player has invented.
+import ./stroke { Stroke }
+import ./things { Thing }
+
+// Every sign goes through its dots and is within its ink, wherever it came from.
+pub type Alphabet { pub readonly signs: Map<Thing, Stroke> }
+  claim every thing, stroke in @signs { thing.allows(stroke) }
+
+pub fn Alphabet.new() -> Alphabet { Alphabet { signs: Map() } }
+
+// Returns false, and keeps the earlier sign, if the stroke misses a dot or needs too much ink.
+pub fn Alphabet.set(edit self, thing: Thing, take stroke: Stroke) -> Bool {
+  claim result == thing.allows(stroke)
+  claim if result { @signs.get(thing) == stroke } else { identical(self, old self) }
+  claim every other: Thing {
+    other == thing or @signs.get(other) == (old @signs).get(other)
+  }
+
+  if not thing.allows(stroke) { return false }
+  @signs[thing] = stroke
+  true
+}
+
+pub fn Alphabet.erase(edit self, thing: Thing) {
+  claim not @signs.has(thing)
+  claim every other: Thing {
+    other == thing or @signs.get(other) == (old @signs).get(other)
+  }
+
+  @signs.swap_remove(thing)
+}
+
+pub fn Alphabet.missing(self, things: [Thing]) -> List<Thing> {
+  things.filter(thing => not @signs.has(thing))
+}
