@@ -1,0 +1,93 @@
+// An alphabet goes down a line of scribes, and then the reader tries a message in what's left.
+import ./alphabet { Alphabet }
+import ./reader { Reading, read_sign }
+import ./scribes { Habit, descend }
+import ./shape { Shape, likeness }
+import ./stroke { Stroke }
+import ./things { Thing }
+
+// What became of one sign. `copies` begins with the original, and `reading` is of the last.
+pub data Lineage { key thing: Thing, copies: List<Stroke>, reading: Reading, read_as: Thing? }
+
+pub fn Lineage.original(self) -> Stroke { @copies[0] }
+pub fn Lineage.worn(self) -> Stroke { @copies[@copies.size - 1] }
+
+pub type Outcome = correct | misread | unreadable
+
+pub fn Lineage.outcome(self) -> Outcome {
+  claim (result == :correct) == (@read_as == @thing)
+  claim (result == :unreadable) == (@read_as is none)
+
+  read_as = @read_as else return :unreadable
+  if read_as == @thing { :correct } else { :misread }
+}
+
+// Returns what became of each thing's sign, or none if one of them hasn't been drawn.
+pub fn hand_down(alphabet: Alphabet, things: [Thing], habits: [Habit]) -> List<Lineage>? {
+  claim (result is none) == any thing in things { not alphabet.signs.has(thing) }
+  claim if result is some(lineages) {
+    lineages.size == things.size and every i, lineage in lineages {
+      lineage.thing == things[i]
+        and alphabet.signs.get(things[i]) is some(original)
+        and lineage.copies == descend(original, habits)
+    }
+  }
+
+  claim if result is some(lineages) {
+    every lineage in lineages { is_fairly_read(lineage, lineages) }
+  }
+
+  var originals = List<Stroke>()
+  for thing in things { originals.push(try alphabet.signs.get(thing)) }
+  shapes = originals.map(original => Shape.of(original))
+
+  List.filled_by(things.size, i => {
+    copies = descend(originals[i], habits)
+    reading = read_sign(Shape.of(copies[habits.size]), shapes)
+    Lineage {
+      thing: things[i],
+      read_as: reading.choice.map(chosen => things[chosen]),
+      copies,
+      reading,
+    }
+  })
+}
+
+// The last copy was compared with every original, and was read as the thing that the reader chose.
+spec fn is_fairly_read(lineage: Lineage, all: [Lineage]) -> Bool {
+  figures = lineage.reading.likenesses
+  figures.size == all.size
+    and every i, other in all {
+      figures[i] == likeness(Shape.of(lineage.worn()), Shape.of(other.original()))
+    }
+    and if lineage.reading.choice is some(chosen) {
+      lineage.read_as == all[chosen].thing
+    } else {
+      lineage.read_as is none
+    }
+}
+
+// What the reader makes of the worn sign for a thing.
+pub fn read_as(lineages: [Lineage], meant: Thing) -> Thing? {
+  claim if lineages.any(it => it.thing == meant) {
+    any lineage in lineages { lineage.thing == meant and lineage.read_as == result }
+  } else {
+    result is none
+  }
+
+  lineage = try lineages.first_where(it => it.thing == meant)
+  lineage.read_as
+}
+
+// A sign counts each time that it's in the message, and an unreadable one earns nothing.
+pub fn score(lineages: [Lineage], message: [Thing]) -> Int {
+  claim result == message.count(meant => read_as(lineages, meant) == meant)
+  claim (result == message.size) == every meant in message { read_as(lineages, meant) == meant }
+
+  var correct = 0
+  for meant in message {
+    if read_as(lineages, meant) == meant { correct += 1 }
+  }
+
+  correct
+}
