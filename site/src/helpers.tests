@@ -1,0 +1,20 @@
+// Alphabets that several files' tests use.
+import ./alphabet { Alphabet }
+import ./stroke { Stroke, stroke_of }
+import ./things { Thing }
+
+// One alphabet that survives every chapter. A search found it, and it's a spoiler.
+pub table sturdy_sign(thing: Thing) -> Stroke {
+  :ox    => stroke_of([500, 860, 170, 140, 830, 140])
+  :house => stroke_of([200, 500, 500, 150, 800, 600, 800, 850, 200, 850])
+  :water => stroke_of([900, 560, 100, 560])
+  :snake => stroke_of([300, 200, 130, 270, 870, 730, 500, 520, 600, 400, 300, 800])
+  :eye   => stroke_of([500, 290, 900, 500, 500, 900, 100, 500])
+  :hand  => stroke_of([790, 300, 700, 600, 420, 880, 170, 520])
+}
+
+pub fn alphabet_of(sign_for: fn(Thing) -> Stroke) -> Alphabet {
+  var made = Alphabet()
+  for thing in Thing.all { expect made.set(thing, sign_for(thing)) }
+  made
+}
