@@ -1,0 +1,42 @@
+.board { display: grid; gap: 0.6rem }
+
+.sheet {
+  display: block;
+  width: 100%;
+  height: auto;
+  aspect-ratio: 1;
+  border-radius: 10px;
+  box-shadow: inset 0 0 3rem #a8782a45, 0 1px 2px #3a240c40, 0 8px 22px -8px #3a240c66;
+  cursor: crosshair;
+  touch-action: none;
+  user-select: none;
+}
+
+.ruling { stroke: #8a622033; stroke-width: 2 }
+
+.picture {
+  fill: none;
+  stroke: #8a622059;
+  stroke-width: 9;
+  stroke-dasharray: 1 20;
+  stroke-linecap: round;
+}
+
+.dot { fill: #b5401c1f; stroke: var(--ochre); stroke-width: 5; transition: fill 0.15s }
+.dot.reached { fill: #d9873aa0; stroke: transparent }
+.corner { fill: var(--papyrus) }
+
+.sheet.refused .stroke { opacity: 0.3 }
+.sheet.refused .dot:not(.reached) { animation: call 0.5s 3; stroke-width: 10 }
+@keyframes call { 50% { fill: var(--ochre) } }
+
+.ink-well { display: flex; align-items: center; gap: 0.6rem; font-size: 0.875rem }
+.ink-well span { min-width: 9.5em; color: var(--muted-foreground); font-weight: 400; text-align: end }
+meter { flex: 1; width: auto; height: 0.6rem }
+meter::-webkit-meter-bar { background: var(--edge) }
+meter::-webkit-meter-optimum-value { background: var(--foreground) }
+meter::-moz-meter-bar { background: var(--foreground) }
+
+/* It has room for two lines, so that the page doesn't move under the pen when the words change. */
+.advice { min-height: 2lh; margin: 0; font-size: 0.925rem }
+.advice.refused { color: var(--wrong) }

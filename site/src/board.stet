@@ -1,0 +1,100 @@
+// The sheet that the player draws on.
+import ./desk
+import ./glyph { Ink, svg_points }
+import ./point { Point, nearest_point, sheet_size, square_size }
+import ./stroke { length, passes }
+import ./things { dot_radius }
+
+// The line that's on show: the one being drawn, a refused attempt, or else the finished sign.
+live line = desk.draft?.points else desk.refused?.points else desk.sign?.points else []
+live ink_left = desk.thing.ink - length(@line)
+
+pub view Board() {
+  <div class="board">
+    <Sheet/>
+    <InkWell/>
+    <p class="advice" class.refused={desk.refused is not none} role="status">{advice()}</p>
+  </div>
+}
+
+fn place_of(event: PointerEvent) -> Point {
+  scale = F64(sheet_size) / max(event.width, 1.0)
+  nearest_point(event.x * scale, event.y * scale)
+}
+
+view Sheet() {
+  <svg
+    id="sheet"
+    class="sheet papyrus"
+    class.refused={desk.refused is not none}
+    viewBox="0 0 {sheet_size} {sheet_size}"
+    role="application"
+    aria-label="Drawing sheet"
+    on.pointerdown={if event.button == 0 { desk.press(event.id, place_of(event)) }}
+    on.pointermove={desk.move(event.id, place_of(event))}
+    on.pointerup={desk.release(event.id, place_of(event))}
+    on.pointercancel={desk.cancel(event.id)}
+  >
+    for at in square_size..sheet_size by square_size {
+      <path class="ruling" d="M {at} 0 V {sheet_size} M 0 {at} H {sheet_size}"/>
+    }
+    if desk.sign is none {
+      <polyline class="picture" points={svg_points(desk.thing.picture().points)}/>
+    }
+    <Dots/>
+    <g class="stroke"><Ink points={@line} nib={15}/></g>
+    if desk.draft is none and desk.refused is none and desk.sign is some(sign) {
+      for i, corner in sign.corners() key i {
+        <circle class="corner" cx={corner.x} cy={corner.y} r="5"/>
+      }
+    }
+  </svg>
+}
+
+view Dots() {
+  for i, dot in desk.thing.dots() key i {
+    <circle
+      class="dot"
+      class.reached={passes(@line, dot, dot_radius)}
+      cx={dot.x}
+      cy={dot.y}
+      r={dot_radius}
+    />
+  }
+}
+
+view InkWell() {
+  <label class="ink-well">
+    "Ink"
+    <meter min="0" max={desk.thing.ink} value={@ink_left}></meter>
+    <span class="number">
+      "{in_squares(@ink_left)} of {desk.thing.ink / square_size} squares left"
+    </span>
+  </label>
+}
+
+// This rounds down, so it never promises ink that isn't there.
+fn in_squares(ink: Int) -> Text { "{ink / square_size}.{ink % square_size * 10 / square_size}" }
+
+fn advice() -> Text {
+  if desk.refused is some(attempt) {
+    missed = attempt.thing.missed_dots(attempt.points).size.with_noun("dot")
+    cause = if is_dry() { "The ink ran out with {missed} to go." } else { "That missed {missed}." }
+    return if desk.sign is none {
+      "{cause} Try again."
+    } else {
+      "{cause} Your earlier sign is kept."
+    }
+  }
+
+  if desk.draft is not none {
+    return if is_dry() { "The pen is dry." } else { "Go through all three dots, in any order." }
+  }
+
+  sign = desk.sign
+    else return "Draw a sign for “{desk.thing.name}” in one stroke, through all three dots."
+  "Your {desk.thing.name} has {sign.corners().size.with_noun("corner")}. Draw again to replace it."
+}
+
+// A slanting line can't use up the very last drop, since its end is rounded.
+fn is_dry() -> Bool { @ink_left <= 1 }

@@ -1,0 +1,39 @@
+// What page tests do with the drawing sheet. Places are x, y, x, y and so on, in the sheet's units.
+import test_tabs { BrowserTab, css, open_tab }
+
+pub fn point(tab: BrowserTab, x: Int, y: Int) { tab.point_at(css("#sheet"), F64(x), F64(y)) }
+
+pub fn touch(tab: BrowserTab, x: Int, y: Int, finger: Int) {
+  tab.finger_down(css("#sheet"), F64(x), F64(y), finger: finger)
+}
+
+pub fn slide(tab: BrowserTab, x: Int, y: Int, finger: Int) {
+  tab.finger_move(css("#sheet"), F64(x), F64(y), finger: finger)
+}
+
+// Presses and drags, but doesn't let go.
+pub fn sweep(tab: BrowserTab, places: [Int]) {
+  point(tab, places[0], places[1])
+  tab.pointer_down()
+  for i in 2..places.size by 2 { point(tab, places[i], places[i + 1]) }
+}
+
+pub fn draw(tab: BrowserTab, places: [Int]) {
+  sweep(tab, places)
+  tab.pointer_up()
+}
+
+// The points of the first line of ink inside an element.
+pub fn ink_in(tab: BrowserTab, selector: Str) -> Text {
+  tab.attribute(css("{selector} .line"), "points") else panic("there's no ink in {selector}")
+}
+
+pub fn on_sheet(tab: BrowserTab) -> Text { ink_in(tab, "#sheet .stroke") }
+pub fn advice(tab: BrowserTab) -> Text { tab.texts(css(".advice")).join("") }
+pub fn ink_left(tab: BrowserTab) -> Text { tab.texts(css(".ink-well span")).join("") }
+
+pub fn open_desk() -> BrowserTab {
+  tab = open_tab("/")
+  tab.resize(1280, 1000)
+  tab
+}

@@ -1,0 +1,28 @@
+// Strokes, as a reed pen would leave them.
+import ./point { Point }
+import ./stroke { Stroke }
+
+// The points in the form that a <polyline> takes. One point is repeated, or it wouldn't show.
+pub fn svg_points(points: [Point]) -> Text {
+  pairs = points.map(point => "{point.x},{point.y}").join(" ")
+  if points.size == 1 { "{pairs} {pairs}" } else { pairs }
+}
+
+// Three lines side by side make a slanted nib, which is thick one way and thin the other.
+pub view Ink(points: [Point], nib: Int) {
+  live pairs = svg_points(points)
+
+  <g class="ink" stroke-width={nib}>
+    <polyline class="line" points={@pairs} pathLength="1"/>
+    for shift in [-nib * 2 / 5, nib * 2 / 5] {
+      <polyline points={@pairs} pathLength="1" transform="translate({shift} {-shift})"/>
+    }
+  </g>
+}
+
+// A sign on its own scrap of papyrus. The words beside it say what it is.
+pub view Glyph(stroke: Stroke, ...svg) {
+  <svg class="glyph papyrus" viewBox="-110 -110 1220 1220" aria-hidden="true" ...>
+    <Ink points={stroke.points} nib={36}/>
+  </svg>
+}

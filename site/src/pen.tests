@@ -1,0 +1,48 @@
+import ./point { at }
+import ./stroke { stroke_of }
+
+fn draft_of(thing: Thing, points: [Point]) -> Draft {
+  var draft = Draft(thing, points[0])
+  for point in points[1..] { draft.line_to(point) }
+  draft
+}
+
+test "the pen stops partway along the line on which the ink runs out" {
+  var draft = draft_of(:water, [at(100, 560), at(900, 560), at(900, 60), at(0, 60)])
+  expect draft.tip() == at(200, 60) and draft.ink_left() == 0
+  draft.line_to(at(0, 0))
+  expect draft.tip() == at(200, 60) and draft.points.size == 4
+}
+
+test "a shaky line is steadied, and keeps its real corner" {
+  shaky = [
+    at(100, 560), at(300, 568), at(500, 553), at(700, 565), at(900, 560), at(905, 400),
+    at(900, 200),
+  ]
+  expect draft_of(:water, shaky).steadied() == stroke_of([100, 560, 900, 560, 900, 200])
+}
+
+test "a swerve that only just reaches a dot isn't steadied away" {
+  grazing = [at(100, 560), at(110, 610), at(500, 603), at(890, 610), at(900, 560)]
+  expect draft_of(:water, grazing).steadied().points.has(at(500, 603))
+}
+
+test "a draft that reached every dot always makes a sign" (thing: Thing, wanders: List<(u8, u8)>) {
+  var points = List<Point>()
+  for i, dot in thing.dots() {
+    for (x, y) in wanders[min(3 * i, wanders.size)..].first_items(3) {
+      points.push(at(dot.x + x % 91 - 45, dot.y + y % 91 - 45))
+    }
+
+    if wanders.size <= 3 * i { points.push(dot) }
+  }
+
+  draft = draft_of(thing, points)
+  if thing.missed_dots(draft.points).is_empty() { expect thing.allows(draft.steadied()) }
+}
+
+test "a near miss counts if the steadied line goes through the dot" {
+  draft = draft_of(:water, [at(100, 600), at(500, 610), at(900, 600)])
+  expect Thing.water.missed_dots(draft.points) == [at(500, 560)]
+  expect Thing.water.allows(draft.steadied())
+}

@@ -1,0 +1,35 @@
+.studio { display: grid; grid-template-columns: minmax(0, 1fr); gap: 0.6rem; align-content: start }
+
+.studio .rack {
+  display: grid;
+  grid-template-columns: repeat(6, minmax(0, 1fr));
+  gap: 0.25rem;
+  border: 0;
+  box-shadow: none;
+  overflow: visible;
+}
+
+.rack :global([role=tab]) {
+  --glyph-size: 100%;
+  display: grid;
+  grid-template-columns: minmax(0, 1fr);
+  align-content: start;
+  justify-items: center;
+  gap: 0.1rem;
+  height: auto;
+  margin: 0;
+  padding: 0.25rem;
+  border: 2px solid transparent;
+  border-radius: 10px;
+  box-shadow: none;
+}
+
+.rack :global([role=tab][aria-selected=true]) { border-color: var(--primary); background: var(--panel) }
+.tile-title { font-family: var(--font-heading); font-size: 1rem; font-weight: 600; line-height: 1.2 }
+.studio .undrawn { color: #8a622047 }
+.studio .easel { margin: 0; padding: 0 }
+
+@media (width >= 40rem) {
+  .studio { grid-template-columns: 4.4rem minmax(0, 500px); gap: 0.75rem }
+  .studio .rack { grid-template-columns: minmax(0, 1fr); align-content: start }
+}
