@@ -1,5 +1,7 @@
 import test_tabs { css }
-import ./gestures { advice, draw, ink_left, on_sheet, open_desk, point, slide, sweep, touch }
+import ./gestures {
+  advice, draw, ink_left, on_sheet, open_desk, point, slide, sweep, tap_out, touch,
+}
 
 with test_tabs
 
@@ -59,4 +61,51 @@ test "a stroke that the browser interrupts is forgotten" {
   slide(tab, 830, 140, 1)
   tab.cancel_touch()
   expect on_sheet(tab) == "170,140 500,860 830,140"
+}
+
+test "taps rule straight lines, and a second tap on the tip lifts the pen" {
+  tab = open_desk()
+  tap_out(tab, [170, 140, 500, 860])
+  point(tab, 830, 140)
+  expect tab.attribute(css(".next-line"), "points") == "500,860 830,140"
+
+  // This tap slips, which mustn't throw away the line so far.
+  draw(tab, [780, 140, 830, 140])
+  expect tab.is_visible("Lift the pen")
+  tap_out(tab, [834, 144])
+  expect on_sheet(tab) == "170,140 500,860 830,140" and not tab.is_visible("Lift the pen")
+}
+
+test "a ruled line can be finished or canceled by its buttons, and doesn't follow to another sign" {
+  tab = open_desk()
+  tap_out(tab, [170, 140, 500, 860, 830, 140])
+  tab.click("Lift the pen")
+  tap_out(tab, [170, 140, 830, 140, 500, 860])
+  tab.click("Cancel")
+  expect on_sheet(tab) == "170,140 500,860 830,140"
+  tap_out(tab, [200, 850, 500, 150])
+  tab.click("House")
+  expect on_sheet(tab) == "" and not tab.is_visible("Lift the pen")
+}
+
+test "a stray tap doesn't become the start of the next freehand stroke" {
+  tab = open_desk()
+  tap_out(tab, [900, 900])
+  draw(tab, [170, 140, 500, 860, 830, 140])
+  expect on_sheet(tab) == "170,140 500,860 830,140"
+}
+
+test "a sign can be drawn with the keyboard alone" {
+  tab = open_desk()
+  tab.click("Water")
+  tab.focus(css("#sheet"))
+  tab.press("space")
+  for _ in 0..16 { tab.press("right") }
+  tab.press("shift+up")
+  tab.press("space")
+  tab.press("enter")
+  expect on_sheet(tab) == "100,560 900,550"
+
+  for key in ["down", "space", "down", "space", "escape"] { tab.press(key) }
+  expect on_sheet(tab) == "100,560 900,550"
 }

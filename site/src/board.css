@@ -14,7 +14,7 @@
 
 .ruling { stroke: #8a622033; stroke-width: 2 }
 
-.picture {
+.guide {
   fill: none;
   stroke: #8a622059;
   stroke-width: 9;
@@ -25,6 +25,13 @@
 .dot { fill: #b5401c1f; stroke: var(--ochre); stroke-width: 5; transition: fill 0.15s }
 .dot.reached { fill: #d9873aa0; stroke: transparent }
 .corner { fill: var(--papyrus) }
+
+.next-line, .tip, .aim { fill: none; stroke: var(--lapis); stroke-width: 5 }
+.next-line { stroke-dasharray: 14 12 }
+
+/* A mouse has its own cursor, so the cross is only for the keyboard. */
+.aim { display: none }
+.sheet:focus-visible .aim { display: inline }
 
 .sheet.refused .stroke { opacity: 0.3 }
 .sheet.refused .dot:not(.reached) { animation: call 0.5s 3; stroke-width: 10 }
@@ -40,3 +47,5 @@ meter::-moz-meter-bar { background: var(--foreground) }
 /* It has room for two lines, so that the page doesn't move under the pen when the words change. */
 .advice { min-height: 2lh; margin: 0; font-size: 0.925rem }
 .advice.refused { color: var(--wrong) }
+
+.tools { display: flex; flex-wrap: wrap; gap: 0.4rem; min-height: 2rem }

@@ -1,6 +1,7 @@
 // The sheet that the player draws on.
 import ./desk
 import ./glyph { Ink, svg_points }
+import ./pen { farthest_toward }
 import ./point { Point, nearest_point, sheet_size, square_size }
 import ./stroke { length, passes }
 import ./things { dot_radius }
@@ -14,12 +15,30 @@ pub view Board() {
     <Sheet/>
     <InkWell/>
     <p class="advice" class.refused={desk.refused is not none} role="status">{advice()}</p>
+    <Tools/>
   </div>
 }
 
 fn place_of(event: PointerEvent) -> Point {
   scale = F64(sheet_size) / max(event.width, 1.0)
   nearest_point(event.x * scale, event.y * scale)
+}
+
+fn steer(event: KeyEvent) {
+  if event.ctrl or event.meta or event.alt { return }
+  step = if event.shift { square_size / 10 } else { square_size / 2 }
+  match event.key {
+    "ArrowLeft" => desk.nudge(-step, 0)
+    "ArrowRight" => desk.nudge(step, 0)
+    "ArrowUp" => desk.nudge(0, -step)
+    "ArrowDown" => desk.nudge(0, step)
+    " " => if not event.repeat { desk.tap_at_aim() }
+    "Enter" => desk.lift_pen()
+    "Escape" => desk.abandon()
+    else => return
+  }
+
+  event.prevent_default()
 }
 
 view Sheet() {
@@ -29,7 +48,10 @@ view Sheet() {
     class.refused={desk.refused is not none}
     viewBox="0 0 {sheet_size} {sheet_size}"
     role="application"
-    aria-label="Drawing sheet"
+    aria-label="Drawing sheet. Arrow keys aim, Space makes a corner, and Enter lifts the pen."
+    tabindex="0"
+    on.keydown={steer(event)}
+    on.pointerleave={desk.stop_aiming()}
     on.pointerdown={if event.button == 0 { desk.press(event.id, place_of(event)) }}
     on.pointermove={desk.move(event.id, place_of(event))}
     on.pointerup={desk.release(event.id, place_of(event))}
@@ -38,9 +60,8 @@ view Sheet() {
     for at in square_size..sheet_size by square_size {
       <path class="ruling" d="M {at} 0 V {sheet_size} M 0 {at} H {sheet_size}"/>
     }
-    if desk.sign is none {
-      <polyline class="picture" points={svg_points(desk.thing.picture().points)}/>
-    }
+    // The dotted guide is the sign that would be replaced, or the old picture if there's none yet.
+    <polyline class="guide" points={svg_points((desk.sign else desk.thing.picture()).points)}/>
     <Dots/>
     <g class="stroke"><Ink points={@line} nib={15}/></g>
     if desk.draft is none and desk.refused is none and desk.sign is some(sign) {
@@ -48,7 +69,28 @@ view Sheet() {
         <circle class="corner" cx={corner.x} cy={corner.y} r="5"/>
       }
     }
+    if desk.is_ruling and desk.draft?.tip() is some(tip) {
+      <circle class="tip" cx={tip.x} cy={tip.y} r="26"/>
+    }
+    if desk.aim is some(aim) { <Aim place={aim}/> }
   </svg>
+}
+
+view Aim(place: Point) {
+  if desk.is_ruling and desk.draft is some(draft) {
+    end = farthest_toward(draft.tip(), place, draft.ink_left())
+    <polyline class="next-line" points={svg_points([draft.tip(), end])}/>
+  }
+  <path class="aim" d="M {place.x} {place.y} m -24 0 h 48 m -24 -24 v 48"/>
+}
+
+view Tools() {
+  <div class="tools">
+    if desk.is_ruling {
+      <button class="small primary" on.click={desk.lift_pen()}>"Lift the pen"</button>
+      <button class="small ghost" on.click={desk.abandon()}>"Cancel"</button>
+    }
+  </div>
 }
 
 view Dots() {
@@ -88,11 +130,16 @@ fn advice() -> Text {
   }
 
   if desk.draft is not none {
-    return if is_dry() { "The pen is dry." } else { "Go through all three dots, in any order." }
+    if is_dry() { return "The pen is dry." }
+    if desk.is_ruling {
+      return "Tap for each corner, and tap the last one again to lift the pen."
+    }
+
+    return "Go through all three dots, in any order."
   }
 
   sign = desk.sign
-    else return "Draw a sign for “{desk.thing.name}” in one stroke, through all three dots."
+    else return "Draw a sign for “{desk.thing.name}” in one stroke, through all three dots. Drag to draw, or tap from corner to corner."
   "Your {desk.thing.name} has {sign.corners().size.with_noun("corner")}. Draw again to replace it."
 }
 

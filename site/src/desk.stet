@@ -1,11 +1,14 @@
 // The player's alphabet, and the sign that they're working on.
 import ./alphabet { Alphabet }
 import ./pen { Draft }
-import ./point { Point, distance }
+import ./point { Point, distance, nearest_point }
 import ./things { Thing }
 
 // A freehand stroke takes a new point only once the pointer has gone this far.
 const least_step = 14
+
+// A press that moves less than this is a tap.
+const tap_slack = 30
 
 pub var alphabet = Alphabet()
 pub var thing = Thing.ox
@@ -17,39 +20,90 @@ pub var draft: Draft? = none
 // The last attempt, if it missed a dot. It stays on the sheet, to show what went wrong.
 pub var refused: Draft? = none
 
-// The finger or mouse that's drawing. Any other is ignored.
-var pointer: Int? = none
+// The number is that of the finger or mouse that's on the sheet. Any other is ignored.
+type Grip = free | pressing(Int, Point) | sweeping(Int)
+var grip = Grip.free
+
+// Where the pointer or the arrow keys would put the next corner.
+pub var aim: Point? = none
+
+// A stroke that's made of taps stays open between them, until the pen is lifted.
+pub live is_ruling = @draft is not none and @grip is not :sweeping(_)
 
 pub fn choose(chosen: Thing) {
   abandon()
   @thing = chosen
 }
 
-pub fn abandon() { (@draft, @refused, @pointer) = (none, none, none) }
+pub fn abandon() { (@draft, @refused, @grip) = (none, none, :free) }
 
 pub fn press(id: Int, place: Point) {
-  if @pointer is not none { return }
-  (@draft, @refused, @pointer) = (Draft(@thing, place), none, id)
+  if @grip == :free { @grip = :pressing(id, place) }
 }
 
 pub fn move(id: Int, place: Point) {
-  if @pointer == id and edit @draft is some(draft) and distance(draft.tip(), place) >= least_step {
-    draft.line_to(place)
+  @aim = place
+
+  // Once a ruled line is under way, a slip of the hand is still a tap, and doesn't start afresh.
+  if @grip is :pressing(pressed, start)
+      and pressed == id
+      and distance(start, place) >= tap_slack
+      and (@draft?.points.size else 0) <= 1 {
+    (@draft, @refused, @grip) = (Draft(@thing, start), none, :sweeping(id))
+  }
+
+  if @grip == :sweeping(id) and edit @draft is some(draft) {
+    if distance(draft.tip(), place) >= least_step { draft.line_to(place) }
   }
 }
 
 pub fn release(id: Int, place: Point) {
-  if @pointer != id { return }
-  if edit @draft is some(draft) { draft.line_to(place) }
-  lift_pen()
+  if @grip == :sweeping(id) {
+    if edit @draft is some(draft) { draft.line_to(place) }
+    lift_pen()
+  } else if @grip is :pressing(pressed, _) and pressed == id {
+    @grip = :free
+    tap(place)
+  }
 }
 
 pub fn cancel(id: Int) {
-  if @pointer == id { abandon() }
+  match @grip {
+    :sweeping(held) if held == id => abandon()
+    :pressing(held, _) if held == id => @grip = :free
+    else => return
+  }
 }
 
-fn lift_pen() {
+// The first tap puts the pen down, each one after rules a line, and one on the tip lifts the pen.
+fn tap(place: Point) {
+  @refused = none
+  if @draft is none {
+    @draft = Draft(@thing, place)
+  } else if @draft is some(open) and distance(open.tip(), place) < tap_slack {
+    lift_pen()
+  } else if edit @draft is some(draft) {
+    draft.line_to(place)
+  }
+}
+
+pub fn tap_at_aim() {
+  if @grip == :free { tap(nudge(0, 0)) }
+}
+
+// Moves the aim, which starts at the tip of the pen or on the first dot.
+pub fn nudge(across: Int, down: Int) -> ignorable Point {
+  from = @aim else @draft?.tip() else @thing.dots()[0]
+  moved = nearest_point(F64(from.x + across), F64(from.y + down))
+  @aim = moved
+  moved
+}
+
+pub fn stop_aiming() { @aim = none }
+
+pub fn lift_pen() {
   finished = @draft else return
   abandon()
+  if finished.points.size == 1 { return }
   if not @alphabet.set(finished.thing, finished.steadied()) { @refused = finished }
 }

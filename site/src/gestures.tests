@@ -23,6 +23,10 @@ pub fn draw(tab: BrowserTab, places: [Int]) {
   tab.pointer_up()
 }
 
+pub fn tap_out(tab: BrowserTab, places: [Int]) {
+  for place in places.chunks(2) { draw(tab, place) }
+}
+
 // The points of the first line of ink inside an element.
 pub fn ink_in(tab: BrowserTab, selector: Str) -> Text {
   tab.attribute(css("{selector} .line"), "points") else panic("there's no ink in {selector}")
