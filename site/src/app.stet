@@ -1,12 +1,25 @@
 // A game in which the player invents an alphabet, and hurried scribes wear it down.
 import site
+import widgets/shortcuts { Command }
 import ./chapters { chapters }
+import ./desk
+import ./portfolio { Direction }
 import ./studio { Studio }
 
 const config = site.Config { base: "./" }
 
+const commands: List<Command<Direction>> = [
+  Command { id: :back, label: "Undo", keys: "mod+z" },
+  Command { id: :forward, label: "Redo", keys: "mod+shift+z" },
+]
+
 view Page() {
-  <main class="page">
+  var listener = shortcuts.Listener()
+
+  <main
+    class="page"
+    on.keydown={if @listener.press(event, commands) is some(direction) { desk.retrace(direction) }}
+  >
     <h1>"Letters That Survive Copying"</h1>
     <Studio things={chapters[0].things()}/>
   </main>

@@ -1,8 +1,10 @@
 // The sheet that the player draws on.
+import icons { Icon }
 import ./desk
 import ./glyph { Ink, svg_points }
 import ./pen { farthest_toward }
 import ./point { Point, nearest_point, sheet_size, square_size }
+import ./portfolio
 import ./stroke { length, passes }
 import ./things { dot_radius }
 
@@ -89,6 +91,25 @@ view Tools() {
     if desk.is_ruling {
       <button class="small primary" on.click={desk.lift_pen()}>"Lift the pen"</button>
       <button class="small ghost" on.click={desk.abandon()}>"Cancel"</button>
+    } else {
+      <button class="small" on.click={desk.use_picture()}>"Use the old picture"</button>
+      <button class="small ghost" disabled={desk.sign is none} on.click={desk.erase()}>
+        <Icon name={icons.eraser}/>"Erase"
+      </button>
+      <button
+        class="small ghost"
+        disabled={not portfolio.history.can_undo()}
+        on.click={desk.retrace(:back)}
+      >
+        <Icon name={icons.undo_2}/>"Undo"
+      </button>
+      <button
+        class="small ghost"
+        disabled={not portfolio.history.can_redo()}
+        on.click={desk.retrace(:forward)}
+      >
+        <Icon name={icons.redo_2}/>"Redo"
+      </button>
     }
   </div>
 }

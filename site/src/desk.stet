@@ -1,7 +1,7 @@
-// The player's alphabet, and the sign that they're working on.
-import ./alphabet { Alphabet }
+// The sign that the player is working on, and the gestures that draw it.
 import ./pen { Draft }
 import ./point { Point, distance, nearest_point }
+import ./portfolio
 import ./things { Thing }
 
 // A freehand stroke takes a new point only once the pointer has gone this far.
@@ -10,9 +10,8 @@ const least_step = 14
 // A press that moves less than this is a tap.
 const tap_slack = 30
 
-pub var alphabet = Alphabet()
 pub var thing = Thing.ox
-pub live sign = @alphabet.signs.get(@thing)
+pub live sign = portfolio.alphabet.signs.get(@thing)
 
 // The stroke under the pen. The earlier sign is kept until this one is finished and allowed.
 pub var draft: Draft? = none
@@ -105,5 +104,23 @@ pub fn lift_pen() {
   finished = @draft else return
   abandon()
   if finished.points.size == 1 { return }
-  if not @alphabet.set(finished.thing, finished.steadied()) { @refused = finished }
+  if not portfolio.set_sign(finished.thing, finished.steadied()) { @refused = finished }
+}
+
+pub fn use_picture() {
+  abandon()
+  portfolio.set_sign(@thing, @thing.picture())
+}
+
+pub fn erase() {
+  abandon()
+  portfolio.erase(@thing)
+}
+
+// Undo takes back an unfinished stroke first. After that, it turns to the sign that it has changed.
+pub fn retrace(direction: portfolio.Direction) {
+  was_drawing = @draft is not none
+  abandon()
+  if was_drawing { return }
+  if portfolio.retrace(direction) is [only] { @thing = only }
 }

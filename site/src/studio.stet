@@ -3,6 +3,7 @@ import widgets/tabs
 import ./board { Board }
 import ./desk
 import ./glyph { Glyph }
+import ./portfolio
 import ./things { Thing }
 
 pub view Studio(things: [Thing]) {
@@ -23,7 +24,7 @@ pub view Studio(things: [Thing]) {
 }
 
 view Tile(thing: Thing) {
-  if desk.alphabet.signs.get(thing) is some(sign) {
+  if portfolio.alphabet.signs.get(thing) is some(sign) {
     <Glyph stroke={sign}/>
   } else {
     <Glyph stroke={thing.picture()} class="undrawn"/>

@@ -1,0 +1,49 @@
+// The player's alphabet, which the browser keeps, and its earlier versions.
+import storage
+import extra/undo
+import ./alphabet { Alphabet }
+import ./spelling { read_alphabet, spell }
+import ./stroke { Stroke }
+import ./things { Thing }
+
+// Undo is forgotten when another tab changes the alphabet, or it would erase that tab's work.
+live saved = storage.slot("alphabet", "", on.outside_change: forget_history())
+pub live alphabet = read_alphabet(@saved.value)
+pub var history = undo.History<Alphabet>.new()
+
+pub fn forget_history() { @history.clear() }
+
+// Returns false if the stroke isn't allowed for that thing.
+pub fn set_sign(thing: Thing, stroke: Stroke) -> ignorable Bool {
+  var changed = copy @alphabet
+  is_allowed = changed.set(thing, stroke)
+  replace_all(changed)
+  is_allowed
+}
+
+pub fn erase(thing: Thing) {
+  var changed = copy @alphabet
+  changed.erase(thing)
+  replace_all(changed)
+}
+
+pub fn replace_all(changed: Alphabet) {
+  if changed == @alphabet { return }
+  @history.record(@alphabet)
+  @saved.set(spell(changed))
+}
+
+pub type Direction = back | forward
+
+// Undoes or redoes a step, and returns the things whose signs that changed.
+pub fn retrace(direction: Direction) -> List<Thing> {
+  var restored = copy @alphabet
+  match direction {
+    :back => @history.undo(edit restored)
+    :forward => @history.redo(edit restored)
+  }
+
+  changed = Thing.all.filter(thing => restored.signs.get(thing) != @alphabet.signs.get(thing))
+  if not changed.is_empty() { @saved.set(spell(restored)) }
+  changed
+}

@@ -1,0 +1,61 @@
+import test_tabs { open_tab }
+import ./gestures { advice, draw, on_sheet, open_desk, tap_out }
+
+with test_tabs
+
+const ox_advice = "Your ox has 18 corners. Draw again to replace it."
+
+test "signs are still there after a reload" {
+  tab = open_desk()
+  draw(tab, [170, 140, 500, 860, 830, 140])
+  tab.reload()
+  expect on_sheet(tab) == "170,140 500,860 830,140"
+}
+
+test "Undo and Redo turn to the sign that they change" {
+  tab = open_tab("/")
+  expect tab.is_disabled("Undo") and tab.is_disabled("Erase")
+  tab.click("Use the old picture")
+  tab.click("Erase")
+  expect on_sheet(tab) == ""
+  tab.click("Water")
+  tab.click("Undo")
+  expect advice(tab) == ox_advice
+  tab.press("ctrl+shift+z")
+  expect on_sheet(tab) == "" and tab.is_disabled("Redo")
+}
+
+test "using the picture twice is one step to undo" {
+  tab = open_tab("/")
+  tab.click("Use the old picture")
+  tab.click("Use the old picture")
+  tab.press("ctrl+z")
+  expect on_sheet(tab) == "" and tab.is_disabled("Undo")
+}
+
+test "Undo takes back an unfinished stroke, and leaves the sign" {
+  tab = open_desk()
+  tab.click("Use the old picture")
+  tap_out(tab, [100, 100, 400, 400])
+  tab.press("ctrl+z")
+  expect advice(tab) == ox_advice
+}
+
+test "two tabs build one alphabet, and neither can undo the other's work" {
+  (first, second) = (open_tab("/"), open_tab("/"))
+  first.click("Use the old picture")
+  second.click("Water")
+  second.click("Use the old picture")
+  expect first.is_disabled("Undo")
+  first.click("Water")
+  second.click("Ox")
+  expect advice(first) == "Your water has 7 corners. Draw again to replace it."
+  expect advice(second) == ox_advice
+}
+
+test "a sign can be made even if the browser can't save it" {
+  tab = open_tab("/")
+  tab.set_storage_full(true)
+  tab.click("Use the old picture")
+  expect advice(tab) == ox_advice
+}
