@@ -5,6 +5,7 @@
 :root {
   --font-heading: "Iowan Old Style", "Palatino Linotype", Palatino, Georgia, "Liberation Serif", serif;
   --radius: 8px;
+  --secondary: light-dark(#ebdfc5, #3a3024);
 
   --desk: light-dark(#f7f0e1, #1c1712);
   --panel: light-dark(#fffaf0, #282119);
@@ -46,4 +47,29 @@ h1, h2, h3 { font-family: var(--font-heading); letter-spacing: 0 }
 
 @media (prefers-reduced-motion: reduce) {
   *, ::before, ::after { animation: none !important; transition: none !important }
+}
+
+.panel {
+  display: flex;
+  flex-direction: column;
+  gap: 0.75rem;
+  padding: clamp(0.75rem, 2vw, 1.25rem);
+  border: 1px solid var(--edge);
+  border-radius: 12px;
+  background: var(--panel);
+}
+
+.panel h2 { font-size: 1.4rem }
+
+.page h3 {
+  color: var(--muted-foreground);
+  font: 600 0.75rem/1.4 var(--font-sans);
+  letter-spacing: 0.07em;
+  text-transform: uppercase;
+}
+
+.workbench { display: grid; grid-template-columns: minmax(0, 1fr); gap: 1.5rem 2.5rem; max-width: 36.4rem; margin-inline: auto }
+
+@media (width >= 64rem) {
+  .workbench { grid-template-columns: 36.4rem minmax(0, 1fr); max-width: none; margin: 0 }
 }

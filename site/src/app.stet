@@ -1,9 +1,11 @@
 // A game in which the player invents an alphabet, and hurried scribes wear it down.
 import site
 import widgets/shortcuts { Command }
-import ./chapters { chapters }
 import ./desk
+import ./journey
 import ./portfolio { Direction }
+import ./results { Results }
+import ./scriptorium { Scriptorium }
 import ./studio { Studio }
 
 const config = site.Config { base: "./" }
@@ -21,6 +23,10 @@ view Page() {
     on.keydown={if @listener.press(event, commands) is some(direction) { desk.retrace(direction) }}
   >
     <h1>"Letters That Survive Copying"</h1>
-    <Studio things={chapters[0].things()}/>
+    <div class="workbench">
+      <Studio things={journey.chapter.things()}/>
+      <Scriptorium/>
+    </div>
+    <Results/>
   </main>
 }

@@ -34,6 +34,12 @@ pub fn choose(chosen: Thing) {
   @thing = chosen
 }
 
+// Chooses a sign from elsewhere on the page, and brings the sheet into view.
+pub fn turn_to(chosen: Thing) {
+  choose(chosen)
+  Window.scroll_into_view("sheet")
+}
+
 pub fn abandon() { (@draft, @refused, @grip) = (none, none, :free) }
 
 pub fn press(id: Int, place: Point) {

@@ -1,5 +1,5 @@
 // What page tests do with the drawing sheet. Places are x, y, x, y and so on, in the sheet's units.
-import test_tabs { BrowserTab, css, open_tab }
+import test_tabs { BrowserTab, css, open_blank_tab, open_tab, wait }
 
 pub fn point(tab: BrowserTab, x: Int, y: Int) { tab.point_at(css("#sheet"), F64(x), F64(y)) }
 
@@ -35,6 +35,23 @@ pub fn ink_in(tab: BrowserTab, selector: Str) -> Text {
 pub fn on_sheet(tab: BrowserTab) -> Text { ink_in(tab, "#sheet .stroke") }
 pub fn advice(tab: BrowserTab) -> Text { tab.texts(css(".advice")).join("") }
 pub fn ink_left(tab: BrowserTab) -> Text { tab.texts(css(".ink-well span")).join("") }
+
+// The ox is a V and water is a line. The house is a roof with one small corner and one gentle one.
+pub const simple_signs =
+  "ox.170.140.500.860.830.140_house.200.850.250.450.500.150.560.330.800.850_water.100.560.900.560"
+
+// Opens the page with an alphabet already saved.
+pub fn open_with(spelling: Str) -> BrowserTab {
+  tab = open_blank_tab()
+  tab.store(:local, "alphabet", "\"{spelling}\"")
+  tab.visit("/")
+  tab
+}
+
+pub fn send(tab: BrowserTab) {
+  tab.click("Send it to the reader")
+  wait(10s)
+}
 
 pub fn open_desk() -> BrowserTab {
   tab = open_tab("/")

@@ -5,6 +5,8 @@
   stroke-linejoin: round;
 }
 
+.ghost-line { fill: none; stroke: #b5401c55; stroke-width: 20; stroke-linejoin: round }
+
 .glyph {
   display: block;
   flex: none;

@@ -20,9 +20,13 @@ pub view Ink(points: [Point], nib: Int) {
   </g>
 }
 
-// A sign on its own scrap of papyrus. The words beside it say what it is.
-pub view Glyph(stroke: Stroke, ...svg) {
+// A sign on its own scrap of papyrus. The words beside it say what it is. `model` is the sign
+// that it was copied from, which shows faintly behind it.
+pub view Glyph(stroke: Stroke, model: read Stroke? = none, ...svg) {
   <svg class="glyph papyrus" viewBox="-110 -110 1220 1220" aria-hidden="true" ...>
+    if model is some(ghost) {
+      <polyline class="ghost-line" points={svg_points(ghost.points)}/>
+    }
     <Ink points={stroke.points} nib={36}/>
   </svg>
 }

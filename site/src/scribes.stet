@@ -1,5 +1,5 @@
 // How a sign wears down as one scribe after another copies it.
-import ./point { Point, at, bend, distance, nearest_point, sheet_size, square_size }
+import ./point { Point, at, bend, distance, nearest_point, sheet_size, square_size, squared_gap }
 import ./stroke { Stroke }
 
 pub type Habit =
@@ -67,7 +67,8 @@ fn wear_away(previous: Stroke, measure: Measure, limit: Int) -> Stroke {
   worn
 }
 
-// The position of the corner that falls furthest short of the limit, or the first of several.
+// Of the corners that fall short of the limit, the position of the one that juts out least. A short
+// side has a corner at each end, and this spares the one that does more for the sign's shape.
 fn slightest_corner(points: [Point], measure: Measure, limit: Int) -> Int? {
   claim if result is some(corner) {
     1 <= corner < points.size - 1
@@ -75,14 +76,15 @@ fn slightest_corner(points: [Point], measure: Measure, limit: Int) -> Int? {
     every i in 1..points.size - 1 { measure.of_corner(points, i) >= limit }
   }
 
-  var slightest: Int? = none, least = limit
+  var slightest: Int? = none, least_jut = 0
   for corner in 1..points.size - 1 {
     invariant if slightest is none {
-      least == limit and every i in 1..corner { measure.of_corner(points, i) >= limit }
+      every i in 1..corner { measure.of_corner(points, i) >= limit }
     }
 
-    size = measure.of_corner(points, corner)
-    if size < least { (slightest, least) = (corner, size) }
+    if measure.of_corner(points, corner) >= limit { continue }
+    jut = squared_gap(points[corner], points[corner - 1], points[corner + 1])
+    if slightest is none or jut < least_jut { (slightest, least_jut) = (corner, jut) }
   }
 
   slightest

@@ -8,6 +8,11 @@ test "a scribe drops the corners of a small notch, and keeps the large ones" {
   expect worn == stroke_of([100, 900, 100, 300, 400, 200, 900, 200, 900, 900])
 }
 
+test "of the two corners on a short side, the one that juts out more is kept" {
+  roof = stroke_of([200, 850, 500, 150, 560, 330, 800, 850])
+  expect Habit.drops_corners(200).copy_of(roof) == stroke_of([200, 850, 500, 150, 800, 850])
+}
+
 test "a side of exactly the stated length is long enough" {
   expect Habit.drops_corners(100).copy_of(notched) == notched
   expect Habit.drops_corners(101).copy_of(notched) != notched

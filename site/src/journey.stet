@@ -1,0 +1,38 @@
+// The chapter that's being played, and how far the alphabet has got down its line of scribes.
+import ./chapters { chapters }
+import ./desk
+import ./portfolio
+import ./trial { hand_down }
+
+const copying_time = 800ms
+
+pub live chapter = chapters[0]
+pub live missing = portfolio.alphabet.missing(@chapter.things())
+
+// Once the alphabet has been sent, the results follow every change to it.
+var is_sent = false
+
+pub live lineages = if @is_sent {
+  hand_down(portfolio.alphabet, @chapter.things(), @chapter.habits())
+} else {
+  none
+}
+
+var scribes_begun = 0
+
+// Whether a generation's copies are on show yet. The originals are generation 0.
+pub fn has_reached(generation: Int) -> Bool { not send.running or generation <= @scribes_begun }
+
+pub action send() {
+  restart if running
+
+  desk.abandon()
+  (@is_sent, @scribes_begun) = (true, 0)
+  Window.scroll_to("results")
+  if Window.matches_media("(prefers-reduced-motion: reduce)") { return }
+
+  for generation in 0..=@chapter.scribes.size {
+    @scribes_begun = generation
+    await sleep(copying_time)
+  }
+}
