@@ -5,7 +5,7 @@
 :root {
   --font-heading: "Iowan Old Style", "Palatino Linotype", Palatino, Georgia, "Liberation Serif", serif;
   --radius: 8px;
-  --secondary: light-dark(#ebdfc5, #3a3024);
+  --secondary: light-dark(#eee3cb, #3a3024);
 
   --desk: light-dark(#f7f0e1, #1c1712);
   --panel: light-dark(#fffaf0, #282119);

@@ -12,7 +12,7 @@ test "one alphabet can win every chapter" {
   expect signs_lost(each(chapters), alphabet_of(thing => sturdy_sign(thing))) == 0
 }
 
-test "no chapter is won by the old pictures, or by just joining the dots" {
+test "no chapter is won by the old pictures, or by joining the dots in order" {
   chapter = each(chapters)
   expect signs_lost(chapter, alphabet_of(thing => thing.picture())) > 0
   expect signs_lost(chapter, alphabet_of(thing => Stroke.through(thing.dots()))) > 0

@@ -2,7 +2,8 @@
 import ./chapters { chapters }
 import ./desk
 import ./portfolio
-import ./trial { hand_down }
+import ./things { Thing }
+import ./trial { Outcome, hand_down }
 
 const copying_time = 800ms
 
@@ -16,6 +17,20 @@ pub live lineages = if @is_sent {
   hand_down(portfolio.alphabet, @chapter.things(), @chapter.habits())
 } else {
   none
+}
+
+// The reader only starts once the last scribe has finished.
+pub live score = if @lineages is some(all) and not send.running {
+  trial.score(all, @chapter.message.signs())
+} else {
+  none
+}
+
+pub live full_marks = @chapter.message.phrases.size
+
+pub fn outcome_for(thing: Thing) -> Outcome? {
+  if @score is none { return none }
+  @lineages?.first_where(it => it.thing == thing)?.outcome()
 }
 
 var scribes_begun = 0

@@ -4,3 +4,13 @@
 @media (width >= 64rem) {
   .results { grid-template-columns: minmax(0, 3fr) minmax(0, 2fr) }
 }
+
+p { margin: 0 }
+.score { font: 1.15rem/1 var(--font-heading) }
+.score b { font-size: 2.6rem }
+.score.perfect b { color: var(--right) }
+.hint { font-size: 0.925rem }
+
+.waiting { display: grid; flex: 1; place-content: center; justify-items: center; gap: 0.6rem; color: var(--muted-foreground) }
+.waiting :global(svg) { width: 2.5rem; height: 2.5rem; animation: scratch 0.4s infinite alternate }
+@keyframes scratch { to { translate: 0.4rem 0.1rem; rotate: 8deg } }

@@ -1,6 +1,10 @@
 // What comes back once the alphabet has been sent.
+import icons { Icon }
 import ./chart { Chart }
+import ./comparison { Comparison }
 import ./journey
+import ./letter { Letter }
+import ./trial { Lineage }
 
 pub view Results() {
   <div id="results" class="results" tabindex="-1">
@@ -9,6 +13,33 @@ pub view Results() {
         <h2>"The descent of your signs"</h2>
         <Chart lineages={lineages}/>
       </section>
+      <Reader lineages={lineages}/>
+      if journey.score is not none { <Comparison lineages={lineages}/> }
     }
   </div>
+}
+
+view Reader(lineages: [Lineage]) {
+  <section class="panel">
+    <h2>"What the reader made of it"</h2>
+    <div role="status">
+      if journey.score is some(score) {
+        <p class="score" class.perfect={score == journey.full_marks}>
+          <b>"{score} of {journey.full_marks}"</b> " signs read correctly"
+        </p>
+      }
+    </div>
+    if journey.score is none {
+      <div class="waiting">
+        <Icon name={icons.feather}/>
+        <p>"The scribes are still copying…"</p>
+        <button class="small" on.click={journey.send.stop()}>"Hurry them"</button>
+      </div>
+    } else {
+      <Letter lineages={lineages}/>
+      if journey.score != journey.full_marks {
+        <p class="hint"><b>"An old scribe's advice. "</b> {journey.chapter.hint}</p>
+      }
+    }
+  </section>
 }

@@ -11,6 +11,7 @@
 
 .rack :global([role=tab]) {
   --glyph-size: 100%;
+  position: relative;
   display: grid;
   grid-template-columns: minmax(0, 1fr);
   align-content: start;
@@ -26,6 +27,12 @@
 
 .rack :global([role=tab][aria-selected=true]) { border-color: var(--primary); background: var(--panel) }
 .tile-title { font-family: var(--font-heading); font-size: 1rem; font-weight: 600; line-height: 1.2 }
+.mark { position: absolute; top: -2px; right: -2px; display: grid; padding: 2px; border-radius: 50%; color: var(--panel) }
+.mark :global(svg) { width: 0.9rem; height: 0.9rem; stroke-width: 3.5 }
+.mark.correct { background: var(--right) }
+.mark.misread { background: var(--wrong) }
+.mark.unreadable { background: var(--unsure) }
+
 .studio .undrawn { color: #8a622047 }
 .studio .easel { margin: 0; padding: 0 }
 

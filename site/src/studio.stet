@@ -1,8 +1,10 @@
 // Where the alphabet is made: a rack of signs, and the sheet for the one that's chosen.
+import icons { Icon }
 import widgets/tabs
 import ./board { Board }
 import ./desk
 import ./glyph { Glyph }
+import ./journey
 import ./portfolio
 import ./things { Thing }
 
@@ -30,4 +32,13 @@ view Tile(thing: Thing) {
     <Glyph stroke={thing.picture()} class="undrawn"/>
   }
   <span class="tile-title">{thing.title}</span>
+  if journey.outcome_for(thing) is some(outcome) {
+    <span class="mark {outcome.name}" role="img" aria-label={outcome.name}>
+      match outcome {
+        :correct => <Icon name={icons.check}/>
+        :misread => <Icon name={icons.x}/>
+        :unreadable => <Icon name={icons.equal}/>
+      }
+    </span>
+  }
 }
