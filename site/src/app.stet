@@ -1,12 +1,14 @@
 // A game in which the player invents an alphabet, and hurried scribes wear it down.
 import site
 import widgets/shortcuts { Command }
+import widgets/tabs
 import ./desk
 import ./journey
 import ./portfolio { Direction }
 import ./results { Results }
 import ./scriptorium { Scriptorium }
 import ./studio { Studio }
+import ./timeline { Timeline }
 
 const config = site.Config { base: "./" }
 
@@ -19,14 +21,16 @@ view Page() {
   var listener = shortcuts.Listener()
 
   <main
+    id="top"
     class="page"
     on.keydown={if @listener.press(event, commands) is some(direction) { desk.retrace(direction) }}
   >
     <h1>"Letters That Survive Copying"</h1>
-    <div class="workbench">
+    <Timeline/>
+    <tabs.Panel id="chapters" class="workbench">
       <Studio things={journey.chapter.things()}/>
       <Scriptorium/>
-    </div>
+    </tabs.Panel>
     <Results/>
   </main>
 }

@@ -1,7 +1,9 @@
 // The five journeys that an alphabet has to make. The places are real, and the scribes are not.
+import ./alphabet { Alphabet }
 import ./message { Message }
 import ./scribes { Habit }
 import ./things { Thing }
+import ./trial { hand_down, score }
 
 pub data Scribe { key name: Text, habit: Habit }
 
@@ -20,6 +22,13 @@ pub fn Chapter.things(self) -> List<Thing> {
 }
 
 pub fn Chapter.habits(self) -> List<Habit> { @scribes.map(it => it.habit) }
+
+pub fn Chapter.full_marks(self) -> Int { @message.phrases.size }
+
+pub fn Chapter.is_won_by(self, signs: Alphabet) -> Bool {
+  lineages = hand_down(signs, @things(), @habits()) else return false
+  score(lineages, @message.signs()) == @full_marks()
+}
 
 fn scribe(name: Str, habit: Habit) -> Scribe { Scribe { name, habit } }
 

@@ -2,12 +2,14 @@
 import ./chapters { chapters }
 import ./desk
 import ./portfolio
+import ./progress
 import ./things { Thing }
 import ./trial { Outcome, hand_down }
 
 const copying_time = 800ms
 
-pub live chapter = chapters[0]
+pub var stage = progress.first_to_win() else 0
+pub live chapter = chapters[@stage]
 pub live missing = portfolio.alphabet.missing(@chapter.things())
 
 // Once the alphabet has been sent, the results follow every change to it.
@@ -26,7 +28,28 @@ pub live score = if @lineages is some(all) and not send.running {
   none
 }
 
-pub live full_marks = @chapter.message.phrases.size
+pub live is_perfect = @score == @chapter.full_marks()
+
+task keep_best_score {
+  restart on @score, @stage
+
+  if @score is some(earned) { progress.record(@chapter, earned) }
+}
+
+pub fn go_to(next: Int) {
+  if next == @stage { return }
+  send.stop()
+  (@stage, @is_sent) = (next, false)
+
+  // Undo mustn't reach a sign that this chapter doesn't show.
+  portfolio.forget_history()
+  desk.choose(@missing.first() else if @chapter.things().has(desk.thing) { desk.thing } else { :ox })
+}
+
+pub fn go_on() {
+  go_to(@stage + 1)
+  Window.scroll_to("top")
+}
 
 pub fn outcome_for(thing: Thing) -> Outcome? {
   if @score is none { return none }

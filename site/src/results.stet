@@ -1,9 +1,11 @@
 // What comes back once the alphabet has been sent.
 import icons { Icon }
+import ./chapters { chapters }
 import ./chart { Chart }
 import ./comparison { Comparison }
 import ./journey
 import ./letter { Letter }
+import ./timeline { Finale, Onward }
 import ./trial { Lineage }
 
 pub view Results() {
@@ -24,8 +26,8 @@ view Reader(lineages: [Lineage]) {
     <h2>"What the reader made of it"</h2>
     <div role="status">
       if journey.score is some(score) {
-        <p class="score" class.perfect={score == journey.full_marks}>
-          <b>"{score} of {journey.full_marks}"</b> " signs read correctly"
+        <p class="score" class.perfect={journey.is_perfect}>
+          <b>"{score} of {journey.chapter.full_marks()}"</b> " signs read correctly"
         </p>
       }
     </div>
@@ -37,8 +39,12 @@ view Reader(lineages: [Lineage]) {
       </div>
     } else {
       <Letter lineages={lineages}/>
-      if journey.score != journey.full_marks {
+      if not journey.is_perfect {
         <p class="hint"><b>"An old scribe's advice. "</b> {journey.chapter.hint}</p>
+      } else if journey.stage == chapters.size - 1 {
+        <Finale/>
+      } else {
+        <div><Onward/></div>
       }
     }
   </section>

@@ -36,4 +36,4 @@ blockquote {
 }
 
 blockquote b { color: var(--primary-text); font-style: normal }
-.send { height: 2.6rem; padding-inline: 1.1rem; font-size: 1rem }
+.dispatch :global(button) { height: 2.6rem; padding-inline: 1.1rem; font-size: 1rem }

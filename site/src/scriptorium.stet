@@ -6,6 +6,7 @@ import ./glyph { Glyph }
 import ./journey
 import ./scribes { descend }
 import ./stroke { Stroke }
+import ./timeline { Onward }
 
 live copies = descend(desk.sign else desk.thing.picture(), journey.chapter.habits())
 
@@ -55,20 +56,27 @@ view Dispatch() {
     </blockquote>
     <div class="row">
       <button
-        class="primary send"
+        class="send"
+        class.primary={not journey.is_perfect}
         disabled={not journey.missing.is_empty()}
         on.click={journey.send()}
       >
         <Icon name={icons.scroll_text}/>"Send it to the reader"
       </button>
-      if journey.missing.first_where(it => it != desk.thing) is some(next)
-          and desk.sign is not none {
-        <button on.click={desk.turn_to(next)}>"Draw the {next.name} next"</button>
-      } else if not journey.missing.is_empty() {
-        <span class="muted to-do">
-          "Still to draw: {journey.missing.map(it => it.name).join(", ")}"
-        </span>
-      }
+      <NextStep/>
     </div>
   </div>
+}
+
+view NextStep() {
+  live next = journey.missing.first()
+
+  if journey.score is some(score) {
+    <a class="so-far" href="#results">"{score} of {journey.chapter.full_marks()} read correctly"</a>
+    if journey.is_perfect { <Onward/> }
+  } else if @next is some(thing) and desk.sign is not none {
+    <button on.click={desk.turn_to(thing)}>"Draw the {thing.name} next"</button>
+  } else if @next is not none {
+    <span class="muted">"Still to draw: {journey.missing.map(it => it.name).join(", ")}"</span>
+  }
 }

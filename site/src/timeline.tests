@@ -1,0 +1,64 @@
+import test_tabs { BrowserTab, css, wait }
+import ./gestures { advice, open_with, send, simple_signs }
+import ./helpers { alphabet_of, sturdy_sign }
+import ./spelling { spell }
+
+with test_tabs
+
+fn open_sturdy() -> BrowserTab { open_with(spell(alphabet_of(thing => sturdy_sign(thing)))) }
+fn visit_chapter(tab: BrowserTab, place: Str) { tab.click(css(".stop b", text: place)) }
+fn go_on(tab: BrowserTab) { tab.click(css(".results button.primary")) }
+
+test "a win leads to the next chapter, which asks for its new sign" {
+  tab = open_with(simple_signs)
+  send(tab)
+  go_on(tab)
+  expect tab.texts(css(".tile-title")) == ["Ox", "House", "Water", "Snake"]
+  expect advice(tab).starts_with("Draw a sign for “snake”") and tab.count(css(".score")) == 0
+  expect tab.texts(css(".stop small")) == ["Best 5 of 5", "1000 BC", "900 BC", "750 BC", "AD 100"]
+  tab.reload()
+  expect tab.texts(css(".scriptorium h2")) == ["Byblos, 1000 BC"]
+}
+
+test "a worse score doesn't replace the best" {
+  tab = open_with(simple_signs)
+  send(tab)
+  for title in ["Ox", "House", "Water"] {
+    tab.click(css(".tile-title", text: title))
+    tab.click("Use the old picture")
+  }
+
+  expect tab.texts(css(".so-far")) == ["2 of 5 read correctly"]
+  expect tab.texts(css(".stop small"))[0] == "Best 5 of 5" and tab.count(css(".seal.won")) == 1
+}
+
+test "leaving a chapter while its scribes are copying scores nothing in either" {
+  tab = open_sturdy()
+  tab.click("Send it to the reader")
+  wait(1s)
+  visit_chapter(tab, "Tyre")
+  wait(10s)
+  expect tab.count(css(".chart")) == 0
+  expect tab.texts(css(".stop small")) == ["1850 BC", "1000 BC", "900 BC", "750 BC", "AD 100"]
+}
+
+test "going back a chapter puts away a sign that it doesn't use" {
+  tab = open_with(simple_signs)
+  visit_chapter(tab, "Byblos")
+  tab.click("Use the old picture")
+  visit_chapter(tab, "Sinai")
+  expect advice(tab).starts_with("Your ox") and tab.is_disabled("Undo")
+}
+
+test "one alphabet can be played through to the end" {
+  tab = open_sturdy()
+  for _ in 0..4 {
+    send(tab)
+    go_on(tab)
+  }
+
+  send(tab)
+  expect tab.texts(css(".stop small"))
+    == ["Best 5 of 5", "Best 6 of 6", "Best 7 of 7", "Best 7 of 7", "Best 8 of 8"]
+  expect tab.texts(css(".finale b")) == ["This one alphabet survives all five chapters."]
+}
