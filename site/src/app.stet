@@ -28,7 +28,7 @@ view Page() {
     <h1>"Letters That Survive Copying"</h1>
     <Timeline/>
     <tabs.Panel id="chapters" class="workbench">
-      <Studio things={journey.chapter.things()}/>
+      <Studio things={journey.rack}/>
       <Scriptorium/>
     </tabs.Panel>
     <Results/>

@@ -48,6 +48,8 @@ pub fn open_with(spelling: Str) -> BrowserTab {
   tab
 }
 
+pub fn visit_chapter(tab: BrowserTab, place: Str) { tab.click(css(".stop b", text: place)) }
+
 pub fn send(tab: BrowserTab) {
   tab.click("Send it to the reader")
   wait(10s)

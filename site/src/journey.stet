@@ -1,15 +1,22 @@
 // The chapter that's being played, and how far the alphabet has got down its line of scribes.
 import ./chapters { chapters }
 import ./desk
+import ./hiring
 import ./portfolio
 import ./progress
 import ./things { Thing }
 import ./trial { Outcome, hand_down }
+import ./workshop { own_chapter }
 
 const copying_time = 800ms
 
+// The stages are the chapters, and then the player's own workshop.
+pub const workshop_stage = chapters.size
+
 pub var stage = progress.first_to_win() else 0
-pub live chapter = chapters[@stage]
+pub live is_in_workshop = @stage == workshop_stage
+pub live chapter = chapters.get(@stage) else own_chapter(hiring.line, portfolio.alphabet)
+pub live rack = if @is_in_workshop { Thing.all.list() } else { @chapter.things() }
 pub live missing = portfolio.alphabet.missing(@chapter.things())
 
 // Once the alphabet has been sent, the results follow every change to it.
@@ -33,7 +40,7 @@ pub live is_perfect = @score == @chapter.full_marks()
 task keep_best_score {
   restart on @score, @stage
 
-  if @score is some(earned) { progress.record(@chapter, earned) }
+  if @score is some(earned) and not @is_in_workshop { progress.record(@chapter, earned) }
 }
 
 pub fn go_to(next: Int) {
@@ -43,7 +50,7 @@ pub fn go_to(next: Int) {
 
   // Undo mustn't reach a sign that this chapter doesn't show.
   portfolio.forget_history()
-  desk.choose(@missing.first() else if @chapter.things().has(desk.thing) { desk.thing } else { :ox })
+  desk.choose(@missing.first() else if @rack.has(desk.thing) { desk.thing } else { :ox })
 }
 
 pub fn go_on() {

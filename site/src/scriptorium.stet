@@ -3,6 +3,7 @@ import icons { Icon }
 import ./chapters { Scribe }
 import ./desk
 import ./glyph { Glyph }
+import ./hiring { Hiring }
 import ./journey
 import ./scribes { descend }
 import ./stroke { Stroke }
@@ -23,11 +24,15 @@ pub view Scriptorium() {
         "What they do to your {desk.thing.name}"
       }
     </h3>
-    <ol class="line-of-scribes">
-      for i, scribe in journey.chapter.scribes {
-        <ScribeAtWork scribe={scribe} given={@copies[i]} made={@copies[i + 1]}/>
-      }
-    </ol>
+    if journey.is_in_workshop {
+      <Hiring copies={@copies}/>
+    } else {
+      <ol class="line-of-scribes">
+        for i, scribe in journey.chapter.scribes {
+          <ScribeAtWork scribe={scribe} given={@copies[i]} made={@copies[i + 1]}/>
+        }
+      </ol>
+    }
     <Dispatch/>
   </section>
 }

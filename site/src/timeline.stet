@@ -11,11 +11,18 @@ pub view Timeline() {
     id="chapters"
     class="timeline"
     aria-label="Chapters"
-    items={List.filled_by(chapters.size, i => i)}
+    items={List.filled_by(journey.workshop_stage + 1, i => i)}
     selected={journey.stage}
     on.select={journey.go_to(value)}
   >
-    view label(stage) { <Stop chapter={chapters[stage]} number={stage + 1}/> }
+    view label(stage) {
+      if chapters.get(stage) is some(chapter) {
+        <Stop chapter={chapter} number={stage + 1}/>
+      } else {
+        <span class="seal"><Icon name={icons.feather}/></span>
+        <span class="stop"><b>"Workshop"</b><small>"Your own scribes"</small></span>
+      }
+    }
   </tabs.Tabs>
 }
 

@@ -1,12 +1,11 @@
 import test_tabs { BrowserTab, css, wait }
-import ./gestures { advice, open_with, send, simple_signs }
+import ./gestures { advice, open_with, send, simple_signs, visit_chapter }
 import ./helpers { alphabet_of, sturdy_sign }
 import ./spelling { spell }
 
 with test_tabs
 
 fn open_sturdy() -> BrowserTab { open_with(spell(alphabet_of(thing => sturdy_sign(thing)))) }
-fn visit_chapter(tab: BrowserTab, place: Str) { tab.click(css(".stop b", text: place)) }
 fn go_on(tab: BrowserTab) { tab.click(css(".results button.primary")) }
 
 test "a win leads to the next chapter, which asks for its new sign" {
@@ -15,7 +14,8 @@ test "a win leads to the next chapter, which asks for its new sign" {
   go_on(tab)
   expect tab.texts(css(".tile-title")) == ["Ox", "House", "Water", "Snake"]
   expect advice(tab).starts_with("Draw a sign for “snake”") and tab.count(css(".score")) == 0
-  expect tab.texts(css(".stop small")) == ["Best 5 of 5", "1000 BC", "900 BC", "750 BC", "AD 100"]
+  expect tab.texts(css(".stop small"))
+    == ["Best 5 of 5", "1000 BC", "900 BC", "750 BC", "AD 100", "Your own scribes"]
   tab.reload()
   expect tab.texts(css(".scriptorium h2")) == ["Byblos, 1000 BC"]
 }
@@ -39,7 +39,8 @@ test "leaving a chapter while its scribes are copying scores nothing in either" 
   visit_chapter(tab, "Tyre")
   wait(10s)
   expect tab.count(css(".chart")) == 0
-  expect tab.texts(css(".stop small")) == ["1850 BC", "1000 BC", "900 BC", "750 BC", "AD 100"]
+  expect tab.texts(css(".stop small"))
+    == ["1850 BC", "1000 BC", "900 BC", "750 BC", "AD 100", "Your own scribes"]
 }
 
 test "going back a chapter puts away a sign that it doesn't use" {
@@ -58,7 +59,8 @@ test "one alphabet can be played through to the end" {
   }
 
   send(tab)
-  expect tab.texts(css(".stop small"))
-    == ["Best 5 of 5", "Best 6 of 6", "Best 7 of 7", "Best 7 of 7", "Best 8 of 8"]
+  expect tab.texts(css(".stop small")) == [
+    "Best 5 of 5", "Best 6 of 6", "Best 7 of 7", "Best 7 of 7", "Best 8 of 8", "Your own scribes",
+  ]
   expect tab.texts(css(".finale b")) == ["This one alphabet survives all five chapters."]
 }

@@ -1,0 +1,53 @@
+import test_tabs { BrowserTab, css }
+import ./gestures { ink_in, open_with, send, simple_signs, visit_chapter }
+
+with test_tabs
+
+fn open_workshop() -> BrowserTab {
+  tab = open_with(simple_signs)
+  visit_chapter(tab, "Workshop")
+  tab
+}
+
+fn reading(tab: BrowserTab) -> Text { tab.texts(css(".word b")).join(" ") }
+
+test "the reading follows the scribes as they're adjusted and dismissed" {
+  tab = open_workshop()
+  send(tab)
+  expect reading(tab) == "house ox water"
+  tab.type("Dudu's habit", "-90")
+  expect tab.texts(css(".habit"))[3] == "Tilts the sign 90° to the left"
+  expect reading(tab) == "ox house water"
+  for name in ["Ani", "Baruch", "Cassia", "Dudu"] { tab.click("Dismiss {name}") }
+  expect tab.is_visible("With no scribes, the reader gets your originals.")
+  expect tab.count(css(".chart .glyph")) == 3 and reading(tab) == "ox house water"
+}
+
+test "the line holds eight scribes" {
+  tab = open_workshop()
+  send(tab)
+  for label in ["Corner dropper", "Straightener", "Tilter", "Flipper"] { tab.click(label) }
+  expect tab.texts(css(".chart th small"))[5..]
+    == ["drops corners", "straightens", "tilts 15°", "flips"]
+  expect tab.is_disabled("Tilter")
+  tab.click("Dismiss Ani")
+  tab.click("Tilter")
+  expect tab.texts(css(".terms strong")).join(" ") == "Baruch Cassia Dudu Ezra Fabia Gaius Huy Ani"
+}
+
+test "the message takes in each further sign that's drawn" {
+  tab = open_workshop()
+  expect tab.texts(css("blockquote")) == ["For sale: the ox, the house and the water."]
+  tab.click("Hand")
+  tab.click("Use the old picture")
+  expect tab.texts(css("blockquote")) == ["For sale: the ox, the house, the water and the hand."]
+}
+
+test "a scribe can be moved along the line, which changes the copies" {
+  tab = open_workshop()
+  tab.click("House")
+  tab.focus(css(".hires li:nth-child(1) button:first-of-type:not(.ghost)"))
+  for key in ["space", "down", "down", "space"] { tab.press(key) }
+  expect tab.texts(css(".terms strong")) == ["Baruch", "Cassia", "Ani", "Dudu"]
+  expect ink_in(tab, ".hires li:nth-child(2)") == "150,200 850,500 150,800"
+}

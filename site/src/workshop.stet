@@ -1,0 +1,57 @@
+// A line of scribes that the player puts together.
+import ./alphabet { Alphabet }
+import ./chapters { Chapter, Scribe, chapters }
+import ./message { Message }
+import ./scribes { Habit }
+import ./things { Thing }
+
+// Each can be hired once, which is what limits the length of the line.
+const names: List<Text> = ["Ani", "Baruch", "Cassia", "Dudu", "Ezra", "Fabia", "Gaius", "Huy"]
+
+// These four wear the old picture of the ox down to something like an A.
+pub const first_hires: List<Scribe> = [
+  Scribe { name: "Ani", habit: :drops_corners(200) },
+  Scribe { name: "Baruch", habit: :straightens(60) },
+  Scribe { name: "Cassia", habit: :tilts(90) },
+  Scribe { name: "Dudu", habit: :tilts(90) },
+]
+
+pub fn next_name(line: [Scribe]) -> Text? {
+  names.first_where(name => not line.any(scribe => scribe.name == name))
+}
+
+// Its message has the first chapter's signs, and any others that have been drawn.
+pub fn own_chapter(line: [Scribe], drawn: Alphabet) -> Chapter {
+  listed = Thing.all.filter(thing => chapters[0].things().has(thing) or drawn.signs.has(thing))
+  items = listed.map(thing => "the [{thing.name}]")
+
+  Chapter {
+    place: "Your workshop",
+    date: "today",
+    story: "Hire any scribes you like. The first four turn the old ox into something like an A.",
+    hint: "The reader never turns the page, so a large tilt defeats most signs.",
+    scribes: line.list(),
+    message: Message("For sale: {items[..items.size - 1].join(", ")} and {items[items.size - 1]}."),
+  }
+}
+
+// The slider that sets how strong a habit is.
+pub data Dial { value: Int, low: Int, high: Int, step: Int }
+
+pub fn dial_for(habit: Habit) -> Dial? {
+  match habit {
+    :drops_corners(value) => Dial { value, low: 50, high: 600, step: 10 }
+    :straightens(value) => Dial { value, low: 10, high: 150, step: 5 }
+    :tilts(value) => Dial { value, low: -90, high: 90, step: 5 }
+    :mirrors => none
+  }
+}
+
+pub fn turned_to(habit: Habit, value: Int) -> Habit {
+  match habit {
+    :drops_corners(_) => :drops_corners(value)
+    :straightens(_) => :straightens(value)
+    :tilts(_) => :tilts(value)
+    :mirrors => :mirrors
+  }
+}
