@@ -5,6 +5,8 @@
 :root {
   --font-heading: "Iowan Old Style", "Palatino Linotype", Palatino, Georgia, "Liberation Serif", serif;
   --radius: 8px;
+  --accent: light-dark(#eee3cb, #3a3024);
+  --muted: light-dark(#f1e8d4, #322a1f);
   --secondary: light-dark(#eee3cb, #3a3024);
 
   --desk: light-dark(#f7f0e1, #1c1712);
@@ -28,10 +30,10 @@ h1, h2, h3 { font-family: var(--font-heading); letter-spacing: 0 }
 .page {
   display: grid;
   grid-template-columns: minmax(0, 1fr);
-  gap: 1.25rem;
+  gap: 0.9rem;
   max-width: 78rem;
   margin-inline: auto;
-  padding: 1.25rem clamp(0.75rem, 3vw, 2rem) 3rem;
+  padding: 1rem clamp(0.75rem, 3vw, 2rem) 3rem;
 }
 
 .page h1 { font-size: clamp(1.6rem, 4vw, 2.3rem); line-height: 1.1 }

@@ -4,6 +4,7 @@ import widgets/shortcuts { Command }
 import widgets/tabs
 import ./desk
 import ./journey
+import ./masthead { Masthead }
 import ./portfolio { Direction }
 import ./results { Results }
 import ./scriptorium { Scriptorium }
@@ -25,7 +26,7 @@ view Page() {
     class="page"
     on.keydown={if @listener.press(event, commands) is some(direction) { desk.retrace(direction) }}
   >
-    <h1>"Letters That Survive Copying"</h1>
+    <Masthead/>
     <Timeline/>
     <tabs.Panel id="chapters" class="workbench">
       <Studio things={journey.rack}/>

@@ -39,8 +39,8 @@
 
 .ink-well { display: flex; align-items: center; gap: 0.6rem; font-size: 0.875rem }
 .ink-well span { min-width: 9.5em; color: var(--muted-foreground); font-weight: 400; text-align: end }
-meter { flex: 1; width: auto; height: 0.6rem }
-meter::-webkit-meter-bar { background: var(--edge) }
+meter { flex: 1; width: auto; height: 0.5rem; background: var(--edge) }
+meter::-webkit-meter-bar { height: 0.5rem; background: var(--edge) }
 meter::-webkit-meter-optimum-value { background: var(--foreground) }
 meter::-moz-meter-bar { background: var(--foreground) }
 

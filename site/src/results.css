@@ -9,6 +9,8 @@ p { margin: 0 }
 .score { font: 1.15rem/1 var(--font-heading) }
 .score b { font-size: 2.6rem }
 .score.perfect b { color: var(--right) }
+.history { display: flex; flex-wrap: wrap; justify-content: center; gap: 0.75rem 0 }
+.history :global(figure) { --glyph-size: 2.7rem; width: 13.2rem }
 .hint { font-size: 0.925rem }
 
 .waiting { display: grid; flex: 1; place-content: center; justify-items: center; gap: 0.6rem; color: var(--muted-foreground) }

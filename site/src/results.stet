@@ -1,5 +1,6 @@
 // What comes back once the alphabet has been sent.
 import icons { Icon }
+import ./ancestry { Ancestry }
 import ./chapters { chapters }
 import ./chart { Chart }
 import ./comparison { Comparison }
@@ -45,6 +46,10 @@ view Reader(lineages: [Lineage]) {
         <Finale/>
       } else {
         <div><Onward/></div>
+      }
+      if journey.is_perfect {
+        <h3>"What really became of them"</h3>
+        <div class="history">for lineage in lineages { <Ancestry thing={lineage.thing}/> }</div>
       }
     }
   </section>

@@ -1,0 +1,48 @@
+// The title, and the rules for anyone who wants them.
+import widgets/dialog
+import ./ancestry { Ancestry }
+import ./desk
+
+pub view Masthead() {
+  var shows_rules = false
+
+  <header class="masthead">
+    <div class="title">
+      <h1>"Letters That Survive Copying"</h1>
+      <p>
+        "The letter A began as an ox's head. Invent signs that can still be read once hurried scribes have worn them down. "
+        <button class="link" on.click={@shows_rules = true}>"How it works"</button>
+      </p>
+    </div>
+    <Ancestry thing={desk.thing}/>
+  </header>
+  if @shows_rules { <Rules on.close={@shows_rules = false}/> }
+}
+
+view Rules(on.close) {
+  <dialog.Dialog aria-label="How it works" on.close={on.close()}>
+    <h2 tabindex="-1" autofocus>"How it works"</h2>
+    <ol class="rules">
+      <li>
+        <b>"You draw. "</b>
+        "Each sign is one stroke through three dots, and its ink is limited. It needn't look like anything."
+      </li>
+      <li>
+        <b>"The scribes copy. "</b>
+        "Each sees only the copy before, follows one habit, and never adds a corner. Any change of direction is a corner, so a curve is a run of gentle ones."
+      </li>
+      <li>
+        <b>"The reader reads. "</b>
+        "Each worn sign is taken for the original that it's most like, by shape alone. If two originals get the same percentage for first place, it's unreadable."
+      </li>
+      <li>
+        <b>"You score "</b>
+        "a point for each sign in the message that's read correctly. Redraw a sign, and the results follow."
+      </li>
+    </ol>
+    <p class="muted">
+      "To draw with the keyboard, tab to the sheet. The arrow keys aim, in finer steps with Shift. Space makes a corner, Enter lifts the pen, and Escape cancels."
+    </p>
+    <footer><button class="primary" on.click={on.close()}>"Back to the drawing"</button></footer>
+  </dialog.Dialog>
+}

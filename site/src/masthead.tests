@@ -1,0 +1,24 @@
+import test_tabs { css, open_tab }
+import ./gestures { open_with, send, simple_signs }
+
+with test_tabs
+
+test "the rules open and close" {
+  tab = open_tab("/")
+  tab.click(css(".masthead button", text: "How it works"))
+  expect tab.count(css(".rules li")) == 4
+  tab.click("Back to the drawing")
+  expect tab.count(css(".rules li")) == 0
+}
+
+test "the real history follows the sign on the sheet, and a win shows it for every sign" {
+  tab = open_with(simple_signs)
+  tab.click("Water")
+  expect tab.texts(css("figcaption")) == ["Water, then Phoenician mem, then M"]
+  send(tab)
+  expect tab.texts(css(".history figcaption")) == [
+    "Ox, then Phoenician alep, then A",
+    "House, then Phoenician bet, then B",
+    "Water, then Phoenician mem, then M",
+  ]
+}
