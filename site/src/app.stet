@@ -2,12 +2,14 @@
 import site
 import widgets/shortcuts { Command }
 import widgets/tabs
+import widgets/toasts
 import ./desk
 import ./journey
 import ./masthead { Masthead }
 import ./portfolio { Direction }
 import ./results { Results }
 import ./scriptorium { Scriptorium }
+import ./sharing { Gift }
 import ./studio { Studio }
 import ./timeline { Timeline }
 
@@ -24,7 +26,7 @@ view Page() {
   <main
     id="top"
     class="page"
-    on.keydown={if @listener.press(event, commands) is some(direction) { desk.retrace(direction) }}
+    on.keydown={if @listener.press(event, commands) is some(direction) { desk.retrace(direction, journey.rack) }}
   >
     <Masthead/>
     <Timeline/>
@@ -33,5 +35,7 @@ view Page() {
       <Scriptorium/>
     </tabs.Panel>
     <Results/>
+    <Gift/>
+    <toasts.ToastList/>
   </main>
 }

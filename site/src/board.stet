@@ -2,9 +2,11 @@
 import icons { Icon }
 import ./desk
 import ./glyph { Ink, svg_points }
+import ./journey
 import ./pen { farthest_toward }
 import ./point { Point, nearest_point, sheet_size, square_size }
 import ./portfolio
+import ./sharing { ShareButton }
 import ./stroke { length, passes }
 import ./things { dot_radius }
 
@@ -99,17 +101,18 @@ view Tools() {
       <button
         class="small ghost"
         disabled={not portfolio.history.can_undo()}
-        on.click={desk.retrace(:back)}
+        on.click={desk.retrace(:back, journey.rack)}
       >
         <Icon name={icons.undo_2}/>"Undo"
       </button>
       <button
         class="small ghost"
         disabled={not portfolio.history.can_redo()}
-        on.click={desk.retrace(:forward)}
+        on.click={desk.retrace(:forward, journey.rack)}
       >
         <Icon name={icons.redo_2}/>"Redo"
       </button>
+      <ShareButton/>
     }
   </div>
 }

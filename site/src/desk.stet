@@ -123,10 +123,11 @@ pub fn erase() {
   portfolio.erase(@thing)
 }
 
-// Undo takes back an unfinished stroke first. After that, it turns to the sign that it has changed.
-pub fn retrace(direction: portfolio.Direction) {
+// Undo takes back an unfinished stroke first. After that, it turns to the sign that it has changed,
+// if that's one of those on the rack.
+pub fn retrace(direction: portfolio.Direction, rack: [Thing]) {
   was_drawing = @draft is not none
   abandon()
   if was_drawing { return }
-  if portfolio.retrace(direction) is [only] { @thing = only }
+  if portfolio.retrace(direction) is [only] and rack.has(only) { @thing = only }
 }

@@ -1,0 +1,47 @@
+import test_tabs { css, open_tab }
+import ./gestures { on_sheet, open_with, simple_signs }
+
+with test_tabs
+
+const other_ox = "/?signs=ox.170.140.830.140.500.860"
+
+test "a friend who opens the link gets the same signs" {
+  tab = open_with(simple_signs)
+  tab.click("Share")
+  link = tab.copied() else panic("nothing was copied")
+  expect link.starts_with("http") and link.ends_with("/?signs={simple_signs}")
+
+  friend = open_tab("/?signs={simple_signs}", browser: "friend")
+  expect friend.texts(css(".specimen li")) == ["Ox", "House", "Water"]
+  friend.click("Use these signs")
+  friend.reload()
+  expect on_sheet(friend) == "170,140 500,860 830,140" and friend.count(css(".specimen")) == 0
+}
+
+test "a link leaves the player's signs alone unless it's accepted, and that can be undone" {
+  tab = open_with(simple_signs)
+  tab.visit(other_ox)
+  expect tab.is_visible("It would replace the signs that you've drawn.")
+  tab.click("No thanks")
+  expect on_sheet(tab) == "170,140 500,860 830,140"
+  tab.visit(other_ox)
+  tab.click("Use these signs")
+  expect on_sheet(tab) == "170,140 830,140 500,860"
+  tab.click("Undo")
+  expect on_sheet(tab) == "170,140 500,860 830,140" and tab.is_enabled("Send it to the reader")
+}
+
+test "a link can't bring in a sign that skips its dots" {
+  tab = open_tab("/?signs=ox.0.0.1000.0")
+  expect tab.is_visible("But none of its signs can be read. The link may have been cut short.")
+  tab.click("Close")
+  expect on_sheet(tab) == "" and tab.is_disabled("Share")
+}
+
+test "undoing a link doesn't turn to a sign that the chapter lacks" {
+  tab = open_with(simple_signs)
+  tab.visit("/?signs={simple_signs}_snake.130.270.500.520.870.730")
+  tab.click("Use these signs")
+  tab.click("Undo")
+  expect on_sheet(tab) == "170,140 500,860 830,140"
+}
