@@ -30,7 +30,7 @@ pub var aim: Point? = none
 pub live is_ruling = @draft is not none and @grip is not :sweeping(_)
 
 pub fn choose(chosen: Thing) {
-  abandon()
+  put_pen_away()
   @thing = chosen
 }
 
@@ -38,6 +38,12 @@ pub fn choose(chosen: Thing) {
 pub fn turn_to(chosen: Thing) {
   choose(chosen)
   Window.scroll_into_view("sheet")
+}
+
+// It's easy to forget to lift the pen, so a ruled line that has reached its dots is kept.
+pub fn put_pen_away() {
+  if @is_ruling { lift_pen() }
+  abandon()
 }
 
 pub fn abandon() { (@draft, @refused, @grip) = (none, none, :free) }

@@ -109,3 +109,11 @@ test "a sign can be drawn with the keyboard alone" {
   for key in ["down", "space", "down", "space", "escape"] { tab.press(key) }
   expect on_sheet(tab) == "100,560 900,550"
 }
+
+test "a ruled line that has reached its dots is kept when the player moves on" {
+  tab = open_desk()
+  tap_out(tab, [170, 140, 500, 860, 830, 140])
+  tab.click("House")
+  tab.click("Ox")
+  expect on_sheet(tab) == "170,140 500,860 830,140"
+}

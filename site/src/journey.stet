@@ -46,6 +46,7 @@ task keep_best_score {
 pub fn go_to(next: Int) {
   if next == @stage { return }
   send.stop()
+  desk.put_pen_away()
   (@stage, @is_sent) = (next, false)
 
   // Undo mustn't reach a sign that this chapter doesn't show.
@@ -71,7 +72,7 @@ pub fn has_reached(generation: Int) -> Bool { not send.running or generation <= 
 pub action send() {
   restart if running
 
-  desk.abandon()
+  desk.put_pen_away()
   (@is_sent, @scribes_begun) = (true, 0)
   Window.scroll_to("results")
   if Window.matches_media("(prefers-reduced-motion: reduce)") { return }
