@@ -30,13 +30,15 @@ h1, h2, h3 { font-family: var(--font-heading); letter-spacing: 0 }
 .page {
   display: grid;
   grid-template-columns: minmax(0, 1fr);
-  gap: 0.9rem;
+  gap: 1rem;
   max-width: 78rem;
   margin-inline: auto;
   padding: 1rem clamp(0.75rem, 3vw, 2rem) 3rem;
 }
 
-.page h1 { font-size: clamp(1.6rem, 4vw, 2.3rem); line-height: 1.1 }
+.page h1 { margin: 0; font-size: clamp(1.6rem, 4vw, 2.3rem); line-height: 1.1 }
+
+dialog { background: var(--panel) }
 
 .papyrus {
   color: var(--soot);
@@ -70,8 +72,20 @@ h1, h2, h3 { font-family: var(--font-heading); letter-spacing: 0 }
   text-transform: uppercase;
 }
 
-.workbench { display: grid; grid-template-columns: minmax(0, 1fr); gap: 1.5rem 2.5rem; max-width: 36.4rem; margin-inline: auto }
+.workbench {
+  --sheet-size: 31.25rem;
+  display: grid;
+  grid-template-columns: minmax(0, 1fr);
+  gap: 1.5rem 2.5rem;
+  width: min(100%, 36.4rem);
+  margin-inline: auto;
+}
 
 @media (width >= 64rem) {
-  .workbench { grid-template-columns: 36.4rem minmax(0, 1fr); max-width: none; margin: 0 }
+  /* The sheet gives way on a short screen, to keep its buttons in view. */
+  .workbench {
+    --sheet-size: clamp(25rem, 100dvh - 18.5rem, 31.25rem);
+    grid-template-columns: calc(var(--sheet-size) + 5.15rem) minmax(0, 1fr);
+    width: 100%;
+  }
 }

@@ -26,7 +26,11 @@ view Page() {
   <main
     id="top"
     class="page"
-    on.keydown={if @listener.press(event, commands) is some(direction) { desk.retrace(direction, journey.rack) }}
+    on.keydown={
+      if @listener.press(event, commands) is some(direction) {
+        desk.retrace(direction, journey.rack)
+      }
+    }
   >
     <Masthead/>
     <Timeline/>

@@ -12,7 +12,11 @@
   user-select: none;
 }
 
+.sheet:focus:not(:focus-visible) { outline: 0 }
+
 .ruling { stroke: #8a622033; stroke-width: 2 }
+
+.prompt { fill: #6b4a1c; font: italic 42px var(--font-heading); text-anchor: middle }
 
 .guide {
   fill: none;
@@ -39,13 +43,16 @@
 
 .ink-well { display: flex; align-items: center; gap: 0.6rem; font-size: 0.875rem }
 .ink-well span { min-width: 9.5em; color: var(--muted-foreground); font-weight: 400; text-align: end }
-meter { flex: 1; width: auto; height: 0.5rem; background: var(--edge) }
-meter::-webkit-meter-bar { height: 0.5rem; background: var(--edge) }
-meter::-webkit-meter-optimum-value { background: var(--foreground) }
-meter::-moz-meter-bar { background: var(--foreground) }
+.gauge { flex: 1; height: 0.5rem; overflow: hidden; border-radius: 0.25rem; background: var(--edge) }
+.gauge div { height: 100%; background: var(--foreground) }
 
 /* It has room for two lines, so that the page doesn't move under the pen when the words change. */
 .advice { min-height: 2lh; margin: 0; font-size: 0.925rem }
 .advice.refused { color: var(--wrong) }
 
-.tools { display: flex; flex-wrap: wrap; gap: 0.4rem; min-height: 2rem }
+.tools { display: flex; flex-wrap: wrap; gap: 0.25rem; min-height: 2rem }
+
+@media (width < 40rem) {
+  .tools :global(button) { padding-inline: 0.4rem }
+  .tools :global(button svg) { display: none }
+}

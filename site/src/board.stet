@@ -66,6 +66,9 @@ view Sheet() {
     }
     // The dotted guide is the sign that would be replaced, or the old picture if there's none yet.
     <polyline class="guide" points={svg_points((desk.sign else desk.thing.picture()).points)}/>
+    if @line.is_empty() {
+      <text class="prompt" x="500" y="66">"Draw one stroke through the three dots"</text>
+    }
     <Dots/>
     <g class="stroke"><Ink points={@line} nib={15}/></g>
     if desk.draft is none and desk.refused is none and desk.sign is some(sign) {
@@ -130,13 +133,15 @@ view Dots() {
 }
 
 view InkWell() {
-  <label class="ink-well">
+  <div class="ink-well">
     "Ink"
-    <meter min="0" max={desk.thing.ink} value={@ink_left}></meter>
+    <div class="gauge" aria-hidden="true">
+      <div style.width="{F64(@ink_left) * 100.0 / F64(desk.thing.ink)}%"></div>
+    </div>
     <span class="number">
       "{in_squares(@ink_left)} of {desk.thing.ink / square_size} squares left"
     </span>
-  </label>
+  </div>
 }
 
 // This rounds down, so it never promises ink that isn't there.
@@ -163,7 +168,7 @@ fn advice() -> Text {
   }
 
   sign = desk.sign
-    else return "Draw a sign for “{desk.thing.name}” in one stroke, through all three dots. Drag to draw, or tap from corner to corner."
+    else return "Draw a sign for “{desk.thing.name}” by dragging, or by tapping from corner to corner. Trace the old picture, or invent your own."
   "Your {desk.thing.name} has {sign.corners().size.with_noun("corner")}. Draw again to replace it."
 }
 

@@ -21,3 +21,13 @@ strong { font: 600 1.05rem var(--font-heading) }
 /* Each scribe writes their copy out, over a ghost of the one that they were given. */
 .fresh :global(.ink polyline) { stroke-dasharray: 1 2; animation: write 0.7s ease-in-out }
 @keyframes write { from { stroke-dashoffset: 1 } }
+
+/* On a phone the captions go, so that the last copy is on the screen beside the first. */
+@media (width < 40rem) {
+  .chart :global(table) { min-width: calc(var(--generations) * 2.5rem + 2.8rem) }
+  .chart :global(:is(th, td)) { padding: 0.1rem }
+  .chart :global(:is(th, td):first-child) { width: 2.8rem }
+  .chart th { overflow: hidden; font-size: 0.7rem; text-overflow: ellipsis }
+  strong { font-size: 0.9rem }
+  small { display: none }
+}

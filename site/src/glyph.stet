@@ -14,7 +14,7 @@ pub view Ink(points: [Point], nib: Int) {
 
   <g class="ink" stroke-width={nib}>
     <polyline class="line" points={@pairs} pathLength="1"/>
-    for shift in [-nib * 2 / 5, nib * 2 / 5] {
+    for shift in [-nib / 3, nib / 3] {
       <polyline points={@pairs} pathLength="1" transform="translate({shift} {-shift})"/>
     }
   </g>

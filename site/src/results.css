@@ -1,4 +1,15 @@
-.results { display: grid; grid-template-columns: minmax(0, 1fr); gap: 1rem; outline: 0; scroll-margin-top: 1rem }
+/* It fills the window, so that it can be scrolled to the top before the reader has added to it. */
+.results {
+  display: grid;
+  grid-template-columns: minmax(0, 1fr);
+  align-content: start;
+  gap: 1rem;
+  min-height: calc(100dvh - 4rem);
+  margin-top: 0.5rem;
+  outline: 0;
+  scroll-margin-top: 1rem;
+}
+
 .results:empty { display: none }
 
 @media (width >= 64rem) {

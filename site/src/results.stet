@@ -49,7 +49,9 @@ view Reader(lineages: [Lineage]) {
       }
       if journey.is_perfect {
         <h3>"What really became of them"</h3>
-        <div class="history">for lineage in lineages { <Ancestry thing={lineage.thing}/> }</div>
+        <div class="history">
+          for lineage in lineages { <Ancestry thing={lineage.thing}/> }
+        </div>
       }
     }
   </section>

@@ -62,7 +62,7 @@ view Dispatch() {
     <div class="row">
       <button
         class="send"
-        class.primary={not journey.is_perfect}
+        class.primary={journey.missing.is_empty() and not journey.is_perfect}
         disabled={not journey.missing.is_empty()}
         on.click={journey.send()}
       >
@@ -80,7 +80,7 @@ view NextStep() {
     <a class="so-far" href="#results">"{score} of {journey.chapter.full_marks()} read correctly"</a>
     if journey.is_perfect { <Onward/> }
   } else if @next is some(thing) and desk.sign is not none {
-    <button on.click={desk.turn_to(thing)}>"Draw the {thing.name} next"</button>
+    <button class="primary" on.click={desk.turn_to(thing)}>"Draw the {thing.name} next"</button>
   } else if @next is not none {
     <span class="muted">"Still to draw: {journey.missing.map(it => it.name).join(", ")}"</span>
   }

@@ -37,6 +37,6 @@
 .studio .easel { margin: 0; padding: 0 }
 
 @media (width >= 40rem) {
-  .studio { grid-template-columns: 4.4rem minmax(0, 500px); gap: 0.75rem }
+  .studio { grid-template-columns: 4.4rem minmax(0, var(--sheet-size)); gap: 0.75rem }
   .studio .rack { grid-template-columns: minmax(0, 1fr); align-content: start }
 }

@@ -2,14 +2,15 @@
 import ./point { Point, at }
 import ./stroke { Stroke, length, passes, stroke_of }
 
-// `ink` is the longest that the sign's stroke may be.
+// `ink` is the longest that the sign's stroke may be. There's enough to trace the old picture with
+// an unsteady hand.
 pub table Thing | title: Str | ink: Int {
   ox            | "Ox"       | 2800
-  house         | "House"    | 2800
+  house         | "House"    | 3000
   water         | "Water"    | 2000
   snake         | "Snake"    | 2200
-  eye           | "Eye"      | 2800
-  hand          | "Hand"     | 3500
+  eye           | "Eye"      | 3000
+  hand          | "Hand"     | 3800
 }
 
 // A stroke goes through a dot if it comes this close to the dot's center.

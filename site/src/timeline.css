@@ -1,6 +1,7 @@
 .timeline { gap: 0; overflow-x: auto; box-shadow: inset 0 -1px var(--edge); border: 0 }
 
 .timeline :global([role=tab]) {
+  position: relative;
   flex: 1 0 auto;
   justify-content: start;
   gap: 0.55rem;
@@ -27,3 +28,10 @@
 .stop small { font-size: 0.75rem; font-weight: 400; line-height: 1.2 }
 
 .finale { margin: 0; padding: 0.75rem 1rem; border-left: 3px solid var(--right); background: var(--desk) }
+
+/* A phone has room to name only the chapter that's open. */
+@media (width < 40rem) {
+  .timeline :global([role=tab]) { flex-grow: 0; padding-right: 0.35rem }
+  .timeline :global([role=tab][aria-selected=true]) { flex-grow: 1 }
+  :global([aria-selected=false]) > .stop { position: absolute; width: 1px; height: 1px; overflow: hidden; clip-path: inset(50%) }
+}
