@@ -16,6 +16,9 @@ test "a stroke through the dots becomes the sign, and uses up its length in ink"
   tab.pointer_up()
   expect on_sheet(tab) == "100,560 900,560 900,210"
   expect ink_left(tab) == "8.5 of 20 squares left" and tab.count(css(".corner")) == 1
+  expect tab.attribute(css(".corner"), "cx") == "900"
+    and tab.attribute(css(".corner"), "cy") == "560"
+  expect (tab.attribute(css(".gauge div"), "style") else "").contains("42.5%")
   expect advice(tab) == "Your water has 1 corner. Draw again to replace it."
 }
 

@@ -34,6 +34,8 @@ test "the chart shows what each scribe made of the copy before" {
   expect ink_in(tab, "#copy-house-0") == "200,850 250,450 500,150 560,330 800,850"
   expect ink_in(tab, "#copy-house-1") == "200,850 250,450 500,150 800,850"
   expect ink_in(tab, "#copy-house-2") == "200,850 500,150 800,850"
+  expect tab.attribute(css("#copy-house-2 .ghost-line"), "points")
+    == "200,850 250,450 500,150 800,850"
 
   // Half of the line's 800 is 400, and 400 cos 30° is 346.
   expect ink_in(tab, "#copy-water-3") == "154,300 846,700"

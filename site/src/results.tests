@@ -1,6 +1,6 @@
 // The percentages here come from a separate calculation in exact fractions.
 import test_tabs { css, wait }
-import ./gestures { advice, draw, ink_in, open_with, send, simple_signs }
+import ./gestures { draw, ink_in, open_with, send, simple_signs }
 
 with test_tabs
 
@@ -30,6 +30,10 @@ test "the message is written in the last scribe's copies, and a misreading is ex
   expect tab.texts(css(".reason")) == ["The worn ox is most like your house, so it's misread."]
   expect tab.attribute(css(".closest .original polyline"), "points") == "200,850 500,150 800,850"
   expect tab.attribute(css(".closest .worn polyline"), "points") == "251,106 823,436 177,894"
+
+  // The roof is 700 high, and its middle is at 500, 500.
+  expect tab.attribute(css(".closest .original polyline"), "transform")
+    == "translate(50 50) scale({100.0 / 700.0}) translate(-500 -500)"
 
   tab.click("Worn water")
   expect tab.texts(css(".evidence li")) == ["Ox 16%", "House 29%", "Water 44%"]

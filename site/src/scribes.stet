@@ -57,6 +57,13 @@ fn wear_away(previous: Stroke, measure: Measure, limit: Int) -> Stroke {
   claim result.points.last() == previous.points.last()
   claim every i in 1..result.points.size - 1 { measure.of_corner(result.points, i) >= limit }
 
+  // A sign that gives the scribe no cause is copied exactly.
+  spec is_sturdy = every i in 1..previous.points.size - 1 {
+    measure.of_corner(previous.points, i) >= limit
+  }
+
+  claim if is_sturdy { identical(result, previous) }
+
   var worn = previous
   while slightest_corner(worn.points, measure, limit) is some(corner) {
     var points = copy worn.points
@@ -71,7 +78,7 @@ fn wear_away(previous: Stroke, measure: Measure, limit: Int) -> Stroke {
 // side has a corner at each end, and this spares the one that does more for the sign's shape.
 fn slightest_corner(points: [Point], measure: Measure, limit: Int) -> Int? {
   claim if result is some(corner) {
-    1 <= corner < points.size - 1
+    1 <= corner < points.size - 1 and measure.of_corner(points, corner) < limit
   } else {
     every i in 1..points.size - 1 { measure.of_corner(points, i) >= limit }
   }

@@ -29,6 +29,11 @@ pub fn Stroke.through(points: [Point]) -> Stroke {
 }
 
 pub fn Stroke.corners(self) -> [Point] {
+  claim result.size == max(0, @points.size - 2)
+  claim every i, corner in result {
+    corner == @points[i + 1] and is_corner(@points[i], corner, @points[i + 2])
+  }
+
   if @points.size <= 2 { @points[..0] } else { @points[1..@points.size - 1] }
 }
 

@@ -2,6 +2,7 @@ import test_tabs { BrowserTab, css, wait }
 import ./gestures { advice, open_with, send, simple_signs, visit_chapter }
 import ./helpers { alphabet_of, sturdy_sign }
 import ./spelling { spell }
+import ./stroke { stroke_of }
 
 with test_tabs
 
@@ -49,6 +50,15 @@ test "going back a chapter puts away a sign that it doesn't use" {
   tab.click("Use the old picture")
   visit_chapter(tab, "Sinai")
   expect advice(tab).starts_with("Your ox") and tab.is_disabled("Undo")
+}
+
+test "winning in Rome names the chapters that the same signs would fail" {
+  var signs = alphabet_of(thing => sturdy_sign(thing))
+  expect signs.set(:snake, stroke_of([130, 270, 870, 730, 500, 520, 400, 900]))
+  tab = open_with(spell(signs))
+  visit_chapter(tab, "Rome")
+  send(tab)
+  expect tab.has_text(css(".finale"), "they'd still fail in Euboea. One alphabet")
 }
 
 test "one alphabet can be played through to the end" {
