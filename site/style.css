@@ -5,12 +5,12 @@
 :root {
   --font-heading: "Iowan Old Style", "Palatino Linotype", Palatino, Georgia, "Liberation Serif", serif;
   --radius: 8px;
-  --accent: light-dark(#eee3cb, #3a3024);
-  --muted: light-dark(#f1e8d4, #322a1f);
-  --secondary: light-dark(#eee3cb, #3a3024);
+  --accent: light-dark(#f2e8d1, #3a3024);
+  --muted: light-dark(#f4ecd9, #322a1f);
+  --secondary: light-dark(#f2e8d1, #3a3024);
 
-  --desk: light-dark(#f7f0e1, #1c1712);
-  --panel: light-dark(#fffaf0, #282119);
+  --desk: light-dark(#faf5e9, #1c1712);
+  --panel: light-dark(#fffdf7, #282119);
   --edge: light-dark(#dfd0b2, #463a2b);
   --right: light-dark(#22663f, #84d0a0);
   --wrong: light-dark(#a8281a, #ff9c8a);

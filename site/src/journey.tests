@@ -24,6 +24,7 @@ test "each scribe states a habit, beside their copy of the sign on the sheet" {
     "Straightens any bend gentler than 60°",
     "Tilts the sign 30° to the right",
   ]
+  expect ink_in(tab, ".rack [aria-selected=true]") == "200,850 250,450 500,150 560,330 800,850"
   expect tab.texts(css(".tally")) == ["3 → 2 corners", "2 → 1 corner", "1 → 1 corner"]
   expect ink_in(tab, ".line-of-scribes li:nth-child(2)") == "200,850 500,150 800,850"
 }
@@ -31,6 +32,8 @@ test "each scribe states a habit, beside their copy of the sign on the sheet" {
 test "the chart shows what each scribe made of the copy before" {
   tab = open_with(simple_signs)
   send(tab)
+  expect tab.texts(css(".chart th")).map(it => it.replace(" ", "")).join("|")
+    == "Sign|Youdraw|Khebdeddropscorners|Shemastraightens|Abitilts30°"
   expect ink_in(tab, "#copy-house-0") == "200,850 250,450 500,150 560,330 800,850"
   expect ink_in(tab, "#copy-house-1") == "200,850 250,450 500,150 800,850"
   expect ink_in(tab, "#copy-house-2") == "200,850 500,150 800,850"
