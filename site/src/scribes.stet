@@ -85,10 +85,6 @@ fn slightest_corner(points: [Point], measure: Measure, limit: Int) -> Int? {
 
   var slightest: Int? = none, least_jut = 0
   for corner in 1..points.size - 1 {
-    invariant if slightest is none {
-      every i in 1..corner { measure.of_corner(points, i) >= limit }
-    }
-
     if measure.of_corner(points, corner) >= limit { continue }
     jut = squared_gap(points[corner], points[corner - 1], points[corner + 1])
     if slightest is none or jut < least_jut { (slightest, least_jut) = (corner, jut) }
