@@ -5,9 +5,9 @@
 :root {
   --font-heading: "Iowan Old Style", "Palatino Linotype", Palatino, Georgia, "Liberation Serif", serif;
   --radius: 8px;
-  --accent: light-dark(#f2e8d1, #3a3024);
+  --accent: light-dark(#f2e8d1, #372d22);
   --muted: light-dark(#f4ecd9, #322a1f);
-  --secondary: light-dark(#f2e8d1, #3a3024);
+  --secondary: light-dark(#f2e8d1, #372d22);
 
   --desk: light-dark(#faf5e9, #1c1712);
   --panel: light-dark(#fffdf7, #282119);
