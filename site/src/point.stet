@@ -1,4 +1,5 @@
 // Places on a square sheet. They're whole numbers, so that "straight on" and "a tie" are exact.
+import ./parabola { Parabola, Share, dips_by_cases, lowest_is_reached, nowhere_lower }
 
 pub const sheet_size = 1000
 
@@ -23,6 +24,12 @@ pub fn squared_distance(a: Point, b: Point) -> Int {
 
 // This rounds up, so a shortcut never measures more than the long way round.
 pub fn distance(a: Point, b: Point) -> Int {
+  claim never panics
+  spec across = b.x - a.x
+  spec down = b.y - a.y
+  claim result >= 0 and across * across + down * down <= result * result
+  claim result == 0 or (result - 1) * (result - 1) < across * across + down * down
+
   squared = squared_distance(a, b)
   root = squared.isqrt()
   if root * root == squared { root } else { root + 1 }
@@ -40,11 +47,36 @@ fn headway(a: Point, b: Point, c: Point) -> Int {
 
 // A corner is any change of direction, however slight, so a curve is a run of gentle corners.
 pub fn is_corner(a: Point, b: Point, c: Point) -> Bool {
+  claim result == not lies_between(a, b, c)
+
+  // On one straight line, the pen can't carry on across the sheet while it heads back down it.
+  spec across = (b.x - a.x) * (c.x - b.x)
+  spec down = (b.y - a.y) * (c.y - b.y)
+  proof signs_agree(b.x - a.x, b.y - a.y, c.x - b.x, c.y - b.y)
+  prove (across >= 0) == (min(a.x, c.x) <= b.x <= max(a.x, c.x))
+  prove (down >= 0) == (min(a.y, c.y) <= b.y <= max(a.y, c.y))
   swerve(a, b, c) != 0 or headway(a, b, c) < 0
+}
+
+// Whether b is on the straight line that runs from a to c.
+spec fn lies_between(a: Point, b: Point, c: Point) -> Bool {
+  (b.x - a.x) * (c.y - a.y) == (b.y - a.y) * (c.x - a.x)
+    and min(a.x, c.x) <= b.x <= max(a.x, c.x)
+    and min(a.y, c.y) <= b.y <= max(a.y, c.y)
+}
+
+proof fn signs_agree(x: Int, y: Int, next_x: Int, next_y: Int) {
+  claim if x * next_y == y * next_x {
+    (x * next_x + y * next_y >= 0) == (x * next_x >= 0 and y * next_y >= 0)
+  }
+
+  prove if x * next_y == y * next_x { (x * next_x) * (y * next_y) == (x * next_y) * (x * next_y) }
 }
 
 // The turn at b in whole degrees, from 0 for straight on to 180 for straight back.
 pub fn bend(a: Point, b: Point, c: Point) -> Int {
+  claim never panics
+
   F64(swerve(a, b, c).abs())
     .atan2(F64(headway(a, b, c)))
     .to_degrees()
@@ -54,9 +86,69 @@ pub fn bend(a: Point, b: Point, c: Point) -> Int {
 
 // The square of the gap between a point and the line that runs from `from` to `to`, rounded up.
 pub fn squared_gap(point: Point, from: Point, to: Point) -> Int {
+  claim never panics
+  claim gap_curve(point, from, to).is_lowest_at(result)
+
   if headway(point, from, to) >= 0 { return squared_distance(point, from) }
   if headway(from, to, point) >= 0 { return squared_distance(point, to) }
-  (swerve(from, to, point) * swerve(from, to, point)).ceil_div(squared_distance(from, to))
+  squared_height(swerve(from, to, point), squared_distance(from, to))
+}
+
+// The square of a parallelogram's height, rounded up.
+fn squared_height(area: Int, squared_base: Int) -> Int {
+  require squared_base > 0
+  claim (result - 1) * squared_base < area * area <= result * squared_base
+
+  (area * area).ceil_div(squared_base)
+}
+
+// The square of the gap between a point and a place on a line, times the square of `whole`.
+spec fn scaled_gap(point: Point, from: Point, to: Point, share: Share) -> Int {
+  across = (from.x - point.x) * share.whole + (to.x - from.x) * share.part
+  down = (from.y - point.y) * share.whole + (to.y - from.y) * share.part
+  across * across + down * down
+}
+
+spec fn is_within(point: Point, from: Point, to: Point, share: Share, squared_reach: Int) -> Bool {
+  share.is_on_the_line()
+    and scaled_gap(point, from, to, share) <= squared_reach * (share.whole * share.whole)
+}
+
+// The gap is measured to the closest place on the line, which needn't be at whole numbers.
+pub proof fn gap_is_to_the_closest_place(point: Point, from: Point, to: Point, squared_reach: Int) {
+  spec is_near = squared_gap(point, from, to) <= squared_reach
+  claim is_near == any share: Share { is_within(point, from, to, share, squared_reach) }
+
+  curve = gap_curve(point, from, to)
+  prove every share: Share { scaled_gap(point, from, to, share) == curve.height_at(share) }
+  dips_by_cases(curve, squared_gap(point, from, to), squared_reach)
+  prove every share: Share {
+    if is_within(point, from, to, share, squared_reach) { is_near }
+  } by {
+    nowhere_lower(curve, share, squared_reach)
+  }
+
+  lowest_is_reached(curve, squared_reach)
+  prove if is_near { is_within(point, from, to, curve.lowest(), squared_reach) }
+}
+
+pub proof fn gap_is_at_most_to_the_start(point: Point, from: Point, to: Point) {
+  claim squared_gap(point, from, to) <= squared_distance(point, from)
+
+  dips_by_cases(
+    gap_curve(point, from, to),
+    squared_gap(point, from, to),
+    squared_distance(point, from),
+  )
+}
+
+// Along the line, the squared gap follows a parabola, and `squared_gap` finds its lowest point.
+spec fn gap_curve(point: Point, from: Point, to: Point) -> Parabola {
+  Parabola {
+    start: squared_distance(point, from),
+    lean: headway(point, from, to),
+    steepness: squared_distance(from, to),
+  }
 }
 
 expect distance(at(0, 0), at(30, 40)) == 50

@@ -1,5 +1,7 @@
 // One unbroken line of ink.
-import ./point { Point, distance, is_corner, squared_gap }
+import ./point {
+  Point, distance, gap_is_at_most_to_the_start, is_corner, squared_distance, squared_gap,
+}
 
 // A stroke holds its two ends and its corners, and nothing else. If it could hold a point in the
 // middle of a straight line, rounding that point in a tilted copy would make a new corner of it.
@@ -39,6 +41,8 @@ pub fn Stroke.corners(self) -> [Point] {
 
 // The ink that it takes to join these points.
 pub fn length(points: [Point]) -> Int {
+  claim result == range_list(1, points.size).sum(i => distance(points[i - 1], points[i]))
+
   var total = 0
   for i in 1..points.size { total += distance(points[i - 1], points[i]) }
   total
@@ -46,6 +50,13 @@ pub fn length(points: [Point]) -> Int {
 
 // Whether the line that joins these points comes within `reach` of the target.
 pub fn passes(points: [Point], target: Point, reach: u8) -> Bool {
+  spec limit = Int(reach) * reach
+  claim if points.size == 1 { result == (squared_distance(target, points[0]) <= limit) }
+  claim if points.size != 1 {
+    result == any i in 1..points.size { squared_gap(target, points[i - 1], points[i]) <= limit }
+  }
+
+  proof if points.size > 1 { gap_is_at_most_to_the_start(target, points[0], points[1]) }
   points.size.any_below(i => {
     squared_gap(target, points[max(i - 1, 0)], points[i]) <= Int(reach) * reach
   })
@@ -55,6 +66,15 @@ pub fn passes(points: [Point], target: Point, reach: u8) -> Bool {
 pub data Bounds { left: Int, top: Int, width: Int, height: Int }
 
 pub fn Stroke.bounds(self) -> Bounds {
+  claim every point in @points {
+    0 <= point.x - result.left <= result.width and 0 <= point.y - result.top <= result.height
+  }
+
+  claim any point in @points { point.x == result.left }
+  claim any point in @points { point.x == result.left + result.width }
+  claim any point in @points { point.y == result.top }
+  claim any point in @points { point.y == result.top + result.height }
+
   var left: Int = @points[0].x, right: Int = @points[0].x
   var top: Int = @points[0].y, bottom: Int = @points[0].y
   for point in @points {
