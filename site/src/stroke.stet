@@ -17,17 +17,89 @@ pub fn Stroke.through(points: [Point]) -> Stroke {
   claim result.points.size <= points.size
   claim result.points.first() == points.first() and result.points.last() == points.last()
   claim every point in result.points { points.has(point) }
+  claim result.points == tidied(points)
+  claim if is_tidy(points) { result.points == points }
 
   var kept = List<Point>()
-  for point in points {
+  for at, point in points {
+    invariant is_tidy(kept) and tidied(kept + points[at..]) == tidied(points)
+
     while kept.size >= 2 and not is_corner(kept[kept.size - 2], kept[kept.size - 1], point) {
+      invariant is_tidy(kept) and tidied(kept + points[at..]) == tidied(points)
+
+      proof skips_straight_on(kept, points[at..])
       kept.pop()
     }
 
+    proof skips_a_pause(kept, points[at..])
     if kept.last() != point { kept.push(point) }
   }
 
+  proof tidy_stays(kept)
+  proof if is_tidy(points) { tidy_stays(points) }
   Stroke { points: kept }
+}
+
+// Whether a point adds nothing to the line, since the pen only pauses there or goes straight on.
+spec fn is_idle(points: [Point], i: Int) -> Bool {
+  0 < i < points.size
+    and (points[i] == points[i - 1]
+      or (i + 1 < points.size and not is_corner(points[i - 1], points[i], points[i + 1])))
+}
+
+// The same line, once its idle points have been left out one at a time.
+pub spec fn tidied(points: [Point]) -> [Point] {
+  opaque
+
+  decreases points.size
+  claim result.size <= points.size
+
+  idle = range_list(0, points.size).find_where(i => is_idle(points, i)) else return points
+  tidied(points.without(idle))
+}
+
+spec fn is_tidy(points: [Point]) -> Bool {
+  (every i in 1..points.size { points[i - 1] != points[i] })
+    and every i in 2..points.size { is_corner(points[i - 2], points[i - 1], points[i]) }
+}
+
+proof fn tidy_stays(points: [Point]) {
+  require is_tidy(points)
+  claim tidied(points) == points
+
+  prove every i in 0..points.size { not is_idle(points, i) }
+}
+
+proof fn skips_first_idle(points: [Point], idle: Int) {
+  require is_idle(points, idle) and every i in 0..idle { not is_idle(points, i) }
+  claim tidied(points) == tidied(points.without(idle))
+
+  prove range_list(0, points.size)[idle] == idle
+  prove range_list(0, points.size).find_where(i => is_idle(points, i)) == idle
+}
+
+proof fn skips_straight_on(kept: [Point], rest: [Point]) {
+  require is_tidy(kept) and kept.size >= 2 and rest.size >= 1
+  require not is_corner(kept[kept.size - 2], kept[kept.size - 1], rest[0])
+  claim tidied(kept + rest) == tidied(kept[..kept.size - 1] + rest)
+
+  skips_first_idle(kept + rest, kept.size - 1)
+  prove (kept + rest).without(kept.size - 1) == kept[..kept.size - 1] + rest
+}
+
+proof fn skips_a_pause(kept: [Point], rest: [Point]) {
+  require is_tidy(kept) and rest.size >= 1
+  require kept.size < 2 or is_corner(kept[kept.size - 2], kept[kept.size - 1], rest[0])
+
+  spec next = if kept.last() == rest[0] { kept } else { kept + [rest[0]] }
+  claim is_tidy(next) and tidied(kept + rest) == tidied(next + rest[1..])
+
+  if kept.last() == rest[0] {
+    skips_first_idle(kept + rest, kept.size)
+    prove (kept + rest).without(kept.size) == kept + rest[1..]
+  } else {
+    prove next + rest[1..] == kept + rest
+  }
 }
 
 pub fn Stroke.corners(self) -> [Point] {
