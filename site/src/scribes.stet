@@ -1,6 +1,10 @@
 // How a sign wears down as one scribe after another copies it.
 import ./point { Point, at, bend, distance, nearest_point, sheet_size, square_size, squared_gap }
-import ./stroke { Stroke }
+import ./stroke { Stroke, keeps_order }
+import ./wear {
+  goes_first, is_sturdy, is_too_slight, spares_the_sturdy, wear_keeps_order, wears_one_corner,
+  worn_down,
+}
 
 pub type Habit =
   // Leaves out each corner that has a side shorter than this.
@@ -15,6 +19,23 @@ pub type Habit =
 pub fn Habit.copy_of(self, previous: Stroke) -> Stroke {
   claim result.corners().size <= previous.corners().size
 
+  // A corner goes only if it's under the limit at that moment, and in the stated order.
+  spec is_wearing = self is :drops_corners(_) | :straightens(_)
+  claim if is_wearing { result.points == worn_down(self, previous.points) }
+
+  // The ends stay, no point is moved, added or reordered, and no corner is left under the limit.
+  claim if is_wearing {
+    result.points.first() == previous.points.first()
+      and result.points.last() == previous.points.last()
+      and keeps_order(result.points, previous.points)
+      and (every point in result.points { previous.points.has(point) })
+      and is_sturdy(self, result.points)
+  }
+
+  // A sign that gives the scribe no cause is copied exactly.
+  claim if is_wearing and is_sturdy(self, previous.points) { result == previous }
+
+  proof wear_keeps_order(self, previous.points)
   match self {
     :drops_corners(limit) => wear_away(previous, :shorter_side, limit)
     :straightens(limit) => wear_away(previous, :turn, limit)
@@ -41,6 +62,13 @@ pub fn descend(original: Stroke, habits: [Habit]) -> List<Stroke> {
 // What a scribe goes by, to decide that a corner isn't worth drawing.
 type Measure = shorter_side | turn
 
+spec fn Measure.habit(self, limit: Int) -> Habit {
+  match self {
+    :shorter_side => :drops_corners(limit)
+    :turn => :straightens(limit)
+  }
+}
+
 fn Measure.of_corner(self, points: [Point], corner: Int) -> Int {
   (before, here, after) = (points[corner - 1], points[corner], points[corner + 1])
   match self {
@@ -55,36 +83,52 @@ fn wear_away(previous: Stroke, measure: Measure, limit: Int) -> Stroke {
   claim every point in result.points { previous.points.has(point) }
   claim result.points.first() == previous.points.first()
   claim result.points.last() == previous.points.last()
-  claim every i in 1..result.points.size - 1 { measure.of_corner(result.points, i) >= limit }
-
-  // A sign that gives the scribe no cause is copied exactly.
-  spec is_sturdy = every i in 1..previous.points.size - 1 {
-    measure.of_corner(previous.points, i) >= limit
-  }
-
-  claim if is_sturdy { identical(result, previous) }
+  spec habit = measure.habit(limit)
+  claim is_sturdy(habit, result.points) and result.points == worn_down(habit, previous.points)
+  claim if is_sturdy(habit, previous.points) { identical(result, previous) }
+  claim terminates
 
   var worn = previous
   while slightest_corner(worn.points, measure, limit) is some(corner) {
+    invariant worn_down(habit, worn.points) == worn_down(habit, previous.points)
+    decreases worn.points.size
+
+    proof wears_one_corner(habit, worn.points, corner)
     var points = copy worn.points
     points.remove(corner)
     worn = Stroke.through(points)
   }
 
+  proof spares_the_sturdy(habit, worn.points)
   worn
 }
 
 // Of the corners that fall short of the limit, the position of the one that juts out least. A short
 // side has a corner at each end, and this spares the one that does more for the sign's shape.
 fn slightest_corner(points: [Point], measure: Measure, limit: Int) -> Int? {
+  spec habit = measure.habit(limit)
   claim if result is some(corner) {
-    1 <= corner < points.size - 1 and measure.of_corner(points, corner) < limit
+    goes_first(habit, points, corner)
   } else {
-    every i in 1..points.size - 1 { measure.of_corner(points, i) >= limit }
+    is_sturdy(habit, points)
   }
 
   var slightest: Int? = none, least_jut = 0
   for corner in 1..points.size - 1 {
+    invariant if slightest is some(best) {
+      best < corner
+        and is_too_slight(habit, points, best)
+        and least_jut == wear.jut(points, best)
+        and every other in 1..corner {
+          if is_too_slight(habit, points, other) {
+            least_jut < wear.jut(points, other)
+              or (least_jut == wear.jut(points, other) and best <= other)
+          }
+        }
+    } else {
+      every other in 1..corner { not is_too_slight(habit, points, other) }
+    }
+
     if measure.of_corner(points, corner) >= limit { continue }
     jut = squared_gap(points[corner], points[corner - 1], points[corner + 1])
     if slightest is none or jut < least_jut { (slightest, least_jut) = (corner, jut) }

@@ -13,6 +13,36 @@ test "of the two corners on a short side, the one that juts out more is kept" {
   expect Habit.drops_corners(200).copy_of(roof) == stroke_of([200, 850, 500, 150, 800, 850])
 }
 
+// Both of these corners stand 150 from the shortcuts that would replace them.
+test "of two corners that jut out equally, the one that the pen reached first is dropped" {
+  house = stroke_of([200, 850, 800, 700, 800, 850, 500, 150])
+  backward = Stroke.through(house.points.reversed())
+  expect Habit.drops_corners(200).copy_of(house) == stroke_of([200, 850, 800, 850, 500, 150])
+  expect Habit.drops_corners(200).copy_of(backward) == stroke_of([500, 150, 800, 700, 200, 850])
+}
+
+// Each corner turns by 27°, and the one that's left then turns by 41°.
+test "a corner is spared if it measures up once its neighbor has gone" {
+  arch = stroke_of([100, 500, 300, 400, 500, 400, 900, 600])
+  expect Habit.straightens(30).copy_of(arch) == stroke_of([100, 500, 500, 400, 900, 600])
+}
+
+// The first slanting side is 199.002 long, and the second is 198.002.
+test "a side is rounded up before it's compared" {
+  (long_enough, too_short) =
+    (stroke_of([0, 0, 0, 500, 199, 501]), stroke_of([0, 0, 0, 500, 198, 501]))
+  expect Habit.drops_corners(200).copy_of(long_enough) == long_enough
+  expect Habit.drops_corners(200).copy_of(too_short) == stroke_of([0, 0, 198, 501])
+}
+
+// These bends are 59.54° and 59.46°.
+test "a bend is rounded to the nearest degree before it's compared" {
+  (sharp_enough, too_gentle) =
+    (stroke_of([0, 0, 100, 0, 394, 500]), stroke_of([0, 0, 100, 0, 395, 500]))
+  expect Habit.straightens(60).copy_of(sharp_enough) == sharp_enough
+  expect Habit.straightens(60).copy_of(too_gentle) == stroke_of([0, 0, 395, 500])
+}
+
 test "a side of exactly the stated length is long enough" {
   expect Habit.drops_corners(100).copy_of(notched) == notched
   expect Habit.drops_corners(101).copy_of(notched) != notched

@@ -58,6 +58,23 @@ pub spec fn tidied(points: [Point]) -> [Point] {
   tidied(points.without(idle))
 }
 
+// Whether `part` is `whole` with some points left out, or none, and the rest in the same order.
+pub spec fn keeps_order(part: [Point], whole: [Point]) -> Bool {
+  decreases whole.size
+
+  part == whole or any i in 0..whole.size { keeps_order(part, whole.without(i)) }
+}
+
+pub proof fn tidying_keeps_order(part: [Point], points: [Point]) {
+  require keeps_order(part, tidied(points))
+  decreases points.size
+  claim keeps_order(part, points)
+
+  if range_list(0, points.size).find_where(i => is_idle(points, i)) is some(idle) {
+    tidying_keeps_order(part, points.without(idle))
+  }
+}
+
 spec fn is_tidy(points: [Point]) -> Bool {
   (every i in 1..points.size { points[i - 1] != points[i] })
     and every i in 2..points.size { is_corner(points[i - 2], points[i - 1], points[i]) }
