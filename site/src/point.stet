@@ -15,6 +15,11 @@ pub fn at(x: Coordinate, y: Coordinate) -> Point { Point { x, y } }
 
 // The point of the sheet that's closest to a place, which may be off its edge.
 pub fn nearest_point(x: F64, y: F64) -> Point {
+  claim if -0.1 <= x <= 1000.1 { (F64(result.x) - x).abs() <= 0.501 }
+  claim if -0.1 <= y <= 1000.1 { (F64(result.y) - y).abs() <= 0.501 }
+  claim (if x <= 0.1 { result.x == 0 }) and (if x >= 999.9 { result.x == sheet_size })
+  claim (if y <= 0.1 { result.y == 0 }) and (if y >= 999.9 { result.y == sheet_size })
+
   at(x.round().to_int_clamped(0, sheet_size), y.round().to_int_clamped(0, sheet_size))
 }
 

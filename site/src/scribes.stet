@@ -1,6 +1,8 @@
 // How a sign wears down as one scribe after another copies it.
-import ./point { Point, at, bend, distance, nearest_point, sheet_size, square_size, squared_gap }
+import ./point { Point, at, bend, distance, sheet_size, square_size, squared_gap }
 import ./stroke { Stroke, keeps_order }
+import ./tilting { Turn, tilt }
+import ./turning { is_mirror_image, is_tilted, mirror_keeps_corners }
 import ./wear {
   goes_first, is_sturdy, is_too_slight, spares_the_sturdy, wear_keeps_order, wears_one_corner,
   worn_down,
@@ -35,12 +37,17 @@ pub fn Habit.copy_of(self, previous: Stroke) -> Stroke {
   // A sign that gives the scribe no cause is copied exactly.
   claim if is_wearing and is_sturdy(self, previous.points) { result == previous }
 
+  claim if self == :mirrors { is_mirror_image(previous.points, result.points) }
+  claim if self is :tilts(degrees) and Turn.by(degrees).is_in_range() {
+    is_tilted(previous.points, result.points, Turn.by(degrees))
+  }
+
   proof wear_keeps_order(self, previous.points)
   match self {
     :drops_corners(limit) => wear_away(previous, :shorter_side, limit)
     :straightens(limit) => wear_away(previous, :turn, limit)
-    :tilts(degrees) => tilt(previous, degrees)
-    :mirrors => Stroke.through(previous.points.map(point => at(sheet_size - point.x, point.y)))
+    :tilts(degrees) => tilt(previous, Turn.by(degrees))
+    :mirrors => flip(previous)
   }
 }
 
@@ -137,27 +144,12 @@ fn slightest_corner(points: [Point], measure: Measure, limit: Int) -> Int? {
   slightest
 }
 
-// The turned sign goes in the middle of the sheet, and is shrunk only if it wouldn't fit.
-fn tilt(previous: Stroke, degrees: Int) -> Stroke {
-  angle = F64(degrees).to_radians()
-  (sin, cos) = (angle.sin_full_range(), angle.cos_full_range())
-  xs = previous.points.map(point => F64(point.x) * cos - F64(point.y) * sin)
-  ys = previous.points.map(point => F64(point.x) * sin + F64(point.y) * cos)
-  (across, down) = (extent(xs), extent(ys))
-  scale = min(1.0, F64(sheet_size) / max(1.0, max(across.size, down.size)))
-  middle = F64(sheet_size) / 2.0
+fn flip(previous: Stroke) -> Stroke {
+  claim is_mirror_image(previous.points, result.points)
 
-  Stroke.through(List.filled_by(previous.points.size, i => {
-    nearest_point(middle + (xs[i] - across.middle) * scale, middle + (ys[i] - down.middle) * scale)
-  }))
-}
-
-data Extent { middle: F64, size: F64 }
-
-fn extent(values: [F64]) -> Extent {
-  var low = values[0], high = values[0]
-  for value in values { (low, high) = (min(low, value), max(high, value)) }
-  Extent { middle: (low + high) / 2.0, size: high - low }
+  flipped = previous.points.map(point => at(sheet_size - point.x, point.y))
+  proof mirror_keeps_corners(previous.points, flipped)
+  Stroke.through(flipped)
 }
 
 // The habit as the page states it.

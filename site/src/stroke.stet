@@ -75,7 +75,7 @@ pub proof fn tidying_keeps_order(part: [Point], points: [Point]) {
   }
 }
 
-spec fn is_tidy(points: [Point]) -> Bool {
+pub spec fn is_tidy(points: [Point]) -> Bool {
   (every i in 1..points.size { points[i - 1] != points[i] })
     and every i in 2..points.size { is_corner(points[i - 2], points[i - 1], points[i]) }
 }
