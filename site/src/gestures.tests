@@ -40,6 +40,9 @@ pub fn ink_left(tab: BrowserTab) -> Text { tab.texts(css(".ink-well span")).join
 pub const simple_signs =
   "ox.170.140.500.860.830.140_house.200.850.250.450.500.150.560.330.800.850_water.100.560.900.560"
 
+// The ox is shaped like a 7, which looks like the house's roof once it's tilted.
+pub const weak_ox = "ox.170.140.830.140.500.860_house.200.850.500.150.800.850_water.100.560.900.560"
+
 // Opens the page with an alphabet already saved.
 pub fn open_with(spelling: Str) -> BrowserTab {
   tab = open_blank_tab()

@@ -1,11 +1,8 @@
 // The percentages here come from a separate calculation in exact fractions.
 import test_tabs { css, wait }
-import ./gestures { draw, ink_in, open_with, send, simple_signs }
+import ./gestures { draw, ink_in, open_with, send, simple_signs, weak_ox }
 
 with test_tabs
-
-// The ox is shaped like a 7, which looks like the house's roof once it's tilted.
-const weak_ox = "ox.170.140.830.140.500.860_house.200.850.500.150.800.850_water.100.560.900.560"
 
 // The ox and the house are the same box, drawn in opposite directions.
 const twins =

@@ -1,5 +1,5 @@
-import test_tabs { BrowserTab, css, wait }
-import ./gestures { advice, open_with, send, simple_signs, visit_chapter }
+import test_tabs { BrowserTab, css, open_tab, wait }
+import ./gestures { advice, open_with, send, simple_signs, visit_chapter, weak_ox }
 import ./helpers { alphabet_of, sturdy_sign }
 import ./spelling { spell }
 import ./stroke { stroke_of }
@@ -31,6 +31,43 @@ test "a worse score doesn't replace the best" {
 
   expect tab.texts(css(".so-far")) == ["2 of 5 read correctly"]
   expect tab.texts(css(".stop small"))[0] == "Best 5 of 5" and tab.count(css(".seal.won")) == 1
+}
+
+test "a better score replaces the best, and one short of full marks wins nothing" {
+  tab = open_with(weak_ox)
+  send(tab)
+  expect tab.texts(css(".stop small"))[0] == "Best 4 of 5" and tab.count(css(".seal.won")) == 0
+  expect tab.count(css(".results button.primary")) == 0
+  tab.reload()
+  expect tab.texts(css(".scriptorium h2")) == ["Sinai, 1850 BC"]
+  tab.store(:local, "alphabet", "\"{simple_signs}\"")
+  send(tab)
+  expect tab.texts(css(".stop small"))[0] == "Best 5 of 5" and tab.count(css(".seal.won")) == 1
+}
+
+test "two tabs that are scored at the same time each keep their chapter's best" {
+  (first, second) = (open_sturdy(), open_tab("/"))
+  visit_chapter(second, "Byblos")
+  first.click("Send it to the reader")
+  send(second)
+  for tab in [first, second] {
+    expect tab.texts(css(".stop small"))[..3] == ["Best 5 of 5", "Best 6 of 6", "900 BC"]
+  }
+}
+
+test "a saved best that no game could give is ignored, and the next score replaces it" {
+  tab = open_with(simple_signs)
+  tab.store(
+    :local,
+    "best-scores",
+    "\{\"by_place\":\{\"Sinai\":{each(99, 6, -1, -4)},\"Byblos\":6}}",
+  )
+  tab.reload()
+  expect tab.texts(css(".stop small"))[..2] == ["1850 BC", "Best 6 of 6"]
+  expect tab.texts(css(".scriptorium h2")) == ["Sinai, 1850 BC"]
+  send(tab)
+  tab.reload()
+  expect tab.texts(css(".stop small"))[..2] == ["Best 5 of 5", "Best 6 of 6"]
 }
 
 test "leaving a chapter while its scribes are copying scores nothing in either" {
@@ -73,4 +110,7 @@ test "one alphabet can be played through to the end" {
     "Best 5 of 5", "Best 6 of 6", "Best 7 of 7", "Best 7 of 7", "Best 8 of 8", "Your own scribes",
   ]
   expect tab.texts(css(".finale b")) == ["This one alphabet survives all five chapters."]
+  tab.reload()
+  expect tab.texts(css(".scriptorium h2")) == ["Sinai, 1850 BC"]
+    and tab.count(css(".seal.won")) == 5
 }
