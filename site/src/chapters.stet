@@ -3,7 +3,7 @@ import ./alphabet { Alphabet }
 import ./message { Message }
 import ./scribes { Habit }
 import ./things { Thing }
-import ./trial { hand_down, score }
+import ./trial { hand_down, read_as, score }
 
 pub data Scribe { key name: Text, habit: Habit }
 
@@ -18,6 +18,13 @@ pub data Chapter {
 
 // The things whose signs the chapter needs.
 pub fn Chapter.things(self) -> List<Thing> {
+  claim every thing: Thing {
+    result.has(thing) == @message.phrases.any(it => it.thing == thing)
+  }
+
+  // A sign that was listed twice would tie with itself.
+  claim result.all_distinct(thing => thing)
+
   Thing.all.filter(thing => @message.signs().has(thing))
 }
 
@@ -26,6 +33,10 @@ pub fn Chapter.habits(self) -> List<Habit> { @scribes.map(it => it.habit) }
 pub fn Chapter.full_marks(self) -> Int { @message.phrases.size }
 
 pub fn Chapter.is_won_by(self, signs: Alphabet) -> Bool {
+  claim result
+    == (hand_down(signs, @things(), @habits()) is some(lineages)
+      and every phrase in @message.phrases { read_as(lineages, phrase.thing) == phrase.thing })
+
   lineages = hand_down(signs, @things(), @habits()) else return false
   score(lineages, @message.signs()) == @full_marks()
 }

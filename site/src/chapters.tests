@@ -23,5 +23,12 @@ test "where two corners jut out equally, the way that the pen went can change th
   expect score_in_sinai("500.150.800.850.800.700.200.850") == 5
 }
 
+test "no chapter is won while one of its signs is missing" {
+  chapter = each(chapters)
+  var signs = alphabet_of(thing => sturdy_sign(thing))
+  signs.erase(each(chapter.things()))
+  expect not chapter.is_won_by(signs)
+}
+
 expect chapters[0].things() == [:ox, :house, :water]
 expect chapters.map(chapter => chapter.things().size) == [3, 4, 5, 5, 6]

@@ -1,6 +1,6 @@
-import test_tabs { css }
+import test_tabs { BrowserTab, css, open_tab }
 import ./gestures {
-  advice, draw, ink_left, on_sheet, open_desk, point, slide, sweep, tap_out, touch,
+  advice, draw, ink_left, on_sheet, open_desk, point, slide, sweep, tap_out, touch, visit_chapter,
 }
 
 with test_tabs
@@ -20,6 +20,31 @@ test "a stroke through the dots becomes the sign, and uses up its length in ink"
     and tab.attribute(css(".corner"), "cy") == "560"
   expect (tab.attribute(css(".gauge div"), "style") else "").contains("42.5%")
   expect advice(tab) == "Your water has 1 corner. Draw again to replace it."
+}
+
+// A saved or shared sign is thrown away if it no longer fits these, so changing one has to be
+// meant.
+test "each sign's sheet shows its own dots and ink" {
+  tab = open_tab("/")
+  visit_chapter(tab, "Rome")
+  for (title, dots, ink) in [
+    ("Ox", "170,140 830,140 500,860", 28),
+    ("House", "200,850 500,150 800,850", 30),
+    ("Water", "100,560 500,560 900,560", 20),
+    ("Snake", "130,270 500,520 870,730", 22),
+    ("Eye", "100,500 500,290 900,500", 30),
+    ("Hand", "170,520 790,300 420,880", 38),
+  ] {
+    tab.click(css(".tile-title", text: title))
+    expect List.filled_by(tab.count(css(".dot")), i => dot_at(tab, i + 1)).join(" ") == dots
+    expect ink_left(tab) == "{ink}.0 of {ink} squares left"
+  }
+}
+
+fn dot_at(tab: BrowserTab, number: Int) -> Text {
+  dot = css(".dot:nth-of-type({number})")
+  expect tab.attribute(dot, "r") == "45"
+  "{tab.attribute(dot, "cx") else ""},{tab.attribute(dot, "cy") else ""}"
 }
 
 test "a stroke that misses dots is refused, and the earlier sign is kept" {

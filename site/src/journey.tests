@@ -1,5 +1,5 @@
 import test_tabs { css, open_tab, wait }
-import ./gestures { ink_in, open_with, send, simple_signs }
+import ./gestures { ink_in, open_with, send, simple_signs, visit_chapter }
 
 with test_tabs
 
@@ -27,6 +27,65 @@ test "each scribe states a habit, beside their copy of the sign on the sheet" {
   expect ink_in(tab, ".rack [aria-selected=true]") == "200,850 250,450 500,150 560,330 800,850"
   expect tab.texts(css(".tally")) == ["3 → 2 corners", "2 → 1 corner", "1 → 1 corner"]
   expect ink_in(tab, ".line-of-scribes li:nth-child(2)") == "200,850 500,150 800,850"
+}
+
+// Saved scores were earned against these, so changing one has to be meant.
+table stated_terms(place: Str) -> (List<Text>, Text) {
+  "Sinai"  => (
+    [
+      "Khebded: Drops any corner with a side under 2 squares",
+      "Shema: Straightens any bend gentler than 60°",
+      "Abi: Tilts the sign 30° to the right",
+    ],
+    "ox house water water house",
+  )
+  "Byblos" => (
+    [
+      "Ahiram: Straightens any bend gentler than 60°",
+      "Batnoam: Drops any corner with a side under 3 squares",
+      "Ittobaal: Tilts the sign 25° to the left",
+    ],
+    "snake house ox water snake ox",
+  )
+  "Tyre"   => (
+    [
+      "Hanno: Tilts the sign 25° to the right",
+      "Elissa: Drops any corner with a side under 2.5 squares",
+      "Mattan: Straightens any bend gentler than 90°",
+      "Hiram: Tilts the sign 45° to the left",
+    ],
+    "eye ox eye house snake water ox",
+  )
+  "Euboea" => (
+    [
+      "Nestor: Drops any corner with a side under 2 squares",
+      "Kadmos: Writes the other way, so flips the sign",
+      "Tataie: Straightens any bend gentler than 60°",
+      "Glaukos: Drops any corner with a side under 3 squares",
+    ],
+    "eye snake house water eye snake ox",
+  )
+  else     => (
+    [
+      "Larth: Drops any corner with a side under 1.5 squares",
+      "Tanaquil: Writes the other way, so flips the sign",
+      "Vel: Tilts the sign 25° to the right",
+      "Livia: Straightens any bend gentler than 80°",
+      "Marcus: Writes the other way, so flips the sign",
+      "Felix: Drops any corner with a side under 3 squares",
+    ],
+    "hand house water ox snake eye hand snake",
+  )
+}
+
+test "each chapter states its own scribes, their habits and its message" {
+  tab = open_tab("/")
+  for place in ["Sinai", "Byblos", "Tyre", "Euboea", "Rome"] {
+    visit_chapter(tab, place)
+    (names, habits) = (tab.texts(css(".line-of-scribes strong")), tab.texts(css(".habit")))
+    scribes = List.filled_by(names.size, i => "{names[i]}: {habits[i]}")
+    expect (scribes, tab.texts(css("blockquote b")).join(" ")) == stated_terms(place)
+  }
 }
 
 test "the chart shows what each scribe made of the copy before" {

@@ -34,5 +34,17 @@ fn sole_highest(likenesses: [Int]) -> Int? {
 
 // Whether no other original is more like the worn sign than this one. In a tie, several are.
 pub fn Reading.is_closest(self, original: Int) -> Bool {
+  require 0 <= original < @likenesses.size
+
+  // The page marks the chosen original alone, and an unreadable sign always has a rival to show.
+  claim if @choice is some(chosen) { result == (original == chosen) }
+  claim if @choice is none and result {
+    any rival in 0..@likenesses.size {
+      rival != original and @likenesses[rival] == @likenesses[original]
+    }
+  }
+
+  claim result == (@likenesses.max() == @likenesses[original])
+
   @likenesses.all(other => other <= @likenesses[original])
 }

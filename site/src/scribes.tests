@@ -110,3 +110,4 @@ test "no copy changes direction more often than the one before it" (
 expect Habit.drops_corners(150).description() == "Drops any corner with a side under 1.5 squares"
 expect Habit.drops_corners(200).description() == "Drops any corner with a side under 2 squares"
 expect Habit.tilts(-20).description() == "Tilts the sign 20° to the left"
+expect Habit.tilts(-20).summary() == "tilts 20°"
