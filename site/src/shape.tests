@@ -47,3 +47,65 @@ test "likeness is the same both ways, and is 100 just when the shapes are the sa
   expect 0 <= likeness(one, other) <= 100 and likeness(one, one) == 100
   expect (likeness(one, other) == 100) == (one == other)
 }
+
+// These blots are in opposite corners, 24 cells apart both ways. 100 * 12 / (12 + 1,152) is 1.03.
+expect likeness(
+  Shape { cells: [Cell { column: 0, row: 0 }] },
+  Shape { cells: [Cell { column: 24, row: 24 }] },
+) == 1
+
+// A slow, plain reader, which follows README.md and shares no code with shape.stet.
+fn plain_cells(points: [Point]) -> Set<(Int, Int)> {
+  (xs, ys) = (points.map(it => Int(it.x)).sorted(), points.map(it => Int(it.y)).sorted())
+  (left, right, top, bottom) = (xs[0], xs[xs.size - 1], ys[0], ys[ys.size - 1])
+  span = F64(max(1, max(right - left, bottom - top)))
+  stops = points.map(
+    it => (
+      nearest(12.0 + F64((2 * it.x - left - right) * 12) / span),
+      nearest(12.0 + F64((2 * it.y - top - bottom) * 12) / span),
+    )
+  )
+
+  var cells = Set.of(stops)
+  for i in 1..stops.size {
+    ((x, y), (next_x, next_y)) = (stops[i - 1], stops[i])
+    steps = max((next_x - x).abs(), (next_y - y).abs())
+    for step in 1..steps {
+      cells.add(
+        (
+          nearest(F64(x * (steps - step) + next_x * step) / F64(steps)),
+          nearest(F64(y * (steps - step) + next_y * step) / F64(steps)),
+        )
+      )
+    }
+  }
+
+  cells
+}
+
+fn nearest(value: F64) -> Int {
+  (value + 0.5).floor().to_int() else panic("it isn't a number")
+}
+
+fn mean_squared_gap(from: Set<(Int, Int)>, to: Set<(Int, Int)>) -> F64 {
+  var total = 0
+  for (x, y) in from {
+    var gaps = List<Int>()
+    for (other_x, other_y) in to { gaps.push((other_x - x).pow(2) + (other_y - y).pow(2)) }
+    total += gaps.min() else panic("a shape has no cells")
+  }
+
+  F64(total) / F64(from.size)
+}
+
+test "likeness agrees with a slow, plain reader" (
+  a: (Point, List<Point>),
+  b: (Point, List<Point>),
+) {
+  (one, other) =
+    (Stroke.through([a.0] + a.1.first_items(6)), Stroke.through([b.0] + b.1.first_items(6)))
+  (these, those) = (plain_cells(one.points), plain_cells(other.points))
+  expect Set.of(Shape.of(one).cells.map(it => (Int(it.column), Int(it.row)))) == these
+  gap = (mean_squared_gap(these, those) + mean_squared_gap(those, these)) / 2.0
+  expect F64(likeness(Shape.of(one), Shape.of(other))) == (1200.0 / (12.0 + gap) + 1e-9).floor()
+}
