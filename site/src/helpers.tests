@@ -1,6 +1,7 @@
 // Alphabets that several files' tests use.
 import ./alphabet { Alphabet }
-import ./stroke { Stroke, stroke_of }
+import ./point { at }
+import ./stroke { Stroke, length, stroke_of }
 import ./things { Thing }
 
 // One alphabet that survives every chapter. A search found it, and it's a spoiler.
@@ -11,6 +12,13 @@ pub table sturdy_sign(thing: Thing) -> Stroke {
   :snake => stroke_of([300, 200, 130, 270, 870, 730, 500, 520, 600, 400, 300, 800])
   :eye   => stroke_of([500, 290, 900, 500, 500, 900, 100, 500])
   :hand  => stroke_of([790, 300, 700, 600, 420, 880, 170, 520])
+}
+
+// No hand could draw this, but a link could hold it. All its spare ink goes on the tiniest corners.
+pub fn busiest_sign(thing: Thing) -> Stroke {
+  dots = thing.dots()
+  spare = thing.ink - length(dots)
+  Stroke.through(List.filled_by(spare / 2 * 2, i => at(dots[0].x + i % 2, dots[0].y)) + dots)
 }
 
 pub fn alphabet_of(sign_for: fn(Thing) -> Stroke) -> Alphabet {

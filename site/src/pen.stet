@@ -19,6 +19,10 @@ pub fn Draft.ink_left(self) -> Int { @thing.ink - length(@points) }
 pub fn Draft.line_to(edit self, target: Point) {
   claim if distance(old @tip(), target) <= old @ink_left() { @tip() == target }
 
+  // What's already been drawn stays as it is.
+  claim @thing == old @thing
+  claim @points == old @points or @points == old @points + [@tip()]
+
   end = farthest_toward(@tip(), target, @ink_left())
   if end != @tip() { @points.push(end) }
 }

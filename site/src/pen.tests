@@ -14,6 +14,27 @@ test "the pen stops partway along the line on which the ink runs out" {
   expect draft.tip() == at(200, 60) and draft.points.size == 4
 }
 
+// The page says that the pen is dry once it has 1 left, or less.
+test "a pen that can't reach its target goes straight toward it, until it's dry" (
+  from: Point,
+  target: Point,
+  ink: u8,
+) {
+  if distance(from, target) <= ink { return }
+  end = farthest_toward(from, target, ink)
+  expect Int(ink) - 1 <= distance(from, end) <= ink
+  expect squared_gap(end, from, target) <= 1
+}
+
+test "a wobble of 12 is steadied, and one of 13 is a corner" {
+  expect draft_of(:water, [at(100, 560), at(300, 572), at(900, 560)])
+    .steadied()
+    .corners()
+    .is_empty()
+  expect draft_of(:water, [at(100, 560), at(300, 573), at(900, 560)]).steadied().corners()
+    == [at(300, 573)]
+}
+
 test "a shaky line is steadied, and keeps its real corner" {
   shaky = [
     at(100, 560), at(300, 568), at(500, 553), at(700, 565), at(900, 560), at(905, 400),
@@ -25,6 +46,12 @@ test "a shaky line is steadied, and keeps its real corner" {
 test "a swerve that only just reaches a dot isn't steadied away" {
   grazing = [at(100, 560), at(110, 610), at(500, 603), at(890, 610), at(900, 560)]
   expect draft_of(:water, grazing).steadied().points.has(at(500, 603))
+}
+
+test "a line that needs a slight swerve to reach a dot still loses its slighter tremors" {
+  grazing = [at(100, 560), at(110, 610), at(300, 608), at(500, 603), at(890, 610), at(900, 560)]
+  expect draft_of(:water, grazing).steadied()
+    == stroke_of([100, 560, 110, 610, 500, 603, 890, 610, 900, 560])
 }
 
 test "a draft that reached every dot always makes a sign" (thing: Thing, wanders: List<(u8, u8)>) {

@@ -1,5 +1,7 @@
 import test_tabs { css, open_tab }
-import ./gestures { on_sheet, open_with, simple_signs }
+import ./gestures { advice, ink_in, on_sheet, open_with, send, simple_signs, visit_chapter }
+import ./helpers { alphabet_of, busiest_sign }
+import ./spelling { spell }
 
 with test_tabs
 
@@ -13,6 +15,7 @@ test "a friend who opens the link gets the same signs" {
 
   friend = open_tab("/?signs={simple_signs}", browser: "friend")
   expect friend.texts(css(".specimen li")) == ["Ox", "House", "Water"]
+  expect ink_in(friend, ".specimen li:nth-child(3)") == "100,560 900,560"
   friend.click("Use these signs")
   friend.reload()
   expect on_sheet(friend) == "170,140 500,860 830,140" and friend.count(css(".specimen")) == 0
@@ -44,4 +47,14 @@ test "undoing a link doesn't turn to a sign that the chapter lacks" {
   tab.click("Use these signs")
   tab.click("Undo")
   expect on_sheet(tab) == "170,140 500,860 830,140"
+}
+
+test "a link with the most corners that its ink allows can be played" {
+  set_time_limit(2m)
+  tab = open_tab("/?signs={spell(alphabet_of(thing => busiest_sign(thing)))}")
+  tab.click("Use these signs")
+  visit_chapter(tab, "Rome")
+  send(tab)
+  expect tab.texts(css("[id^=copy-hand] small"))[..2] == ["2,455 corners", "1 corner"]
+  expect tab.count(css(".word")) == 8
 }

@@ -1,4 +1,5 @@
-import ./helpers { alphabet_of }
+import ./helpers { alphabet_of, busiest_sign }
+import ./pen { Draft }
 
 expect spell(Alphabet()) == ""
 expect spell(read_alphabet("water.100.560.900.560")) == "water.100.560.900.560"
@@ -7,6 +8,31 @@ test "an alphabet reads back as it was written" (erased: List<Thing>) {
   var letters = alphabet_of(thing => thing.picture())
   for thing in erased { letters.erase(thing) }
   expect read_alphabet(spell(letters)) == letters
+}
+
+// Every sign is saved and read back before it's shown, so one that didn't read back would vanish.
+test "any sign that can be drawn reads back" (thing: Thing, flourish: List<Point>) {
+  var draft = Draft(thing, thing.dots()[0])
+  for point in thing.dots() + flourish { draft.line_to(point) }
+  var letters = Alphabet()
+  expect letters.set(thing, Stroke.through(draft.points))
+  expect read_alphabet(spell(letters)) == letters
+}
+
+test "signs with thousands of corners read back" {
+  letters = alphabet_of(thing => busiest_sign(thing))
+  expect read_alphabet(spell(letters)) == letters
+}
+
+test "a sign may touch every edge of the sheet" {
+  text = each("water.0.560.1000.560", "hand.170.0.170.520.790.300.420.880.420.1000")
+  expect spell(read_alphabet(text)) == text
+}
+
+test "of two signs for one thing, the later is kept unless it breaks a rule" {
+  (first, second) = ("water.100.560.900.560", "water.900.560.100.560")
+  expect spell(read_alphabet("{first}_{second}")) == second
+  expect spell(read_alphabet("{first}_water.100.560")) == first
 }
 
 test "a sign that's garbled or breaks a rule is left out, and the others are kept" {
