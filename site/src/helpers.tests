@@ -1,6 +1,7 @@
 // Alphabets that several files' tests use.
 import ./alphabet { Alphabet }
-import ./point { at }
+import ./pen { Draft }
+import ./point { Point, at }
 import ./stroke { Stroke, length, stroke_of }
 import ./things { Thing }
 
@@ -12,6 +13,13 @@ pub table sturdy_sign(thing: Thing) -> Stroke {
   :snake => stroke_of([300, 200, 130, 270, 870, 730, 500, 520, 600, 400, 300, 800])
   :eye   => stroke_of([500, 290, 900, 500, 500, 900, 100, 500])
   :hand  => stroke_of([790, 300, 700, 600, 420, 880, 170, 520])
+}
+
+// A sign that joins its dots in order, and then goes on for as long as its ink lasts.
+pub fn sign_with_flourish(thing: Thing, flourish: [Point]) -> Stroke {
+  var draft = Draft(thing, thing.dots()[0])
+  for point in thing.dots() + flourish { draft.line_to(point) }
+  Stroke.through(draft.points)
 }
 
 // No hand could draw this, but a link could hold it. All its spare ink goes on the tiniest corners.

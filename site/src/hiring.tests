@@ -1,5 +1,5 @@
 import test_tabs { BrowserTab, css }
-import ./gestures { ink_in, open_with, send, simple_signs, visit_chapter }
+import ./gestures { ghost_in, ink_in, open_with, send, simple_signs, visit_chapter }
 
 with test_tabs
 
@@ -51,4 +51,42 @@ test "a scribe can be moved along the line, which changes the copies" {
   for key in ["space", "down", "down", "space"] { tab.press(key) }
   expect tab.texts(css(".terms strong")) == ["Baruch", "Cassia", "Ani", "Dudu"]
   expect ink_in(tab, ".hires li:nth-child(2)") == "150,200 850,500 150,800"
+}
+
+test "each hired scribe's copy is shown over the one that they were given" {
+  tab = open_workshop()
+  tab.click("House")
+  expect ghost_in(tab, ".hires li:nth-child(2)") == "200,850 250,450 500,150 800,850"
+  expect ink_in(tab, ".hires li:nth-child(2)") == "200,850 500,150 800,850"
+}
+
+test "each trade starts with its own habit, and its dial changes only that scribe's limit" {
+  tab = open_workshop()
+  for label in ["Corner dropper", "Straightener", "Tilter", "Flipper"] { tab.click(label) }
+  expect tab.texts(css(".habit"))[4..] == [
+    "Drops any corner with a side under 1.5 squares",
+    "Straightens any bend gentler than 45°",
+    "Tilts the sign 15° to the right",
+    "Writes the other way, so flips the sign",
+  ]
+
+  for (name, range, value) in [
+    ("Ezra", "50 600 10", "600"), ("Fabia", "10 150 5", "10"), ("Gaius", "-90 90 5", "-5"),
+  ] {
+    dial = "{name}'s habit"
+    expect ["min", "max", "step"].map(it => tab.attribute(dial, it) else "").join(" ") == range
+    tab.type(dial, value)
+    expect tab.value(dial) == value
+  }
+
+  expect tab.count(css(".hire input")) == 7
+  expect tab.texts(css(".habit"))[..7] == [
+    "Drops any corner with a side under 2 squares",
+    "Straightens any bend gentler than 60°",
+    "Tilts the sign 90° to the right",
+    "Tilts the sign 90° to the right",
+    "Drops any corner with a side under 6 squares",
+    "Straightens any bend gentler than 10°",
+    "Tilts the sign 5° to the left",
+  ]
 }

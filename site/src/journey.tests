@@ -1,5 +1,5 @@
 import test_tabs { css, open_tab, wait }
-import ./gestures { ink_in, open_with, send, simple_signs, visit_chapter }
+import ./gestures { ghost_in, ink_in, open_with, send, simple_signs, visit_chapter }
 
 with test_tabs
 
@@ -27,6 +27,7 @@ test "each scribe states a habit, beside their copy of the sign on the sheet" {
   expect ink_in(tab, ".rack [aria-selected=true]") == "200,850 250,450 500,150 560,330 800,850"
   expect tab.texts(css(".tally")) == ["3 → 2 corners", "2 → 1 corner", "1 → 1 corner"]
   expect ink_in(tab, ".line-of-scribes li:nth-child(2)") == "200,850 500,150 800,850"
+  expect ghost_in(tab, ".line-of-scribes li:nth-child(2)") == "200,850 250,450 500,150 800,850"
 }
 
 // Saved scores were earned against these, so changing one has to be meant.

@@ -1,12 +1,25 @@
 // The percentages here come from a separate calculation in exact fractions.
-import test_tabs { css, wait }
-import ./gestures { draw, ink_in, open_with, send, simple_signs, weak_ox }
+import random
+import test_tabs { BrowserTab, css, wait }
+import ./chapters { chapters }
+import ./gestures { draw, ink_in, open_with, send, simple_signs, visit_chapter, weak_ox }
+import ./helpers { alphabet_of, sign_with_flourish }
+import ./point { at }
+import ./spelling { spell }
+import ./things { Thing }
 
 with test_tabs
 
 // The ox and the house are the same box, drawn in opposite directions.
 const twins =
   "ox.170.140.830.140.830.860.170.860_house.170.860.830.860.830.140.170.140_water.100.560.900.560"
+
+// The marks on the rack's signs, in order.
+fn marks(tab: BrowserTab) -> List<Text> {
+  List.filled_by(tab.count(css(".mark")), i => {
+    tab.attribute(css(".rack [role=tab]:nth-child({i + 1}) .mark"), "aria-label") else ""
+  })
+}
 
 test "a sign scores each time that it's in the message" {
   tab = open_with(simple_signs)
@@ -20,6 +33,9 @@ test "the message is written in the last scribe's copies, and a misreading is ex
   tab = open_with(weak_ox)
   send(tab)
   expect tab.texts(css(".word b")) == ["house", "house", "water", "water", "house"]
+  expect tab.texts(css(".words")).map(it => Text(it.trim()))
+    == ["Lead the", "from the", "to the", ", then carry", "to the", "."]
+  expect marks(tab) == ["misread", "correct", "correct"]
   expect tab.texts(css(".word small")) == ["meant ox"] and tab.count(css(".hint")) == 1
   expect tab.texts(css(".score")) == ["4 of 5 signs read correctly"]
   expect ink_in(tab, ".word.misread") == "251,106 823,436 177,894"
@@ -35,6 +51,12 @@ test "the message is written in the last scribe's copies, and a misreading is ex
   tab.click("Worn water")
   expect tab.texts(css(".evidence li")) == ["Ox 16%", "House 29%", "Water 44%"]
   expect tab.texts(css(".closest")) == ["Water 44%"]
+
+  // Water is 800 wide and has no height. Once it's tilted, it's 692 wide and 400 high.
+  expect tab.attribute(css(".closest .original polyline"), "transform")
+    == "translate(50 50) scale({100.0 / 800.0}) translate(-500 -560)"
+  expect tab.attribute(css(".closest .worn polyline"), "transform")
+    == "translate(50 50) scale({100.0 / 692.0}) translate(-500 -500)"
 }
 
 test "a tie is reported as unreadable, and scores nothing" {
@@ -72,4 +94,46 @@ test "the results follow a sign that's redrawn or erased" {
   expect tab.texts(css(".score")) == ["5 of 5 signs read correctly"]
   tab.click("Erase")
   expect tab.count(css(".score")) == 0 and tab.is_disabled("Send it to the reader")
+}
+
+// This reads everything from the screen, as a player who checked the score would.
+test "in every chapter, the score follows from the percentages on show" {
+  set_time_limit(2m)
+  chapter = each(chapters)
+  var rng = random.new(each(1, 2, 3))
+  places = List.filled_by(2 * Thing.all.size, _ => at(rng.below(1001), rng.below(1001)))
+  tab = open_with(
+    spell(alphabet_of(thing => sign_with_flourish(thing, places[2 * Int(thing)..][..2])))
+  )
+  visit_chapter(tab, chapter.place)
+  send(tab)
+  var readings = List<Text>(), correct = 0
+  for i, meant in tab.texts(css("blockquote b")) {
+    tab.click("Worn {meant}")
+    reading = closest_on_show(tab) else "unreadable"
+    if reading == meant { correct += 1 }
+    readings.push(reading)
+
+    last_copy = ink_in(tab, "#copy-{meant}-{chapter.scribes.size}")
+    expect ink_in(tab, ".letter > :nth-child({2 * i + 2})") == last_copy
+    expect tab.attribute(css(".evidence li:first-child .worn polyline"), "points") == last_copy
+  }
+
+  expect tab.texts(css(".word b")) == readings
+  expect tab.texts(css(".score b")) == ["{correct} of {readings.size}"]
+  expect tab.texts(css(".stop small")).has("Best {correct} of {readings.size}")
+}
+
+// The name beside the highest percentage, or none if two share it.
+fn closest_on_show(tab: BrowserTab) -> Text? {
+  var figures = tab.texts(css(".evidence li")).map(line => {
+    [title, figure] = line.words().list() else panic("“{line}” isn't a name and a figure")
+    (
+      figure.replace("%", "").to_int() else panic("“{figure}” isn't a percentage"),
+      title.lower_ascii(),
+    )
+  })
+
+  figures.sort_by(((percent, _)) => -percent)
+  if figures[0].0 == figures[1].0 { none } else { figures[0].1 }
 }

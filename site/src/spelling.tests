@@ -1,5 +1,4 @@
-import ./helpers { alphabet_of, busiest_sign }
-import ./pen { Draft }
+import ./helpers { alphabet_of, busiest_sign, sign_with_flourish }
 
 expect spell(Alphabet()) == ""
 expect spell(read_alphabet("water.100.560.900.560")) == "water.100.560.900.560"
@@ -12,10 +11,8 @@ test "an alphabet reads back as it was written" (erased: List<Thing>) {
 
 // Every sign is saved and read back before it's shown, so one that didn't read back would vanish.
 test "any sign that can be drawn reads back" (thing: Thing, flourish: List<Point>) {
-  var draft = Draft(thing, thing.dots()[0])
-  for point in thing.dots() + flourish { draft.line_to(point) }
   var letters = Alphabet()
-  expect letters.set(thing, Stroke.through(draft.points))
+  expect letters.set(thing, sign_with_flourish(thing, flourish))
   expect read_alphabet(spell(letters)) == letters
 }
 
