@@ -1,6 +1,7 @@
 import test_tabs { BrowserTab, css, open_tab }
 import ./gestures {
-  advice, draw, ink_left, on_sheet, open_desk, point, slide, sweep, tap_out, touch, visit_chapter,
+  advice, draw, ink_in, ink_left, on_sheet, open_desk, point, send, slide, sweep, tap_out, touch,
+  visit_chapter,
 }
 
 with test_tabs
@@ -143,5 +144,65 @@ test "a ruled line that has reached its dots is kept when the player moves on" {
   tap_out(tab, [170, 140, 500, 860, 830, 140])
   tab.click("House")
   tab.click("Ox")
+  expect on_sheet(tab) == "170,140 500,860 830,140"
+}
+
+test "a ruled line that has reached its dots is what gets sent" {
+  tab = open_desk()
+  for title in ["Ox", "House", "Water"] {
+    tab.click(css(".tile-title", text: title))
+    tab.click("Use the old picture")
+  }
+
+  tap_out(tab, [100, 560, 900, 560])
+  send(tab)
+  expect ink_in(tab, "#copy-water-0") == "100,560 900,560"
+}
+
+test "neither the ink that's left nor the next line promises too much" {
+  tab = open_desk()
+  tab.click("Water")
+  tap_out(tab, [100, 560, 900, 560, 900, 100, 306, 100])
+
+  // That took 800, 460 and 594, which leaves 146.
+  expect ink_left(tab) == "1.4 of 20 squares left"
+  point(tab, 306, 900)
+  expect tab.attribute(css(".next-line"), "points") == "306,100 306,246"
+}
+
+test "the guide is the old picture, until there's a sign to replace" {
+  tab = open_desk()
+  tab.click("Water")
+  expect (tab.attribute(css(".guide"), "points") else "").starts_with("100,560 200,420 300,560")
+  draw(tab, [100, 560, 900, 560])
+  expect tab.attribute(css(".guide"), "points") == "100,560 900,560"
+}
+
+test "each arrow aims its own way, and stops at the edge of the sheet" {
+  tab = open_tab("/")
+  tab.focus(css("#sheet"))
+  for (key, place) in [
+    ("left", "120 140"), ("down", "120 190"), ("shift+right", "130 190"), ("up", "130 140"),
+    ("left", "80 140"), ("left", "30 140"), ("left", "0 140"),
+  ] {
+    tab.press(key)
+    expect (tab.attribute(css(".aim"), "d") else "").starts_with("M {place} m")
+  }
+}
+
+test "the right button doesn't put the pen down" {
+  tab = open_desk()
+  point(tab, 170, 140)
+  tab.right_click(css("#sheet"))
+  expect on_sheet(tab) == ""
+  tap_out(tab, [170, 140])
+  expect on_sheet(tab) == "170,140 170,140"
+}
+
+test "a press that the browser interrupts doesn't block the next stroke" {
+  tab = open_desk()
+  touch(tab, 900, 900, 1)
+  tab.cancel_touch()
+  draw(tab, [170, 140, 500, 860, 830, 140])
   expect on_sheet(tab) == "170,140 500,860 830,140"
 }

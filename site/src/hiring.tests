@@ -90,3 +90,14 @@ test "each trade starts with its own habit, and its dial changes only that scrib
     "Tilts the sign 5° to the left",
   ]
 }
+
+test "a sign that wears away to a blot is still shown, and read" {
+  tab = open_with("{simple_signs}_water.500.560.100.560.900.560.500.560")
+  visit_chapter(tab, "Workshop")
+  tab.type("Ani's habit", "600")
+  send(tab)
+  expect ink_in(tab, "#copy-water-1") == "500,560 500,560"
+  expect ink_in(tab, "#copy-water-4") == "500,500 500,500"
+  tab.click("Worn water")
+  expect tab.texts(css(".evidence li"))[2] == "Water 31%"
+}

@@ -1,5 +1,5 @@
 import test_tabs { open_tab }
-import ./gestures { advice, draw, on_sheet, open_desk, tap_out }
+import ./gestures { advice, draw, on_sheet, open_desk, open_with, tap_out }
 
 with test_tabs
 
@@ -23,6 +23,10 @@ test "Undo and Redo turn to the sign that they change" {
   expect advice(tab) == ox_advice
   tab.press("ctrl+shift+z")
   expect on_sheet(tab) == "" and tab.is_disabled("Redo")
+  tab.click("Undo")
+  tab.click("Undo")
+  tab.click("Redo")
+  expect advice(tab) == ox_advice
 }
 
 test "using the picture twice is one step to undo" {
@@ -58,4 +62,11 @@ test "a sign can be made even if the browser can't save it" {
   tab.set_storage_full(true)
   tab.click("Use the old picture")
   expect advice(tab) == ox_advice
+}
+
+test "a saved sign that breaks a rule is left out, and the others are kept" {
+  tab = open_with("ox.170.140.830.140_water.100.560.900.560")
+  expect on_sheet(tab) == "" and advice(tab).starts_with("Draw a sign for “ox”")
+  tab.click("Water")
+  expect on_sheet(tab) == "100,560 900,560"
 }
