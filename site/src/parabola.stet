@@ -36,11 +36,6 @@ pub spec fn Parabola.is_lowest_at(self, low: Int) -> Bool {
   (low - 1) * @steepness < @start * @steepness - @lean * @lean <= low * @steepness
 }
 
-pub proof fn dips_by_cases(curve: Parabola, low: Int, limit: Int) {
-  require curve.is_lowest_at(low)
-  claim curve.dips_to(limit) == (low <= limit)
-}
-
 pub proof fn lowest_is_reached(curve: Parabola, limit: Int) {
   spec share = curve.lowest()
   claim if curve.dips_to(limit) {
@@ -56,13 +51,12 @@ pub proof fn nowhere_lower(curve: Parabola, share: Share, limit: Int) {
   (start, lean, steepness) = (curve.start, curve.lean, curve.steepness)
   (part, whole, height) = (share.part, share.whole, curve.height_at(share))
   if lean >= 0 {
+    // The curve only rises from its start.
     prove height >= start * (whole * whole)
   } else if -lean >= steepness {
-    end = start + 2 * lean + steepness
+    // It's still falling at its end.
     slope = -2 * lean * whole - steepness * (whole + part)
-    prove height - end * (whole * whole) == (whole - part) * slope
     prove slope >= 0
-    prove height >= end * (whole * whole)
   } else {
     // This completes the square.
     (floor, offset) = (start * steepness - lean * lean, steepness * part + lean * whole)

@@ -1,5 +1,5 @@
 // Places on a square sheet. They're whole numbers, so that "straight on" and "a tie" are exact.
-import ./parabola { Parabola, Share, dips_by_cases, lowest_is_reached, nowhere_lower }
+import ./parabola { Parabola, Share, lowest_is_reached, nowhere_lower }
 
 pub const sheet_size = 1000
 
@@ -54,12 +54,7 @@ fn headway(a: Point, b: Point, c: Point) -> Int {
 pub fn is_corner(a: Point, b: Point, c: Point) -> Bool {
   claim result == not lies_between(a, b, c)
 
-  // On one straight line, the pen can't carry on across the sheet while it heads back down it.
-  spec across = (b.x - a.x) * (c.x - b.x)
-  spec down = (b.y - a.y) * (c.y - b.y)
   proof signs_agree(b.x - a.x, b.y - a.y, c.x - b.x, c.y - b.y)
-  prove (across >= 0) == (min(a.x, c.x) <= b.x <= max(a.x, c.x))
-  prove (down >= 0) == (min(a.y, c.y) <= b.y <= max(a.y, c.y))
   swerve(a, b, c) != 0 or headway(a, b, c) < 0
 }
 
@@ -70,12 +65,11 @@ spec fn lies_between(a: Point, b: Point, c: Point) -> Bool {
     and min(a.y, c.y) <= b.y <= max(a.y, c.y)
 }
 
+// On one straight line, the pen can't carry on across the sheet while it heads back down it.
 proof fn signs_agree(x: Int, y: Int, next_x: Int, next_y: Int) {
   claim if x * next_y == y * next_x {
     (x * next_x + y * next_y >= 0) == (x * next_x >= 0 and y * next_y >= 0)
   }
-
-  prove if x * next_y == y * next_x { (x * next_x) * (y * next_y) == (x * next_y) * (x * next_y) }
 }
 
 // The turn at b in whole degrees, from 0 for straight on to 180 for straight back.
@@ -126,7 +120,6 @@ pub proof fn gap_is_to_the_closest_place(point: Point, from: Point, to: Point, s
 
   curve = gap_curve(point, from, to)
   prove every share: Share { scaled_gap(point, from, to, share) == curve.height_at(share) }
-  dips_by_cases(curve, squared_gap(point, from, to), squared_reach)
   prove every share: Share {
     if is_within(point, from, to, share, squared_reach) { is_near }
   } by {
@@ -134,17 +127,6 @@ pub proof fn gap_is_to_the_closest_place(point: Point, from: Point, to: Point, s
   }
 
   lowest_is_reached(curve, squared_reach)
-  prove if is_near { is_within(point, from, to, curve.lowest(), squared_reach) }
-}
-
-pub proof fn gap_is_at_most_to_the_start(point: Point, from: Point, to: Point) {
-  claim squared_gap(point, from, to) <= squared_distance(point, from)
-
-  dips_by_cases(
-    gap_curve(point, from, to),
-    squared_gap(point, from, to),
-    squared_distance(point, from),
-  )
 }
 
 // Along the line, the squared gap follows a parabola, and `squared_gap` finds its lowest point.

@@ -142,6 +142,8 @@ pub proof fn ignores_size_and_position(
   claim Shape.of(large) == Shape.of(small)
 
   (inner, outer) = (small.bounds(), large.bounds())
+
+  // The box around the stroke grows and moves with it, on all four sides.
   prove outer.left == inner.left * factor + across
   prove outer.top == inner.top * factor + down
   prove outer.left + outer.width == (inner.left + inner.width) * factor + across
@@ -165,7 +167,6 @@ proof fn same_cell(point: Point, inner: Bounds, moved: Point, outer: Bounds, fac
 
   span = max(inner.width, inner.height)
   if span > 0 {
-    prove max(1, max(outer.width, outer.height)) == span * factor
     same_line(point.x - inner.left, inner.width, span, factor)
     same_line(point.y - inner.top, inner.height, span, factor)
   }
@@ -193,8 +194,6 @@ pub proof fn ignores_direction(forward: Stroke, backward: Stroke) {
   require backward.points == forward.points.reversed()
   claim Shape.of(backward) == Shape.of(forward)
 
-  prove every point in forward.points { backward.points.has(point) }
-  prove every point in backward.points { forward.points.has(point) }
   prove identical(backward.bounds(), forward.bounds())
 
   (there, back) = (stops_of(forward), stops_of(backward))
@@ -225,14 +224,10 @@ proof fn inked_on_the_way_back(there: [Cell], back: [Cell], cell: Cell) {
   prove every i in 1..size {
     identical(side(there[i - 1], there[i]), side(back[size - i - 1], back[size - i]))
   }
-
-  if size > 1 { prove side(back[size - 2], back[size - 1]).has(there[0]) }
 }
 
 proof fn same_cells(a: Shape, b: Shape) {
   require (every cell in a.cells { b.cells.has(cell) })
     and every cell in b.cells { a.cells.has(cell) }
   claim a == b
-
-  same_members_sorted(a.cells, b.cells, (one, other) => one < other)
 }

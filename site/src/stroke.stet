@@ -1,7 +1,5 @@
 // One unbroken line of ink.
-import ./point {
-  Point, distance, gap_is_at_most_to_the_start, is_corner, squared_distance, squared_gap,
-}
+import ./point { Point, distance, is_corner, squared_distance, squared_gap }
 
 // A stroke holds its two ends and its corners, and nothing else. If it could hold a point in the
 // middle of a straight line, rounding that point in a tilted copy would make a new corner of it.
@@ -25,6 +23,7 @@ pub fn Stroke.through(points: [Point]) -> Stroke {
     invariant is_tidy(kept) and tidied(kept + points[at..]) == tidied(points)
 
     while kept.size >= 2 and not is_corner(kept[kept.size - 2], kept[kept.size - 1], point) {
+      // Dropping a point that the pen went straight through leaves the same line.
       invariant is_tidy(kept) and tidied(kept + points[at..]) == tidied(points)
 
       proof skips_straight_on(kept, points[at..])
@@ -35,7 +34,6 @@ pub fn Stroke.through(points: [Point]) -> Stroke {
     if kept.last() != point { kept.push(point) }
   }
 
-  proof tidy_stays(kept)
   proof if is_tidy(points) { tidy_stays(points) }
   Stroke { points: kept }
 }
@@ -83,8 +81,6 @@ pub spec fn is_tidy(points: [Point]) -> Bool {
 proof fn tidy_stays(points: [Point]) {
   require is_tidy(points)
   claim tidied(points) == points
-
-  prove every i in 0..points.size { not is_idle(points, i) }
 }
 
 proof fn skips_first_idle(points: [Point], idle: Int) {
@@ -92,7 +88,6 @@ proof fn skips_first_idle(points: [Point], idle: Int) {
   claim tidied(points) == tidied(points.without(idle))
 
   prove range_list(0, points.size)[idle] == idle
-  prove range_list(0, points.size).find_where(i => is_idle(points, i)) == idle
 }
 
 proof fn skips_straight_on(kept: [Point], rest: [Point]) {
@@ -101,7 +96,6 @@ proof fn skips_straight_on(kept: [Point], rest: [Point]) {
   claim tidied(kept + rest) == tidied(kept[..kept.size - 1] + rest)
 
   skips_first_idle(kept + rest, kept.size - 1)
-  prove (kept + rest).without(kept.size - 1) == kept[..kept.size - 1] + rest
 }
 
 proof fn skips_a_pause(kept: [Point], rest: [Point]) {
@@ -111,12 +105,7 @@ proof fn skips_a_pause(kept: [Point], rest: [Point]) {
   spec next = if kept.last() == rest[0] { kept } else { kept + [rest[0]] }
   claim is_tidy(next) and tidied(kept + rest) == tidied(next + rest[1..])
 
-  if kept.last() == rest[0] {
-    skips_first_idle(kept + rest, kept.size)
-    prove (kept + rest).without(kept.size) == kept + rest[1..]
-  } else {
-    prove next + rest[1..] == kept + rest
-  }
+  if kept.last() == rest[0] { skips_first_idle(kept + rest, kept.size) }
 }
 
 pub fn Stroke.corners(self) -> [Point] {
@@ -145,7 +134,6 @@ pub fn passes(points: [Point], target: Point, reach: u8) -> Bool {
     result == any i in 1..points.size { squared_gap(target, points[i - 1], points[i]) <= limit }
   }
 
-  proof if points.size > 1 { gap_is_at_most_to_the_start(target, points[0], points[1]) }
   points.size.any_below(i => {
     squared_gap(target, points[max(i - 1, 0)], points[i]) <= Int(reach) * reach
   })

@@ -13,10 +13,6 @@ pub spec fn is_mirror_image(from: [Point], to: [Point]) -> Bool {
 pub proof fn mirror_keeps_corners(from: [Point], to: [Point]) {
   require is_tidy(from) and is_mirror_image(from, to)
   claim is_tidy(to)
-
-  prove every i in 2..to.size { is_corner(to[i - 2], to[i - 1], to[i]) } by {
-    prove is_corner(from[i - 2], from[i - 1], from[i])
-  }
 }
 
 // The place in a turned sign that goes in the middle of the sheet, and how much the sign shrinks.

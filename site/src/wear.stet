@@ -54,15 +54,11 @@ pub proof fn wears_one_corner(habit: Habit, points: [Point], corner: Int) {
   claim worn_down(habit, points) == worn_down(habit, tidied(points.without(corner)))
 
   prove range_list(0, points.size)[corner] == corner
-  prove every i in 0..corner { not goes_first(habit, points, i) }
-  prove range_list(0, points.size).find_where(i => goes_first(habit, points, i)) == corner
 }
 
 pub proof fn spares_the_sturdy(habit: Habit, points: [Point]) {
   require is_sturdy(habit, points)
   claim worn_down(habit, points) == points
-
-  prove every i in 0..points.size { not goes_first(habit, points, i) }
 }
 
 pub proof fn wear_keeps_order(habit: Habit, points: [Point]) {
