@@ -12,8 +12,17 @@ pub type Draft { pub readonly thing: Thing, pub readonly points: List<Point> }
 
 pub fn Draft.new(thing: Thing, start: Point) -> Draft { Draft { thing, points: [start] } }
 
-pub fn Draft.tip(self) -> Point { @points[@points.size - 1] }
-pub fn Draft.ink_left(self) -> Int { @thing.ink - length(@points) }
+pub fn Draft.tip(self) -> Point {
+  claim @points.last() == result
+
+  @points[@points.size - 1]
+}
+
+pub fn Draft.ink_left(self) -> Int {
+  claim result >= 0 and length(@points) + result == @thing.ink
+
+  @thing.ink - length(@points)
+}
 
 // Draws a straight line toward the target, for as far as the ink lasts.
 pub fn Draft.line_to(edit self, target: Point) {

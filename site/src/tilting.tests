@@ -13,10 +13,11 @@ test "every tilt that the page offers has the right sine and cosine" {
   }
 }
 
+// Its corner tells shrinking from cutting off, which would leave the ends in the same places.
 test "a tilted line that's too long is shrunk, whether it ends up upright or flat" {
-  diagonal = stroke_of([0, 0, 1000, 1000])
-  expect tilt(diagonal, Turn.by(45)) == stroke_of([500, 0, 500, 1000])
-  expect tilt(diagonal, Turn.by(-45)) == stroke_of([0, 500, 1000, 500])
+  diagonal = stroke_of([0, 0, 300, 100, 1000, 1000])
+  expect tilt(diagonal, Turn.by(45)) == stroke_of([450, 0, 550, 200, 450, 1000])
+  expect tilt(diagonal, Turn.by(-45)) == stroke_of([0, 550, 200, 450, 1000, 550])
 }
 
 test "a tilted sign goes in the middle of the sheet" (
