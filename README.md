@@ -20,14 +20,34 @@ It's written in Stet, whose pages are experimental, and it has only been tried i
     stet prove
     stet release        # writes the site to site/dist
 
+## An open question
+
+**Should the way that the pen went ever change a score?** The reader ignores it, but a scribe goes by it
+when two corners jut out equally. With `ox.170.140.500.860.830.140` and `water.100.560.900.560`, Sinai
+scores 3 of 5 for `house.200.850.800.700.800.850.500.150`, and 5 of 5 for the same house drawn from its
+other end. The brief allows that, and another way to break the tie would change scores that people
+have saved or shared, so it stays. The page doesn't tell the player.
+
 ## Where the brief was silent
 
 - **A corner is any change of direction,** so a curve is a run of gentle corners. A scribe who turns
   a circle into a diamond leaves fewer corners, though sharper ones.
-- **"By shape alone"** ignores a sign's size, its position and the way that the pen went. It doesn't
-  ignore a tilt or a flip. Signs are compared on a grid of 25 by 25 cells.
+- **A side is rounded up** to a whole unit before it's compared with a scribe's limit. A square is 100
+  units, so a side of 199.1 isn't under 2 squares.
+- **A bend is rounded to the nearest degree** before it's compared, so 59.5° isn't gentler than 60°.
+- **Corners go one at a time.** Of those under the limit, the first to go is the one that juts out
+  least from the line between its neighbors, going by the square of that gap, rounded up. If several
+  jut out equally, it's the one that the pen reached first. The rest are then judged afresh, and a
+  point that's no longer a corner goes too. A stroke's ends never go.
+- **A tilted sign** goes in the middle of the sheet, and is shrunk if it wouldn't fit. Its points are
+  rounded to whole units, which can cost it a very slight corner.
+- **"By shape alone"** means that the reader ignores a sign's size, its position and the way that the
+  pen went, but not a tilt or a flip. Signs are centered and enlarged to fill a grid of 25 by 25 cells.
+  The likeness is 1,200 / (12 + g) percent, rounded down, where g is the mean squared gap from one
+  sign's cells to the other's nearest, averaged over both ways.
 - **A tie** is two originals with the same whole percentage for first place. The page shows those figures.
 - **A sign scores each time** that it's in the message.
+- **A saved best score** that's below zero or above full marks is ignored, and the next score replaces it.
 - Some scribes flip a sign, as happened when writing changed direction.
 - A stroke is steadied when the pen lifts, and it's the steadied line that has to pass the dots.
 
@@ -35,16 +55,22 @@ It's written in Stet, whose pages are experimental, and it has only been tried i
 
 | Proved | Only tested |
 |-|-|
-| Each copy is made from the previous copy and one scribe's habit, and nothing else. | That a tilt or a flip goes the stated way. |
-| No copy has more corners than any before it. | What counts as a change of direction, against a separate count. |
-| Dropping and straightening keep both ends, use only points that were there, and leave no corner under the limit. A sign with no such corner is unchanged. | How sides and angles are measured, which habit uses which measure, and which corner goes first. |
-| The reader compares the last copy with every original, and chooses one just when its likeness is higher than all the rest. Two originals that look the same are never chosen. | The likeness itself, and that size, position and direction don't affect it. |
-| The score is the number of signs in the message that were read as what was meant. | That the page shows that score, and keeps the best. |
-| A stroke is accepted just when it passes every dot and is within its ink, even if it comes from a link or from storage. The pen can't overdraw its ink. | How length and nearness to a dot are measured, and that steadying never loses a dot. |
+| Each copy is made from the previous copy and one scribe's habit, and nothing else. | Which scribes each chapter has, and that the page states their habits. |
+| No copy has more corners than any before it. A stroke's corners are just the places where it changes direction. | |
+| Dropping and straightening take out a corner only while it's under the limit, in the order given above, until none is. They keep both ends, and the points that stay keep their places and their order. A sign with no such corner is unchanged. A side's length and a corner's jut are exact, but for rounding up. | How a bend is measured in degrees. |
+| A flip is an exact mirror image. A tilt turns, shrinks and moves every point alike, to the nearest whole unit, and shrinks only a sign that then spans the sheet. That's given a sine and a cosine from -1 to 1. | That the sine and cosine are those of the stated angle, at each whole degree that the page offers. That the tilted sign is centered. |
+| The reader compares the last copy with every original, and chooses one just when its likeness is higher than all the rest. Two originals that look the same are never chosen. | |
+| Moving a sign, enlarging it by a whole factor or drawing it from its other end doesn't change what the reader sees. A likeness is the same both ways, is from 0 to 100, and is 100 just when both signs ink the same cells. | Which cells a sign inks, and the figures below 100, against a slow, plain reader. |
+| The score is the number of signs in the message that were read as what was meant. A chapter asks for just the signs in its message. | How a message is made from its text, and that the page scores the chapter that it shows. |
+| A best score is never below zero or above full marks. A new score raises it or leaves it, and leaves the other chapters' alone. | That the page records each score, and the browser keeps it. |
+| An alphabet takes a stroke just when it passes every dot and is within its ink, and never holds one that doesn't, even from a link or from storage. Its length is the sum of its sides, and it passes a dot if any place on it is close enough. | That a sign which is saved or shared reads back the same. Where each sign's dots are, and how much ink it has. |
+| The pen can't overdraw its ink, and reaches any place that it has the ink for. | Where it stops when it runs dry, how it steadies a line, and that steadying never loses a dot. |
 
-The proofs are about calls that return, and don't rule out a panic. Everything on the screen is only
-tested: page tests draw with a mouse, fingers and keys, and read back the chart, the message and the
-figures. A test also checks that every chapter can be won, and that the old pictures win none.
+The proofs are about calls that return, and most don't rule out a panic. That a score is in range when
+it's recorded is checked at run time. Everything on the screen is only tested: page tests draw with a
+mouse, fingers and keys, and read back the chart, the message, the overlays and the figures. One works
+out each chapter's score from the percentages on show. Tests also check that every chapter can be won,
+and that the old pictures win none.
 
 ## The code
 
@@ -52,7 +78,8 @@ It's all in site/src.
 
 | Part | Files |
 |-|-|
-| Rules, with no vars or views | point, stroke, pen, things, alphabet, scribes, shape, reader, trial, message, chapters, workshop, spelling |
+| Rules, with no vars or views | point, stroke, pen, things, alphabet, scribes, tilting, shape, reader, trial, message, chapters, bests, workshop, spelling |
+| Definitions and lemmas for the claims, which never run | wear, turning, parabola |
 | State | portfolio (the alphabet), desk (the gestures), journey (the chapter), progress |
 | Views | app, masthead, ancestry, timeline, studio, board, glyph, scriptorium, hiring, results, chart, letter, comparison, sharing |
 
