@@ -15,6 +15,13 @@ test "a sign that's halfway between two originals is unreadable" {
   expect reading.choice is none and reading.is_closest(0) and reading.is_closest(1)
 }
 
+test "a sign that's the same on both sides is no closer to an original than to its mirror image" {
+  worn = Shape.of(stroke_of([170, 140, 500, 860, 830, 140]))
+  original = Shape.of(stroke_of([170, 140, 830, 140, 800, 850, 200, 850, 250, 350]))
+  mirrored = Shape.of(stroke_of([830, 140, 170, 140, 200, 850, 800, 850, 750, 350]))
+  expect read_sign(worn, [original, mirrored]).choice is none
+}
+
 test "a tie for second place doesn't matter" {
   reading = read_sign(vee, [flat, flat, vee])
   expect reading.choice == 2 and not reading.is_closest(0)

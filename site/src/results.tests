@@ -69,6 +69,15 @@ test "a tie is reported as unreadable, and scores nothing" {
     == ["The worn ox is equally like your ox and your house. That's a tie, so it's unreadable."]
 }
 
+// The house is the ox again, but its pen goes halfway back along the last side.
+test "two signs with the same ink are a tie, though one pen went over a line twice" {
+  ink = "170.140.830.140.200.850.800.850.1000.590"
+  tab = open_with("ox.{ink}_house.{ink}.900.720_water.100.560.900.560")
+  send(tab)
+  expect tab.texts(css(".word b")) == ["unreadable", "unreadable", "water", "water", "unreadable"]
+  expect tab.texts(css(".score")) == ["2 of 5 signs read correctly"]
+}
+
 test "the reader waits for the last scribe, unless they're hurried" {
   tab = open_with(simple_signs)
   tab.click("Send it to the reader")
