@@ -18,6 +18,48 @@ test "going over a line twice doesn't change its shape" {
   expect compare([0, 0, 900, 300, 0, 0], [0, 0, 900, 300]) == 100
 }
 
+// Even numbers put the middle of every side on a whole number.
+fn doubled(places: [(u8, u8)]) -> List<Point> { places.map(((x, y)) => at(2 * Int(x), 2 * Int(y))) }
+fn halfway(a: Point, b: Point) -> Point { at((a.x + b.x) / 2, (a.y + b.y) / 2) }
+
+test "every route that leaves the same ink has the same shape" (
+  first: (u8, u8),
+  rest: List<(u8, u8)>,
+  side: u8,
+) {
+  ring = doubled([first] + rest + [first])
+  next = 1 + side % (ring.size - 1)
+  middle = halfway(ring[next - 1], ring[next])
+  shape = Shape.of(Stroke.through(ring))
+
+  // One pen goes halfway back along a side, and the other begins and ends in the middle of it.
+  expect Shape.of(Stroke.through(ring[..=next] + [middle] + ring[next..])) == shape
+  expect Shape.of(Stroke.through([middle] + ring[next..] + ring[..next] + [middle])) == shape
+}
+
+// Between them, these two make every flip and quarter turn.
+type Reflection = left_to_right | in_the_diagonal
+
+fn Reflection.of_points(self, points: [Point]) -> List<Point> {
+  points.map(it => if self == :left_to_right {
+    at(sheet_size - it.x, it.y)
+  } else {
+    at(it.y, it.x)
+  })
+}
+
+test "the reader favors no side of the sheet" (
+  a: (Point, List<Point>),
+  b: (Point, List<Point>),
+  reflection: Reflection,
+) {
+  (one, other) = ([a.0] + a.1.first_items(6), [b.0] + b.1.first_items(6))
+  expect likeness(Shape.of(Stroke.through(one)), Shape.of(Stroke.through(other))) == likeness(
+    Shape.of(Stroke.through(reflection.of_points(one))),
+    Shape.of(Stroke.through(reflection.of_points(other))),
+  )
+}
+
 // These figures come from a separate calculation in exact fractions.
 test "a slight tilt is more like the original than a sign that's upside down" {
   vee = [100, 100, 500, 900, 900, 100]
