@@ -41,8 +41,9 @@ have saved or shared, so it stays. The page doesn't tell the player.
   point that's no longer a corner goes too. A stroke's ends never go.
 - **A tilted sign** goes in the middle of the sheet, and is shrunk if it wouldn't fit. Its points are
   rounded to whole units, which can cost it a very slight corner.
-- **"By shape alone"** means that the reader ignores a sign's size, its position and the way that the
-  pen went, but not a tilt or a flip. Signs are centered and enlarged to fill a grid of 25 by 25 cells.
+- **"By shape alone"** means that the reader ignores a sign's size, its position and the route that the
+  pen took, but not a tilt or a flip. Signs are centered and enlarged to fill a grid of 25 by 25 cells.
+  A cell is inked if the line comes within half a cell of its center, going across and then down.
   The likeness is 1,200 / (12 + g) percent, rounded down, where g is the mean squared gap from one
   sign's cells to the other's nearest, averaged over both ways.
 - **A tie** is two originals with the same whole percentage for first place. The page shows those figures.
@@ -59,8 +60,8 @@ have saved or shared, so it stays. The page doesn't tell the player.
 | No copy has more corners than any before it. A stroke's corners are just the places where it changes direction. | |
 | Dropping and straightening take out a corner only while it's under the limit, in the order given above, until none is. They keep both ends, and the points that stay keep their places and their order. A sign with no such corner is unchanged. A side's length and a corner's jut are exact, but for rounding up. | How a bend is measured in degrees. |
 | A flip is an exact mirror image. A tilt turns, shrinks and moves every point alike, to the nearest whole unit, and shrinks only a sign that then spans the sheet. That's given a sine and a cosine from -1 to 1. | That the sine and cosine are those of the stated angle, at each whole degree that the page offers. That the tilted sign is centered. |
-| The reader compares the last copy with every original, and chooses one just when its likeness is higher than all the rest. Two originals that look the same are never chosen. | |
-| Moving a sign, enlarging it by a whole factor or drawing it from its other end doesn't change what the reader sees. A likeness is the same both ways, is from 0 to 100, and is 100 just when both signs ink the same cells. | Which cells a sign inks, and the figures below 100, against a slow, plain reader. |
+| The reader compares the last copy with every original, and chooses one just when its likeness is higher than all the rest. Neither of two originals that ink the same cells is ever chosen. | |
+| A sign inks just the cells that its line comes within half a cell of. Two signs that leave the same ink look the same to the reader, wherever each began or went back over itself. So do two that differ by a move or a whole-number enlargement. A likeness is the same both ways, is from 0 to 100, and is 100 just when both signs ink the same cells. | That the sign is centered and fills the grid, and the figures below 100, against a slow, plain reader. That reflecting two signs together leaves their likeness alone. |
 | The score is the number of signs in the message that were read as what was meant. A chapter asks for just the signs in its message. | How a message is made from its text, and that the page scores the chapter that it shows. |
 | A best score is never below zero or above full marks. A new score raises it or leaves it, and leaves the other chapters' alone. | That the page records each score, and the browser keeps it. |
 | An alphabet takes a stroke just when it passes every dot and is within its ink, and never holds one that doesn't, even from a link or from storage. Its length is the sum of its sides, and it passes a dot if any place on it is close enough. | That a sign which is saved or shared reads back the same. Where each sign's dots are, and how much ink it has. |
@@ -78,8 +79,8 @@ It's all in site/src.
 
 | Part | Files |
 |-|-|
-| Rules, with no vars or views | point, stroke, pen, things, alphabet, scribes, tilting, shape, reader, trial, message, chapters, bests, workshop, spelling |
-| Definitions and lemmas for the claims, which never run | wear, turning, parabola |
+| Rules, with no vars or views | point, stroke, pen, things, alphabet, scribes, tilting, offset, shape, reader, trial, message, chapters, bests, workshop, spelling |
+| Definitions and lemmas for the claims, which never run | wear, turning, covering, parabola |
 | State | portfolio (the alphabet), desk (the gestures), journey (the chapter), progress |
 | Views | app, masthead, ancestry, timeline, studio, board, glyph, scriptorium, hiring, results, chart, letter, comparison, sharing |
 

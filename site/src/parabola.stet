@@ -6,6 +6,9 @@ pub spec data Share { part: Int, whole: Int }
 
 pub spec fn Share.is_on_the_line(self) -> Bool { 0 <= @part <= @whole and @whole > 0 }
 
+// One coordinate of that place, times `whole`.
+pub spec fn Share.between(self, from: Int, to: Int) -> Int { from * @whole + (to - from) * @part }
+
 // The curve start + 2 lean t + steepness t², for t from 0 to 1.
 pub spec data Parabola { start: Int, lean: Int, steepness: Int }
 

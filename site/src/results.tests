@@ -39,7 +39,7 @@ test "the message is written in the last scribe's copies, and a misreading is ex
   expect tab.texts(css(".word small")) == ["meant ox"] and tab.count(css(".hint")) == 1
   expect tab.texts(css(".score")) == ["4 of 5 signs read correctly"]
   expect ink_in(tab, ".word.misread") == "251,106 823,436 177,894"
-  expect tab.texts(css(".evidence li")) == ["Ox 40%", "House 43%", "Water 22%"]
+  expect tab.texts(css(".evidence li")) == ["Ox 41%", "House 42%", "Water 21%"]
   expect tab.texts(css(".reason")) == ["The worn ox is most like your house, so it's misread."]
   expect tab.attribute(css(".closest .original polyline"), "points") == "200,850 500,150 800,850"
   expect tab.attribute(css(".closest .worn polyline"), "points") == "251,106 823,436 177,894"
@@ -49,8 +49,8 @@ test "the message is written in the last scribe's copies, and a misreading is ex
     == "translate(50 50) scale({100.0 / 700.0}) translate(-500 -500)"
 
   tab.click("Worn water")
-  expect tab.texts(css(".evidence li")) == ["Ox 16%", "House 29%", "Water 44%"]
-  expect tab.texts(css(".closest")) == ["Water 44%"]
+  expect tab.texts(css(".evidence li")) == ["Ox 16%", "House 29%", "Water 45%"]
+  expect tab.texts(css(".closest")) == ["Water 45%"]
 
   // Water is 800 wide and has no height. Once it's tilted, it's 692 wide and 400 high.
   expect tab.attribute(css(".closest .original polyline"), "transform")

@@ -1,6 +1,9 @@
 // What the reader sees of a sign, which is the cells of a coarse grid that have ink in them.
-// Nothing is left of where the sign stood, how large it was, or which way the pen went.
-import ./point { Point, sheet_size }
+// Nothing is left of where the sign stood, how large it was, or the route that the pen took.
+import ./covering { is_covered, is_same_place, stays_in_the_box }
+import ./offset { Offset, at_any_scale, comes_within, is_within }
+import ./parabola { Share }
+import ./point { Coordinate, Point, sheet_size }
 import ./stroke { Bounds, Stroke }
 
 const last_cell = 24
@@ -19,78 +22,54 @@ pub type Shape { cells: List<Cell> }
     every i in 0..j { @cells[i] < @cells[j] }
   }
 
-pub fn Shape.of(stroke: Stroke) -> Shape { traced(stops_of(stroke)) }
-
-fn stops_of(stroke: Stroke) -> List<Cell> {
-  claim result == stroke.points.map(point => cell_under(point, stroke.bounds()))
-
-  bounds = stroke.bounds()
-  stroke.points.map(point => cell_under(point, bounds))
-}
-
-fn traced(stops: [Cell]) -> Shape {
-  require stops.size >= 1
-  claim every cell: Cell { result.cells.has(cell) == is_inked(stops, stops.size, cell) }
-
-  var cells: List<Cell> = [stops[0]]
-  for i in 1..stops.size {
-    invariant every cell: Cell { cells.has(cell) == is_inked(stops, i, cell) }
-
-    cells.append(side(stops[i - 1], stops[i]))
+// A cell has ink just if some of the line is within half a cell of its center. No corner is rounded
+// first, so it makes no difference how the pen got there, and no side of the sheet is favored.
+pub fn Shape.of(stroke: Stroke) -> Shape {
+  claim every cell: Cell {
+    result.cells.has(cell) == is_inked(stroke.points, stroke.bounds(), cell)
   }
 
-  cells.sort()
-  cells.dedup()
+  bounds = stroke.bounds()
+  cells = all_cells().filter(cell => is_inked(stroke.points, bounds, cell))
+  proof inks_a_cell(stroke)
   Shape { cells }
 }
 
-// A side is always traced from the same end, so the pen's direction can't affect the rounding.
-fn side(from: Cell, to: Cell) -> List<Cell> {
-  claim never panics
-  claim result.has(from) and result.has(to)
-
-  cells_between(min(from, to), max(from, to))
-}
-
-// Whether the pen has inked a cell once it has made this many of its stops.
-spec fn is_inked(stops: [Cell], count: Int, cell: Cell) -> Bool {
-  require 1 <= count <= stops.size
-
-  cell == stops[0] or any i in 1..count { side(stops[i - 1], stops[i]).has(cell) }
-}
-
-// The sign is centered on the grid and enlarged to fill it, without being stretched.
-fn cell_under(point: Point, bounds: Bounds) -> Cell {
-  span = max(1, max(bounds.width, bounds.height))
-  Cell {
-    column: line_under(point.x - bounds.left, bounds.width, span),
-    row: line_under(point.y - bounds.top, bounds.height, span),
+fn all_cells() -> List<Cell> {
+  claim every cell: Cell { result.has(cell) }
+  claim every j in 0..result.size {
+    every i in 0..j { result[i] < result[j] }
   }
+
+  lines = last_cell + 1
+  cells = List.filled_by(lines * lines, i => Cell { column: i / lines, row: i % lines })
+  prove every cell: Cell { cells[cell.column * lines + cell.row] == cell }
+  cells
 }
 
-fn line_under(offset: Int, size: Int, span: Int) -> GridLine {
-  require 0 <= offset <= size <= span and 1 <= span <= sheet_size
+fn is_inked(points: [Point], bounds: Bounds, cell: Cell) -> Bool {
   claim never panics
 
-  rounded((2 * offset + span - size) * last_cell, 2 * span)
+  points.size.any_below(i => cell.is_crossed_by(points[max(i - 1, 0)], points[i], bounds))
 }
 
-fn cells_between(from: Cell, to: Cell) -> List<Cell> {
+fn Cell.is_crossed_by(self, from: Point, to: Point, bounds: Bounds) -> Bool {
+  comes_within(@offset_of(from, bounds), @offset_of(to, bounds), span_of(bounds))
+}
+
+fn span_of(bounds: Bounds) -> Coordinate { max(1, max(bounds.width, bounds.height)) }
+
+// The sign is centered on the grid and enlarged to fill it, without being stretched. To keep to
+// whole numbers, half a cell is as many units as the sign's span.
+fn Cell.offset_of(self, point: Point, bounds: Bounds) -> Offset {
   claim never panics
-  claim result.first() == from and result.last() == to
 
-  (across, down) = (to.column - from.column, to.row - from.row)
-  steps = max(1, max(across.abs(), down.abs()))
-  proof divides_exactly(across, steps)
-  proof divides_exactly(down, steps)
-  List.filled_by(steps + 1, step => Cell {
-    column: from.column + rounded(across * step, steps),
-    row: from.row + rounded(down * step, steps),
-  })
-}
-
-fn rounded(numerator: Int, denominator: Int) -> Int {
-  (2 * numerator + denominator).floor_div(2 * denominator)
+  Offset {
+    x: (2 * (point.x - bounds.left) - bounds.width) * last_cell
+      - (2 * @column - last_cell) * span_of(bounds),
+    y: (2 * (point.y - bounds.top) - bounds.height) * last_cell
+      - (2 * @row - last_cell) * span_of(bounds),
+  }
 }
 
 // How alike two shapes are, as a whole percentage. It's 100 only if they have the same cells.
@@ -148,46 +127,84 @@ pub proof fn ignores_size_and_position(
   prove outer.top == inner.top * factor + down
   prove outer.left + outer.width == (inner.left + inner.width) * factor + across
   prove outer.top + outer.height == (inner.top + inner.height) * factor + down
-  prove every i, point in small.points {
-    cell_under(large.points[i], outer) == cell_under(point, inner)
+  prove every cell: Cell {
+    every i, point in small.points {
+      cell.is_crossed_by(large.points[max(i - 1, 0)], large.points[i], outer)
+        == cell.is_crossed_by(small.points[max(i - 1, 0)], point, inner)
+    }
   } by {
-    same_cell(point, inner, large.points[i], outer, factor)
+    before = max(i - 1, 0)
+    same_offset(cell, point, inner, large.points[i], outer, factor)
+    same_offset(cell, small.points[before], inner, large.points[before], outer, factor)
+    if max(inner.width, inner.height) > 0 {
+      at_any_scale(
+        cell.offset_of(small.points[before], inner),
+        cell.offset_of(point, inner),
+        span_of(inner),
+        cell.offset_of(large.points[before], outer),
+        cell.offset_of(large.points[i], outer),
+        span_of(outer),
+        factor,
+      )
+    }
   }
 
-  prove identical(stops_of(large), stops_of(small))
+  same_cells(Shape.of(large), Shape.of(small))
 }
 
-proof fn same_cell(point: Point, inner: Bounds, moved: Point, outer: Bounds, factor: Int) {
-  require factor >= 1 and outer.width <= sheet_size and outer.height <= sheet_size
+proof fn same_offset(
+  cell: Cell,
+  point: Point,
+  inner: Bounds,
+  moved: Point,
+  outer: Bounds,
+  factor: Int,
+) {
+  require factor >= 1
   require 0 <= point.x - inner.left <= inner.width and 0 <= point.y - inner.top <= inner.height
   require outer.width == inner.width * factor and outer.height == inner.height * factor
   require moved.x - outer.left == (point.x - inner.left) * factor
   require moved.y - outer.top == (point.y - inner.top) * factor
-  claim cell_under(moved, outer) == cell_under(point, inner)
 
-  span = max(inner.width, inner.height)
-  if span > 0 {
-    same_line(point.x - inner.left, inner.width, span, factor)
-    same_line(point.y - inner.top, inner.height, span, factor)
+  // A blot is the one sign that doesn't grow.
+  spec growth = if max(inner.width, inner.height) > 0 { factor } else { 1 }
+  claim span_of(outer) == span_of(inner) * growth
+  claim cell.offset_of(moved, outer).x == cell.offset_of(point, inner).x * growth
+  claim cell.offset_of(moved, outer).y == cell.offset_of(point, inner).y * growth
+}
+
+// One of the points at the edge of the sign's box lies on a line through the cells' centers.
+proof fn inks_a_cell(stroke: Stroke) {
+  claim any cell: Cell { is_inked(stroke.points, stroke.bounds(), cell) }
+
+  bounds = stroke.bounds()
+  prove every i, point in stroke.points {
+    if (point.x == bounds.left and bounds.width >= bounds.height)
+        or (point.y == bounds.top and bounds.height >= bounds.width) {
+      any cell: Cell { is_inked(stroke.points, bounds, cell) }
+    }
+  } by {
+    span = span_of(bounds)
+    cell = Cell {
+      column: nearest_line(point.x - bounds.left, bounds.width, span),
+      row: nearest_line(point.y - bounds.top, bounds.height, span),
+    }
+
+    if (point.x == bounds.left and bounds.width >= bounds.height)
+        or (point.y == bounds.top and bounds.height >= bounds.width) {
+      prove cell.is_crossed_by(stroke.points[max(i - 1, 0)], point, bounds)
+      prove is_inked(stroke.points, bounds, cell)
+    }
   }
 }
 
-proof fn same_line(offset: Int, size: Int, span: Int, factor: Int) {
-  require 0 <= offset <= size <= span and span >= 1 and factor >= 1 and span * factor <= sheet_size
-  claim line_under(offset * factor, size * factor, span * factor) == line_under(offset, size, span)
+spec fn nearest_line(offset: Int, size: Int, span: Int) -> GridLine {
+  require 0 <= offset <= size <= span and 1 <= span <= sheet_size
+  claim ((2 * offset - size) * last_cell - (2 * result - last_cell) * span).abs() <= span
+  claim (if size == 0 { 2 * result == last_cell })
+    and (if offset == 0 and size == span { result == 0 })
 
-  cancels((2 * offset + span - size) * last_cell, 2 * span, factor)
-}
-
-proof fn cancels(numerator: Int, denominator: Int, factor: Int) {
-  require denominator > 0 and factor > 0
-  claim (2 * numerator * factor + denominator * factor).floor_div(2 * denominator * factor)
-    == (2 * numerator + denominator).floor_div(2 * denominator)
-}
-
-proof fn divides_exactly(quotient: Int, denominator: Int) {
-  require denominator > 0
-  claim (2 * (quotient * denominator) + denominator).floor_div(2 * denominator) == quotient
+  ((2 * offset + span - size) * last_cell + span) / (2 * span)
 }
 
 pub proof fn ignores_direction(forward: Stroke, backward: Stroke) {
@@ -196,34 +213,122 @@ pub proof fn ignores_direction(forward: Stroke, backward: Stroke) {
 
   prove identical(backward.bounds(), forward.bounds())
 
-  (there, back) = (stops_of(forward), stops_of(backward))
-  prove back == there.reversed()
   prove every cell: Cell {
-    if is_inked(there, there.size, cell) { is_inked(back, back.size, cell) }
+    is_inked(forward.points, forward.bounds(), cell)
+      == is_inked(backward.points, forward.bounds(), cell)
   } by {
-    inked_on_the_way_back(there, back, cell)
+    inked_on_the_way_back(forward.points, backward.points, forward.bounds(), cell)
+    inked_on_the_way_back(backward.points, forward.points, forward.bounds(), cell)
   }
 
-  prove every cell: Cell {
-    if is_inked(back, back.size, cell) { is_inked(there, there.size, cell) }
-  } by {
-    inked_on_the_way_back(back, there, cell)
-  }
-
-  same_cells(traced(back), traced(there))
+  same_cells(Shape.of(backward), Shape.of(forward))
 }
 
-proof fn inked_on_the_way_back(there: [Cell], back: [Cell], cell: Cell) {
+proof fn inked_on_the_way_back(there: [Point], back: [Point], bounds: Bounds, cell: Cell) {
   spec size = there.size
 
   require size >= 1 and back.size == size and every i in 0..size { back[i] == there[size - 1 - i] }
-  require is_inked(there, size, cell)
 
-  claim is_inked(back, size, cell)
+  claim if is_inked(there, bounds, cell) { is_inked(back, bounds, cell) }
+}
 
-  prove every i in 1..size {
-    identical(side(there[i - 1], there[i]), side(back[size - i - 1], back[size - i]))
+// Two strokes that leave the same ink look the same, wherever each began or went back over itself.
+pub proof fn ignores_the_route(one: Stroke, other: Stroke) {
+  require is_covered(one.points, other.points) and is_covered(other.points, one.points)
+  claim Shape.of(one) == Shape.of(other)
+
+  stays_in_the_box(one.points, other.points, other.bounds())
+  stays_in_the_box(other.points, one.points, one.bounds())
+  prove identical(one.bounds(), other.bounds())
+  prove every cell: Cell {
+    is_inked(one.points, one.bounds(), cell) == is_inked(other.points, one.bounds(), cell)
+  } by {
+    // Each stroke inks every cell that the other does.
+    inked_by_its_cover(one.points, other.points, one.bounds(), cell)
+    inked_by_its_cover(other.points, one.points, one.bounds(), cell)
   }
+
+  same_cells(Shape.of(one), Shape.of(other))
+}
+
+proof fn inked_by_its_cover(part: [Point], cover: [Point], bounds: Bounds, cell: Cell) {
+  require is_covered(part, cover)
+  claim if is_inked(part, bounds, cell) { is_inked(cover, bounds, cell) }
+
+  prove every i in 0..part.size {
+    every share: Share {
+      if is_within(
+        cell.offset_of(part[max(i - 1, 0)], bounds),
+        cell.offset_of(part[i], bounds),
+        share,
+        span_of(bounds),
+      ) {
+        is_inked(cover, bounds, cell)
+      }
+    }
+  } by {
+    (from, to) = (part[max(i - 1, 0)], part[i])
+    if is_within(cell.offset_of(from, bounds), cell.offset_of(to, bounds), share, span_of(bounds)) {
+      prove every j in 0..cover.size {
+        every its_share: Share {
+          if is_same_place(from, to, share, cover[max(j - 1, 0)], cover[j], its_share) {
+            cell.is_crossed_by(cover[max(j - 1, 0)], cover[j], bounds)
+          }
+        }
+      } by {
+        if is_same_place(from, to, share, cover[max(j - 1, 0)], cover[j], its_share) {
+          crosses_there_too(
+            from,
+            to,
+            share,
+            cover[max(j - 1, 0)],
+            cover[j],
+            its_share,
+            bounds,
+            cell,
+          )
+        }
+      }
+    }
+  }
+}
+
+proof fn crosses_there_too(
+  a: Point,
+  b: Point,
+  share: Share,
+  c: Point,
+  d: Point,
+  its_share: Share,
+  bounds: Bounds,
+  cell: Cell,
+) {
+  spec from = cell.offset_of(a, bounds)
+  spec to = cell.offset_of(b, bounds)
+
+  require is_same_place(a, b, share, c, d, its_share)
+    and is_within(from, to, share, span_of(bounds))
+
+  claim cell.is_crossed_by(c, d, bounds)
+
+  (its_from, its_to) = (cell.offset_of(c, bounds), cell.offset_of(d, bounds))
+  as_near(
+    share.between(from.x, to.x),
+    share.between(from.y, to.y),
+    share.whole,
+    its_share.between(its_from.x, its_to.x),
+    its_share.between(its_from.y, its_to.y),
+    its_share.whole,
+    span_of(bounds),
+  )
+}
+
+proof fn as_near(x: Int, y: Int, whole: Int, its_x: Int, its_y: Int, its_whole: Int, reach: Int) {
+  require whole > 0 and its_whole > 0 and x.abs() + y.abs() <= reach * whole
+  require its_x * whole == x * its_whole and its_y * whole == y * its_whole
+  claim its_x.abs() + its_y.abs() <= reach * its_whole
+
+  prove (x.abs() + y.abs()) * its_whole <= reach * its_whole * whole
 }
 
 proof fn same_cells(a: Shape, b: Shape) {

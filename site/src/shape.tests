@@ -63,8 +63,8 @@ test "the reader favors no side of the sheet" (
 // These figures come from a separate calculation in exact fractions.
 test "a slight tilt is more like the original than a sign that's upside down" {
   vee = [100, 100, 500, 900, 900, 100]
-  expect compare(vee, [160, 60, 440, 900, 950, 170]) == 85
-  expect compare(vee, [100, 900, 500, 100, 900, 900]) == 23
+  expect compare(vee, [160, 60, 440, 900, 950, 170]) == 87
+  expect compare(vee, [100, 900, 500, 100, 900, 900]) == 25
 }
 
 test "size, position and the pen's direction make no difference" (
@@ -103,30 +103,37 @@ fn plain_cells(points: [Point]) -> Set<(Int, Int)> {
   span = F64(max(1, max(right - left, bottom - top)))
   stops = points.map(
     it => (
-      nearest(12.0 + F64((2 * it.x - left - right) * 12) / span),
-      nearest(12.0 + F64((2 * it.y - top - bottom) * 12) / span),
+      12.0 + F64((2 * it.x - left - right) * 12) / span,
+      12.0 + F64((2 * it.y - top - bottom) * 12) / span,
     )
   )
 
-  var cells = Set.of(stops)
-  for i in 1..stops.size {
-    ((x, y), (next_x, next_y)) = (stops[i - 1], stops[i])
-    steps = max((next_x - x).abs(), (next_y - y).abs())
-    for step in 1..steps {
-      cells.add(
-        (
-          nearest(F64(x * (steps - step) + next_x * step) / F64(steps)),
-          nearest(F64(y * (steps - step) + next_y * step) / F64(steps)),
-        )
-      )
+  var cells = Set<(Int, Int)>()
+  for i, (x, y) in stops {
+    (last_x, last_y) = stops[max(i - 1, 0)]
+    for column in 0..25 {
+      for row in 0..25 {
+        if enters_diamond(last_x - F64(column), last_y - F64(row), x - last_x, y - last_y) {
+          cells.add((column, row))
+        }
+      }
     }
   }
 
   cells
 }
 
-fn nearest(value: F64) -> Int {
-  (value + 0.5).floor().to_int() else panic("it isn't a number")
+// This trims the line at each of the four edges of the diamond around 0, 0, and sees what's left.
+fn enters_diamond(x: F64, y: F64, across: F64, down: F64) -> Bool {
+  var first = 0.0, last = 1.0
+  for (a, b) in [(1.0, 1.0), (1.0, -1.0), (-1.0, 1.0), (-1.0, -1.0)] {
+    (room, rate) = (0.5 + 1e-10 - a * x - b * y, a * across + b * down)
+    if rate > 0.0 { last = min(last, room / rate) }
+    if rate < 0.0 { first = max(first, room / rate) }
+    if rate == 0.0 and room < 0.0 { return false }
+  }
+
+  first <= last
 }
 
 fn mean_squared_gap(from: Set<(Int, Int)>, to: Set<(Int, Int)>) -> F64 {

@@ -1,5 +1,5 @@
 // One unbroken line of ink.
-import ./point { Point, distance, is_corner, squared_distance, squared_gap }
+import ./point { Coordinate, Point, distance, is_corner, squared_distance, squared_gap }
 
 // A stroke holds its two ends and its corners, and nothing else. If it could hold a point in the
 // middle of a straight line, rounding that point in a tilted copy would make a new corner of it.
@@ -140,7 +140,7 @@ pub fn passes(points: [Point], target: Point, reach: u8) -> Bool {
 }
 
 // The smallest upright box that holds a stroke.
-pub data Bounds { left: Int, top: Int, width: Int, height: Int }
+pub data Bounds { left: Coordinate, top: Coordinate, width: Coordinate, height: Coordinate }
 
 pub fn Stroke.bounds(self) -> Bounds {
   claim every point in @points {
