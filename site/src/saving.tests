@@ -57,6 +57,16 @@ test "two tabs build one alphabet, and neither can undo the other's work" {
   expect advice(second) == ox_advice
 }
 
+test "a tab that was asleep keeps the sign that another tab drew meanwhile" {
+  tab = open_tab("/")
+  tab.store(:local, "alphabet", "\"water.100.560.900.560\"", is_heard: false)
+  tab.click("Use the old picture")
+  tab.reload()
+  expect advice(tab) == ox_advice
+  tab.click("Water")
+  expect on_sheet(tab) == "100,560 900,560"
+}
+
 test "a sign can be made even if the browser can't save it" {
   tab = open_tab("/")
   tab.set_storage_full(true)
