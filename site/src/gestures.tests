@@ -1,5 +1,7 @@
 // What page tests do with the drawing sheet. Places are x, y, x, y and so on, in the sheet's units.
 import test_tabs { BrowserTab, css, open_blank_tab, open_tab, wait }
+import ./alphabet { Alphabet }
+import ./spelling { read_alphabet }
 
 pub fn point(tab: BrowserTab, x: Int, y: Int) { tab.point_at(css("#sheet"), F64(x), F64(y)) }
 
@@ -55,6 +57,11 @@ pub fn open_with(spelling: Str) -> BrowserTab {
   tab.store(:local, "alphabet", "\"{spelling}\"")
   tab.visit("/")
   tab
+}
+
+// The alphabet that a reload would bring back.
+pub fn saved_signs(tab: BrowserTab) -> Alphabet {
+  read_alphabet((tab.stored(:local, "alphabet") else "").replace("\"", ""))
 }
 
 pub fn visit_chapter(tab: BrowserTab, place: Str) { tab.click(css(".stop b", text: place)) }

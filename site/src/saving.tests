@@ -1,5 +1,7 @@
-import test_tabs { open_tab }
-import ./gestures { advice, draw, on_sheet, open_desk, open_with, tap_out }
+import test_tabs { BrowserTab, open_tab }
+import ./gestures { advice, draw, on_sheet, open_desk, open_with, saved_signs, tap_out }
+import ./helpers { sturdy_sign }
+import ./spelling { spell }
 
 with test_tabs
 
@@ -67,11 +69,44 @@ test "a tab that was asleep keeps the sign that another tab drew meanwhile" {
   expect on_sheet(tab) == "100,560 900,560"
 }
 
+table Edit | button: Str {
+  trace    | "Use the old picture"
+  erase    | "Erase"
+  undo     | "Undo"
+  redo     | "Redo"
+}
+
+fn try_edit(tab: BrowserTab, change: Edit) {
+  if tab.is_enabled(change.button) { tab.click(change.button) }
+}
+
+test "nothing that's done to the ox costs another tab its water" {
+  tab = open_with("ox.170.140.500.860.830.140")
+  for earlier in [each(Edit.all), each(Edit.all)] { try_edit(tab, earlier) }
+  var theirs = saved_signs(tab)
+  expect theirs.set(:water, sturdy_sign(:water))
+  tab.store(:local, "alphabet", "\"{spell(theirs)}\"", is_heard: each(true, false))
+
+  // The Undo that follows mustn't go back to an alphabet from before the water, either.
+  for later in [each(Edit.all), Edit.undo, Edit.undo] {
+    try_edit(tab, later)
+    expect saved_signs(tab).signs.get(:water) == sturdy_sign(:water)
+  }
+}
+
 test "a sign can be made even if the browser can't save it" {
   tab = open_tab("/")
   tab.set_storage_full(true)
   tab.click("Use the old picture")
   expect advice(tab) == ox_advice
+
+  // Making another doesn't go back to what was saved.
+  tab.click("Water")
+  tab.click("Use the old picture")
+  tab.click("Ox")
+  expect advice(tab) == ox_advice
+  tab.click("Undo")
+  expect advice(tab).starts_with("Draw a sign for “water”")
 }
 
 test "a saved sign that breaks a rule is left out, and the others are kept" {
