@@ -13,22 +13,28 @@ pub var history = undo.History<Alphabet>.new()
 
 pub fn forget_history() { @history.clear() }
 
+// Every change starts from this, since a tab that was asleep hasn't heard what the others saved.
+fn newest() -> Alphabet {
+  @saved.read_again()
+  @alphabet
+}
+
 // Returns false if the stroke isn't allowed for that thing.
 pub fn set_sign(thing: Thing, stroke: Stroke) -> ignorable Bool {
-  var changed = copy @alphabet
+  var changed = newest()
   is_allowed = changed.set(thing, stroke)
   replace_all(changed)
   is_allowed
 }
 
 pub fn erase(thing: Thing) {
-  var changed = copy @alphabet
+  var changed = newest()
   changed.erase(thing)
   replace_all(changed)
 }
 
 pub fn replace_all(changed: Alphabet) {
-  if changed == @alphabet { return }
+  if changed == newest() { return }
   @history.record(@alphabet)
   @saved.set(spell(changed))
 }
@@ -37,7 +43,7 @@ pub type Direction = back | forward
 
 // Undoes or redoes a step, and returns the things whose signs that changed.
 pub fn retrace(direction: Direction) -> List<Thing> {
-  var restored = copy @alphabet
+  var restored = newest()
   match direction {
     :back => @history.undo(edit restored)
     :forward => @history.redo(edit restored)

@@ -82,7 +82,12 @@ fn try_edit(tab: BrowserTab, change: Edit) {
 
 test "nothing that's done to the ox costs another tab its water" {
   tab = open_with("ox.170.140.500.860.830.140")
-  for earlier in [each(Edit.all), each(Edit.all)] { try_edit(tab, earlier) }
+
+  // Either order leaves a step to undo and one to redo. One leaves an ox, and the other doesn't.
+  for earlier in each([Edit.trace, :erase, :undo], [Edit.erase, :trace, :undo]) {
+    try_edit(tab, earlier)
+  }
+
   var theirs = saved_signs(tab)
   expect theirs.set(:water, sturdy_sign(:water))
   tab.store(:local, "alphabet", "\"{spell(theirs)}\"", is_heard: each(true, false))
