@@ -1,5 +1,7 @@
 import test_tabs { BrowserTab, open_tab }
-import ./gestures { advice, draw, on_sheet, open_desk, open_with, saved_signs, tap_out }
+import ./gestures {
+  advice, draw, on_sheet, open_desk, open_with, saved_signs, simple_signs, tap_out, visit_chapter,
+}
 import ./helpers { sturdy_sign }
 import ./spelling { spell }
 
@@ -45,6 +47,15 @@ test "Undo takes back an unfinished stroke, and leaves the sign" {
   tap_out(tab, [100, 100, 400, 400])
   tab.press("ctrl+z")
   expect advice(tab) == ox_advice
+}
+
+test "a sign that's replaced on the way to another chapter can be brought back" {
+  tab = open_with(simple_signs)
+  tap_out(tab, [170, 140, 830, 140, 500, 860])
+  visit_chapter(tab, "Byblos")
+  tab.press("ctrl+z")
+  tab.click("Ox")
+  expect on_sheet(tab) == "170,140 500,860 830,140"
 }
 
 test "two tabs build one alphabet, and neither can undo the other's work" {
