@@ -1,4 +1,6 @@
-import test_tabs { BrowserTab, open_tab }
+import random
+import test_tabs { BrowserTab, css, open_tab }
+import ./alphabet { Alphabet }
 import ./gestures {
   advice, draw, on_sheet, open_desk, open_with, saved_signs, simple_signs, tap_out, visit_chapter,
 }
@@ -107,6 +109,33 @@ test "nothing that's done to the ox costs another tab its water" {
   for later in [each(Edit.all), Edit.undo, Edit.undo] {
     try_edit(tab, later)
     expect saved_signs(tab).signs.get(:water) == sturdy_sign(:water)
+  }
+}
+
+const stops: List<Text> = ["Sinai", "Byblos", "Tyre", "Euboea", "Rome", "Workshop"]
+
+test "Undo and Redo pass through every version of the alphabet, wherever the player goes" {
+  var rng = random.new(each(0..6))
+  tab = open_with(simple_signs)
+  var versions: List<Alphabet> = [saved_signs(tab)]
+  for _ in 0..6 {
+    visit_chapter(tab, stops[rng.below(stops.size)])
+    titles = tab.texts(css(".tile-title"))
+    tab.click(css(".tile-title", text: titles[rng.below(titles.size)]))
+    try_edit(tab, if rng.below(2) == 0 { :erase } else { :trace })
+    if versions.last() != saved_signs(tab) { versions.push(saved_signs(tab)) }
+  }
+
+  for version in reverse versions[..versions.size - 1] {
+    visit_chapter(tab, stops[rng.below(stops.size)])
+    try_edit(tab, :undo)
+    expect saved_signs(tab) == version
+  }
+
+  for version in versions[1..] {
+    visit_chapter(tab, stops[rng.below(stops.size)])
+    try_edit(tab, :redo)
+    expect saved_signs(tab) == version
   }
 }
 
