@@ -1,4 +1,5 @@
 // The sign that the player is working on, and the gestures that draw it.
+import widgets/toasts
 import ./pen { Draft }
 import ./point { Point, distance, nearest_point }
 import ./portfolio
@@ -130,10 +131,15 @@ pub fn erase() {
 }
 
 // Undo takes back an unfinished stroke first. After that, it turns to the sign that it has changed,
-// if that's one of those on the rack.
+// if that's one of those on the rack, and names any that aren't.
 pub fn retrace(direction: portfolio.Direction, rack: [Thing]) {
   was_drawing = @draft is not none
   abandon()
   if was_drawing { return }
-  if portfolio.retrace(direction) is [only] and rack.has(only) { @thing = only }
+  changed = portfolio.retrace(direction)
+  if changed is [only] and rack.has(only) { @thing = only }
+  hidden = changed.filter(it => not rack.has(it)).map(it => "your {it.name}")
+  if not hidden.is_empty() {
+    toasts.show("That changed {hidden.join(" and ")}, which this chapter doesn't use.")
+  }
 }

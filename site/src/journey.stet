@@ -48,9 +48,6 @@ pub fn go_to(next: Int) {
   send.stop()
   desk.put_pen_away()
   (@stage, @is_sent) = (next, false)
-
-  // Undo mustn't reach a sign that this chapter doesn't show.
-  portfolio.forget_history()
   desk.choose(@missing.first() else if @rack.has(desk.thing) { desk.thing } else { :ox })
 }
 

@@ -11,7 +11,7 @@ live saved = storage.slot("alphabet", "", on.outside_change: forget_history())
 pub live alphabet = read_alphabet(@saved.value)
 pub var history = undo.History<Alphabet>.new()
 
-pub fn forget_history() { @history.clear() }
+fn forget_history() { @history.clear() }
 
 // Every change starts from this, since a tab that was asleep hasn't heard what the others saved.
 fn newest() -> Alphabet {

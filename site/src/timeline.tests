@@ -86,6 +86,11 @@ test "going back a chapter puts away a sign that it doesn't use" {
   visit_chapter(tab, "Byblos")
   tab.click("Use the old picture")
   visit_chapter(tab, "Sinai")
+  expect advice(tab).starts_with("Your ox")
+
+  // Undo can still reach that sign, and says so.
+  tab.click("Undo")
+  expect tab.is_visible("That changed your snake, which this chapter doesn't use.")
   expect advice(tab).starts_with("Your ox") and tab.is_disabled("Undo")
 }
 
