@@ -34,6 +34,15 @@ test "a link leaves the player's signs alone unless it's accepted, and that can 
   expect on_sheet(tab) == "170,140 500,860 830,140" and tab.is_enabled("Send it to the reader")
 }
 
+test "a link that's been cut short doesn't erase the signs that it has lost" {
+  tab = open_with(simple_signs)
+  tab.visit("{other_ox}_house.200.850.5")
+  tab.click("Use these signs")
+  tab.reload()
+  tab.click("Water")
+  expect on_sheet(tab) == "100,560 900,560"
+}
+
 test "a link can't bring in a sign that skips its dots" {
   tab = open_tab("/?signs=ox.0.0.1000.0")
   expect tab.is_visible("But none of its signs can be read. The link may have been cut short.")
