@@ -1,7 +1,11 @@
+import random
 import test_tabs { css, open_tab }
-import ./gestures { advice, ink_in, on_sheet, open_with, send, simple_signs, visit_chapter }
-import ./helpers { alphabet_of, busiest_sign }
+import ./gestures {
+  advice, ink_in, on_sheet, open_with, saved_signs, send, simple_signs, visit_chapter,
+}
+import ./helpers { alphabet_of, busiest_sign, sturdy_sign }
 import ./spelling { spell }
+import ./things { Thing }
 
 with test_tabs
 
@@ -41,6 +45,24 @@ test "a link that's been cut short doesn't erase the signs that it has lost" {
   tab.reload()
   tab.click("Water")
   expect on_sheet(tab) == "100,560 900,560"
+}
+
+test "a link that's accepted changes the signs that it carries, and no others" {
+  var rng = random.new(each(0..6))
+  var own = alphabet_of(thing => sturdy_sign(thing))
+  var offered = alphabet_of(thing => thing.picture())
+  for thing in Thing.all {
+    if rng.below(3) == 0 { own.erase(thing) }
+    if rng.below(2) == 0 and offered.signs.size > 1 { offered.erase(thing) }
+  }
+
+  tab = open_with(spell(own))
+  tab.visit("/?signs={spell(offered)}")
+  tab.click("Use these signs")
+  for thing in Thing.all {
+    source = if offered.signs.has(thing) { offered } else { own }
+    expect saved_signs(tab).signs.get(thing) == source.signs.get(thing)
+  }
 }
 
 test "a link can't bring in a sign that skips its dots" {
