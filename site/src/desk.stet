@@ -3,7 +3,7 @@ import widgets/toasts
 import ./pen { Draft }
 import ./point { Point, distance, nearest_point }
 import ./portfolio
-import ./things { Thing }
+import ./things { Thing, names_of }
 
 // A freehand stroke takes a new point only once the pointer has gone this far.
 const least_step = 14
@@ -138,8 +138,8 @@ pub fn retrace(direction: portfolio.Direction, rack: [Thing]) {
   if was_drawing { return }
   changed = portfolio.retrace(direction)
   if changed is [only] and rack.has(only) { @thing = only }
-  hidden = changed.filter(it => not rack.has(it)).map(it => "your {it.name}")
+  hidden = changed.filter(it => not rack.has(it))
   if not hidden.is_empty() {
-    toasts.show("That changed {hidden.join(" and ")}, which this chapter doesn't use.")
+    toasts.show("That changed your {names_of(hidden)}, which this chapter doesn't use.")
   }
 }

@@ -23,18 +23,24 @@ fn newest() -> Alphabet {
 pub fn set_sign(thing: Thing, stroke: Stroke) -> ignorable Bool {
   var changed = newest()
   is_allowed = changed.set(thing, stroke)
-  replace_all(changed)
+  save(changed)
   is_allowed
 }
 
 pub fn erase(thing: Thing) {
   var changed = newest()
   changed.erase(thing)
-  replace_all(changed)
+  save(changed)
 }
 
-pub fn replace_all(changed: Alphabet) {
-  if changed == newest() { return }
+pub fn adopt(offered: Alphabet) {
+  var changed = newest()
+  changed.adopt(offered)
+  save(changed)
+}
+
+fn save(changed: Alphabet) {
+  if changed == @alphabet { return }
   @history.record(@alphabet)
   @saved.set(spell(changed))
 }

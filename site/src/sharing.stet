@@ -9,6 +9,7 @@ import ./desk
 import ./glyph { Glyph }
 import ./portfolio
 import ./spelling { read_alphabet, spell }
+import ./things { Thing, names_of }
 
 action copy_link() {
   skip if running
@@ -30,12 +31,14 @@ pub view ShareButton() {
 // A link never replaces the player's own signs without asking.
 pub view Gift() {
   live offered = read_alphabet(router.query("signs") else "")
+  live at_stake =
+    Thing.all.filter(it => @offered.signs.has(it) and portfolio.alphabet.signs.has(it))
 
   fn close() { router.replace("?") }
 
   fn accept() {
     desk.abandon()
-    portfolio.replace_all(@offered)
+    portfolio.adopt(@offered)
     close()
   }
 
@@ -47,8 +50,8 @@ pub view Gift() {
       <footer><button class="primary" on.click={close()}>"Close"</button></footer>
     } else {
       <Specimen letters={@offered}/>
-      if not portfolio.alphabet.signs.is_empty() {
-        <p>"It would replace the signs that you've drawn."</p>
+      if not @at_stake.is_empty() {
+        <p>"It would replace your {names_of(@at_stake)}."</p>
       }
       <footer>
         <button on.click={close()}>"No thanks"</button>

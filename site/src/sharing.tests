@@ -28,7 +28,7 @@ test "a friend who opens the link gets the same signs" {
 test "a link leaves the player's signs alone unless it's accepted, and that can be undone" {
   tab = open_with(simple_signs)
   tab.visit(other_ox)
-  expect tab.is_visible("It would replace the signs that you've drawn.")
+  expect tab.is_visible("It would replace your ox.")
   tab.click("No thanks")
   expect on_sheet(tab) == "170,140 500,860 830,140"
   tab.visit(other_ox)
@@ -75,6 +75,7 @@ test "a link can't bring in a sign that skips its dots" {
 test "undoing a link doesn't turn to a sign that the chapter lacks" {
   tab = open_with(simple_signs)
   tab.visit("/?signs={simple_signs}_snake.130.270.500.520.870.730")
+  expect tab.is_visible("It would replace your ox, house and water.")
   tab.click("Use these signs")
   tab.click("Undo")
   expect on_sheet(tab) == "170,140 500,860 830,140"

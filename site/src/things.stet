@@ -13,6 +13,13 @@ pub table Thing | title: Str | ink: Int {
   hand          | "Hand"     | 3800
 }
 
+// Such as "ox, house and water".
+pub fn names_of(things: [Thing]) -> Text {
+  names = things.map(thing => thing.name)
+  if names.size <= 1 { return names.join("") }
+  "{names[..names.size - 1].join(", ")} and {names[names.size - 1]}"
+}
+
 // A stroke goes through a dot if it comes this close to the dot's center.
 pub const dot_radius = 45
 
