@@ -139,6 +139,28 @@ test "a sign can be drawn with the keyboard alone" {
   expect on_sheet(tab) == "100,560 900,550"
 }
 
+test "Space makes a corner one fine step from the last, and doesn't lift the pen" {
+  tab = open_tab("/")
+  tab.click("Water")
+  tab.focus(css("#sheet"))
+  tab.press("space")
+
+  // This corner stops just short of the last dot.
+  for _ in 0..15 { tab.press("right") }
+  for key in ["space", "shift+right", "space", "enter"] { tab.press(key) }
+  expect advice(tab) == "Your water has 0 corners. Draw again to replace it."
+  expect on_sheet(tab) == "100,560 860,560"
+}
+
+test "Redo leaves an unfinished stroke alone" {
+  tab = open_desk()
+  tab.click("Use the old picture")
+  tab.click("Undo")
+  tap_out(tab, [170, 140, 500, 860, 830, 140])
+  tab.press("ctrl+shift+z")
+  expect on_sheet(tab) == "170,140 500,860 830,140" and tab.is_visible("Lift the pen")
+}
+
 test "a ruled line that has reached its dots is kept when the player moves on" {
   tab = open_desk()
   tap_out(tab, [170, 140, 500, 860, 830, 140])
