@@ -1,3 +1,4 @@
+import random
 import test_tabs { BrowserTab, css, open_tab }
 import ./gestures {
   advice, draw, ink_in, ink_left, on_sheet, open_desk, point, send, slide, sweep, tap_out, touch,
@@ -150,6 +151,32 @@ test "Space makes a corner one fine step from the last, and doesn't lift the pen
   for key in ["space", "shift+right", "space", "enter"] { tab.press(key) }
   expect advice(tab) == "Your water has 0 corners. Draw again to replace it."
   expect on_sheet(tab) == "100,560 860,560"
+}
+
+const aiming_keys: List<(Text, Int, Int)> = [
+  ("left", -50, 0), ("right", 50, 0), ("up", 0, -50), ("down", 0, 50),
+  ("shift+left", -10, 0), ("shift+right", 10, 0), ("shift+up", 0, -10), ("shift+down", 0, 10),
+]
+
+test "a line that's made by keys has a corner wherever Space was pressed, until it's ended" {
+  var rng = random.new(each(0..4))
+  tab = open_tab("/")
+  tab.click("Water")
+  tab.focus(css("#sheet"))
+  for key in ["right", "right", "right", "right", "right", "right", "space"] { tab.press(key) }
+  var x = 400, y = 560, line = "400,560"
+  for _ in 0..6 {
+    (key, across, down) = aiming_keys[rng.below(aiming_keys.size)]
+    (x, y) = (x + across, y + down)
+    line.add(" {x},{y}")
+    idle_key = ["ctrl+shift+z", "ctrl+right", "a"][rng.below(3)]
+    for pressed in [key[..], idle_key, "space"] { tab.press(pressed) }
+    expect on_sheet(tab) == line and tab.is_visible("Lift the pen")
+  }
+
+  // A second corner in just the same place lifts the pen, as a second tap does.
+  tab.press("space")
+  expect advice(tab).starts_with("That missed")
 }
 
 test "Redo leaves an unfinished stroke alone" {
