@@ -75,7 +75,7 @@ pub fn release(id: Int, place: Point) {
     lift_pen()
   } else if @grip is :pressing(pressed, _) and pressed == id {
     @grip = :free
-    tap(place)
+    tap(place, tap_slack)
   }
 }
 
@@ -88,19 +88,20 @@ pub fn cancel(id: Int) {
 }
 
 // The first tap puts the pen down, each one after rules a line, and one on the tip lifts the pen.
-fn tap(place: Point) {
+fn tap(place: Point, slack: Int) {
   @refused = none
   if @draft is none {
     @draft = Draft(@thing, place)
-  } else if @draft is some(open) and distance(open.tip(), place) < tap_slack {
+  } else if @draft is some(open) and distance(open.tip(), place) < slack {
     lift_pen()
   } else if edit @draft is some(draft) {
     draft.line_to(place)
   }
 }
 
+// Keys don't slip, so only the very tip counts as the tip.
 pub fn tap_at_aim() {
-  if @grip == :free { tap(nudge(0, 0)) }
+  if @grip == :free { tap(nudge(0, 0), 1) }
 }
 
 // Moves the aim, which starts at the tip of the pen or on the first dot.
@@ -130,12 +131,15 @@ pub fn erase() {
   portfolio.erase(@thing)
 }
 
-// Undo takes back an unfinished stroke first. After that, it turns to the sign that it has changed,
-// if that's one of those on the rack, and names any that aren't.
+// Undo takes back an unfinished stroke first, and Redo waits for it. After that, each turns to the
+// sign that it has changed, if that's one of those on the rack, and names any that aren't.
 pub fn retrace(direction: portfolio.Direction, rack: [Thing]) {
-  was_drawing = @draft is not none
+  if @draft is not none {
+    if direction == :back { abandon() }
+    return
+  }
+
   abandon()
-  if was_drawing { return }
   changed = portfolio.retrace(direction)
   if changed is [only] and rack.has(only) { @thing = only }
   hidden = changed.filter(it => not rack.has(it))
