@@ -24,6 +24,16 @@ test "the reading follows the scribes as they're adjusted and dismissed" {
   expect tab.stored(:local, "best-scores") is none
 }
 
+test "the player's own scribes are still there after a reload" {
+  tab = open_workshop()
+  tab.click("Dismiss Ani")
+  tab.type("Dudu's habit", "-45")
+  tab.reload()
+  visit_chapter(tab, "Workshop")
+  expect tab.texts(css(".terms strong")) == ["Baruch", "Cassia", "Dudu"]
+  expect tab.texts(css(".habit"))[2] == "Tilts the sign 45° to the left"
+}
+
 test "the line holds eight scribes" {
   tab = open_workshop()
   send(tab)
