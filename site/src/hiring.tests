@@ -34,6 +34,33 @@ test "the player's own scribes are still there after a reload" {
   expect tab.texts(css(".habit"))[2] == "Tilts the sign 45° to the left"
 }
 
+fn terms(tab: BrowserTab) -> List<Text> { tab.texts(css(".terms")) }
+
+test "whatever is done in the workshop shows in another tab, and outlasts a reload" {
+  (tab, other) = (open_workshop(), open_workshop())
+  before = terms(tab)
+  match each("hire", "dismiss", "dismiss all", "adjust", "move") {
+    "hire" => for label in ["Corner dropper", "Straightener", "Tilter", "Flipper"] {
+      tab.click(label)
+    }
+    "dismiss" => tab.click("Dismiss Baruch")
+    "dismiss all" => for name in ["Ani", "Baruch", "Cassia", "Dudu"] { tab.click("Dismiss {name}") }
+    "adjust" => for (name, value) in [("Ani", "50"), ("Baruch", "150"), ("Cassia", "-90")] {
+      tab.type("{name}'s habit", value)
+    }
+    else => {
+      tab.focus(css(".hires li:nth-child(1) button:first-of-type:not(.ghost)"))
+      for key in ["space", "down", "space"] { tab.press(key) }
+    }
+  }
+
+  after = terms(tab)
+  expect after != before and terms(other) == after
+  tab.reload()
+  visit_chapter(tab, "Workshop")
+  expect terms(tab) == after
+}
+
 test "the line holds eight scribes" {
   tab = open_workshop()
   send(tab)
