@@ -11,7 +11,7 @@ hurried scribes wears it down, and a reader tries a message in what's left.
 
 Five chapters go from Sinai to Rome, and from three signs to six. One alphabet can survive them all.
 In the workshop you hire your own scribes, and Share copies a link to your signs. The browser keeps
-your signs and best scores, but not the workshop's scribes.
+your signs, your best scores and the workshop's scribes.
 
 It's written in Stet, whose pages are experimental, and it has only been tried in Chromium.
 

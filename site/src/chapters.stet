@@ -1,4 +1,5 @@
 // The five journeys that an alphabet has to make. The places are real, and the scribes are not.
+import json { Json }
 import ./alphabet { Alphabet }
 import ./message { Message }
 import ./scribes { Habit }
@@ -6,6 +7,7 @@ import ./things { Thing }
 import ./trial { hand_down, read_as, score }
 
 pub data Scribe { key name: Text, habit: Habit }
+Scribe is Json
 
 pub data Chapter {
   key place: Text,

@@ -1,11 +1,12 @@
 // The controls for the player's own line of scribes.
 import icons { Icon }
-import extra/sortable { Sortable }
+import storage
+import extra/sortable { Move, Sortable }
 import ./chapters { Scribe }
 import ./glyph { Glyph }
 import ./scribes { Habit }
 import ./stroke { Stroke }
-import ./workshop { dial_for, first_hires, next_name, turned_to }
+import ./workshop { Crew, dial_for, first_hires, next_name, turned_to }
 
 table Trade    | label: Str       | habit: Habit {
   dropper      | "Corner dropper" | :drops_corners(150)
@@ -14,17 +15,29 @@ table Trade    | label: Str       | habit: Habit {
   flipper      | "Flipper"        | :mirrors
 }
 
-pub var line = first_hires
+live saved = storage.slot("workshop", Crew { scribes: first_hires })
+pub live line = @saved.value.scribes
 
 fn hire(habit: Habit) {
-  name = next_name(@line) else return
-  @line.push(Scribe { name, habit })
+  @saved.change(crew => {
+    if next_name(crew.scribes) is some(name) { crew.scribes.push(Scribe { name, habit }) }
+  })
 }
 
 fn adjust(name: Str, value: Int) {
-  if edit @line.first_where(it => it.name == name) is some(scribe) {
-    scribe.habit = turned_to(scribe.habit, value)
-  }
+  @saved.change(crew => {
+    if edit crew.scribes.first_where(it => it.name == name) is some(scribe) {
+      scribe.habit = turned_to(scribe.habit, value)
+    }
+  })
+}
+
+fn reorder(move: Move<Text>) {
+  @saved.change(crew => move.apply(edit crew.scribes, it => it.name))
+}
+
+fn dismiss(name: Str) {
+  @saved.change(crew => crew.scribes.retain(it => it.name != name))
 }
 
 // `copies` is the descent of the sign that's on the sheet.
@@ -39,7 +52,7 @@ pub view Hiring(copies: [Stroke]) {
     name={scribe => scribe.name}
     label="Your scribes"
     by_handle_only
-    on.move={value.apply(edit @line, scribe => scribe.name)}
+    on.move={reorder(value)}
   >
     view row(scribe) { <Hire scribe={scribe} copies={copies}/> }
   </Sortable>
@@ -76,7 +89,7 @@ view Hire(scribe: Scribe, copies: [Stroke]) {
     <button
       class="ghost icon small"
       aria-label="Dismiss {scribe.name}"
-      on.click={@line.retain(it => it.name != scribe.name)}
+      on.click={dismiss(scribe.name)}
     >
       <Icon name={icons.x}/>
     </button>

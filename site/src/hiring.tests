@@ -61,6 +61,47 @@ test "whatever is done in the workshop shows in another tab, and outlasts a relo
   expect terms(tab) == after
 }
 
+test "a saved line that the workshop couldn't have made gives way to the first hires" {
+  tab = open_workshop()
+  first_terms = terms(tab)
+  tab.type("Dudu's habit", "-45")
+  text = tab.stored(:local, "workshop") else panic("the line wasn't saved")
+  (good, bad) = each(("Dudu", "Ani"), ("Dudu", "Zeno"), ("-45", "-91"), ("200", "601"), ("[", ""))
+  tab.store(:local, "workshop", text.replace(good, bad))
+
+  // A page that's open keeps the last line that it could read.
+  expect terms(tab) == first_terms[..3] + ["Dudu Tilts the sign 45° to the left"]
+  tab.reload()
+  visit_chapter(tab, "Workshop")
+  expect terms(tab) == first_terms
+  tab.click("Dismiss Ani")
+  expect terms(tab) == first_terms[1..]
+}
+
+test "a tab that was asleep keeps the scribe that another tab hired meanwhile" {
+  tab = open_workshop()
+  tab.click("Flipper")
+  theirs = tab.stored(:local, "workshop")
+  tab.click("Dismiss Ezra")
+  tab.store(:local, "workshop", theirs, is_heard: false)
+  tab.click("Tilter")
+  expect tab.texts(css(".terms strong")).join(" ") == "Ani Baruch Cassia Dudu Ezra Fabia"
+}
+
+test "the workshop still works if the browser can't save it" {
+  tab = open_workshop()
+  tab.set_storage_full(true)
+  for name in ["Ani", "Baruch"] { tab.click("Dismiss {name}") }
+  expect tab.texts(css(".terms strong")) == ["Cassia", "Dudu"]
+}
+
+test "only the first hires are said to make an A" {
+  tab = open_workshop()
+  expect tab.has_text(css(".scriptorium hgroup"), "something like an A")
+  tab.click("Dismiss Dudu")
+  expect tab.texts(css(".scriptorium hgroup p")) == ["Hire any scribes you like."]
+}
+
 test "the line holds eight scribes" {
   tab = open_workshop()
   send(tab)

@@ -1,4 +1,5 @@
 // How a sign wears down as one scribe after another copies it.
+import json { Json }
 import ./point { Point, at, bend, distance, sheet_size, square_size, squared_gap }
 import ./stroke { Stroke, keeps_order }
 import ./tilting { Turn, tilt }
@@ -16,6 +17,7 @@ pub type Habit =
   // Turns the whole sign by this many degrees, clockwise if it's positive.
   | tilts(degrees: Int)
   | mirrors
+Habit is Json
 
 // A scribe is given one sign to copy. They never see its original, or the rest of the alphabet.
 pub fn Habit.copy_of(self, previous: Stroke) -> Stroke {

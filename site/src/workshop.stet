@@ -1,4 +1,5 @@
 // A line of scribes that the player puts together.
+import json { Json }
 import ./alphabet { Alphabet }
 import ./chapters { Chapter, Scribe, chapters }
 import ./message { Message }
@@ -16,6 +17,16 @@ pub const first_hires: List<Scribe> = [
   Scribe { name: "Dudu", habit: :tilts(90) },
 ]
 
+// The line as the browser keeps it. One that the workshop couldn't have made isn't read.
+pub data Crew { scribes: List<Scribe> }
+  where Set.of(scribes.map(it => it.name)).size == scribes.size and scribes.all(it => is_for_hire(it))
+Crew is Json
+
+fn is_for_hire(scribe: Scribe) -> Bool {
+  if dial_for(scribe.habit) is some(dial) and not (dial.low <= dial.value <= dial.high) { return false }
+  names.has(scribe.name)
+}
+
 pub fn next_name(line: [Scribe]) -> Text? {
   names.first_where(name => not line.any(scribe => scribe.name == name))
 }
@@ -28,7 +39,11 @@ pub fn own_chapter(line: [Scribe], drawn: Alphabet) -> Chapter {
   Chapter {
     place: "Your workshop",
     date: "today",
-    story: "Hire any scribes you like. The first four turn the old ox into something like an A.",
+    story: if line == first_hires {
+      "Hire any scribes you like. The first four turn the old ox into something like an A."
+    } else {
+      "Hire any scribes you like."
+    },
     hint: "The reader never turns the page, so a large tilt defeats most signs.",
     scribes: line.list(),
     message: Message("For sale: {items[..items.size - 1].join(", ")} and {items[items.size - 1]}."),
