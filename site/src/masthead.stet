@@ -40,6 +40,9 @@ view Rules(on.close) {
         "a point for each sign in the message that's read correctly. Redraw a sign, and the results follow."
       </li>
     </ol>
+    <p class="muted small-print">
+      "Corners go one at a time, beginning with the one that juts out least, and the rest are then judged afresh. Of two that jut out equally, the one that you drew first goes, so a sign drawn from its other end can wear differently. A stroke's ends always stay. Bends are judged to the nearest degree, and a tilted sign is shrunk if it wouldn't fit."
+    </p>
     <p class="muted">
       "To draw with the keyboard, tab to the sheet. The arrow keys aim, in finer steps with Shift. Space makes a corner, Enter lifts the pen, and Escape cancels."
     </p>

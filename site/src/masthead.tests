@@ -7,6 +7,7 @@ test "the rules open and close" {
   tab = open_tab("/")
   tab.click(css(".masthead button", text: "How it works"))
   expect tab.count(css(".rules li")) == 4
+  expect tab.has_text(css(".small-print"), "the one that you drew first goes")
   tab.click("Back to the drawing")
   expect tab.count(css(".rules li")) == 0
 }
