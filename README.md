@@ -20,18 +20,26 @@ It's written in Stet, whose pages are experimental, and it has only been tried i
     stet prove
     stet release        # writes the site to site/dist
 
-## An open question
+## Open questions
 
 **Should the way that the pen went ever change a score?** The reader ignores it, but a scribe goes by it
-when two corners jut out equally. With `ox.170.140.500.860.830.140` and `water.100.560.900.560`, Sinai
-scores 3 of 5 for `house.200.850.800.700.800.850.500.150`, and 5 of 5 for the same house drawn from its
-other end. The brief allows that, and another way to break the tie would change scores that people
-have saved or shared, so it stays. The page doesn't tell the player.
+when two corners jut out equally, as How it works tells the player. With `ox.170.140.500.860.830.140` and
+`water.100.560.900.560`, Sinai scores 3 of 5 for `house.200.850.800.700.800.850.500.150`, and 5 of 5 for
+the same house drawn from its other end. It decides about 1 reading in 200 of random ruled signs. The
+alternative is to drop the corner that's higher up, and then farther left.
+
+**Should 43.9% against 43.1% be a tie?** It is, since the reader goes by the whole percentages on show.
+That makes about 1 reading in 36 of random ruled signs unreadable. The alternative is to compare exactly
+and show decimals, and then hardly anything but twins would tie.
+
+**Should a line be kept if the page closes before the pen lifts?** It's lost, even if it has reached its
+dots. Saving it would replace the earlier sign at a moment when Undo is lost too.
 
 ## Where the brief was silent
 
 - **A corner is any change of direction,** so a curve is a run of gentle corners. A scribe who turns
-  a circle into a diamond leaves fewer corners, though sharper ones.
+  a circle into a diamond leaves fewer corners, though sharper ones. A stroke's ends aren't corners, even
+  where they meet.
 - **A side is rounded up** to a whole unit before it's compared with a scribe's limit. A square is 100
   units, so a side of 199.1 isn't under 2 squares.
 - **A bend is rounded to the nearest degree** before it's compared, so 59.5° isn't gentler than 60°.
@@ -49,6 +57,9 @@ have saved or shared, so it stays. The page doesn't tell the player.
 - **A tie** is two originals with the same whole percentage for first place. The page shows those figures.
 - **A sign scores each time** that it's in the message.
 - **A saved best score** that's below zero or above full marks is ignored, and the next score replaces it.
+- **A shared link** replaces just the signs that it carries, and asks first.
+- **Undo** covers the signs, from any chapter, until the page is reloaded or another tab changes them.
+  It takes back an unfinished line whole, and doesn't cover the workshop's scribes.
 - Some scribes flip a sign, as happened when writing changed direction.
 - A stroke is steadied when the pen lifts, and it's the steadied line that has to pass the dots.
 
@@ -61,14 +72,16 @@ have saved or shared, so it stays. The page doesn't tell the player.
 | Dropping and straightening take out a corner only while it's under the limit, in the order given above, until none is. They keep both ends, and the points that stay keep their places and their order. A sign with no such corner is unchanged. A side's length and a corner's jut are exact, but for rounding up. | How a bend is measured in degrees. |
 | A flip is an exact mirror image. A tilt turns, shrinks and moves every point alike, to the nearest whole unit, and shrinks only a sign that then spans the sheet. That's given a sine and a cosine from -1 to 1. | That the sine and cosine are those of the stated angle, at each whole degree that the page offers. That the tilted sign is centered. |
 | The reader compares the last copy with every original, and chooses one just when its likeness is higher than all the rest. Neither of two originals that ink the same cells is ever chosen. | |
-| A sign inks just the cells that its line comes within half a cell of. Two signs that leave the same ink look the same to the reader, wherever each began or went back over itself. So do two that differ by a move or a whole-number enlargement. A likeness is the same both ways, is from 0 to 100, and is 100 just when both signs ink the same cells. | That the sign is centered and fills the grid, and the figures below 100, against a slow, plain reader. That reflecting two signs together leaves their likeness alone. |
+| Whether a side comes within half a cell of a cell's center is decided exactly. Two signs that leave the same ink look the same to the reader, wherever each began or went back over itself. So do two that differ by a move or a whole-number enlargement. A likeness is the same both ways, is from 0 to 100, and is 100 just when both signs ink the same cells. | Where a sign lies on the grid, and so which cells it inks, and the figures below 100, against a slow, plain reader. That reflecting two signs together leaves their likeness alone. |
 | The score is the number of signs in the message that were read as what was meant. A chapter asks for just the signs in its message. | How a message is made from its text, and that the page scores the chapter that it shows. |
 | A best score is never below zero or above full marks. A new score raises it or leaves it, and leaves the other chapters' alone. | That the page records each score, and the browser keeps it. |
 | An alphabet takes a stroke just when it passes every dot and is within its ink, and never holds one that doesn't, even from a link or from storage. Its length is the sum of its sides, and it passes a dot if any place on it is close enough. | That a sign which is saved or shared reads back the same. Where each sign's dots are, and how much ink it has. |
+| Taking a link's signs changes those signs and no others. | Undo, and that no tab saves over another's work. Two saves within a few milliseconds can still lose one. That the workshop's scribes are kept. |
 | The pen can't overdraw its ink, and reaches any place that it has the ink for. | Where it stops when it runs dry, how it steadies a line, and that steadying never loses a dot. |
 
 The proofs are about calls that return, and most don't rule out a panic. That a score is in range when
-it's recorded is checked at run time. Everything on the screen is only tested: page tests draw with a
+it's recorded, and that the workshop's scribes are within their dials, are checked at run time.
+Everything on the screen is only tested: page tests draw with a
 mouse, fingers and keys, and read back the chart, the message, the overlays and the figures. One works
 out each chapter's score from the percentages on show. Tests also check that every chapter can be won,
 and that the old pictures win none.
