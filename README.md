@@ -81,10 +81,9 @@ dots. Saving it would replace the earlier sign at a moment when Undo is lost too
 
 The proofs are about calls that return, and most don't rule out a panic. That a score is in range when
 it's recorded, and that the workshop's scribes are within their dials, are checked at run time.
-Everything on the screen is only tested: page tests draw with a
-mouse, fingers and keys, and read back the chart, the message, the overlays and the figures. One works
-out each chapter's score from the percentages on show. Tests also check that every chapter can be won,
-and that the old pictures win none.
+Everything on the screen is only tested: page tests draw with a mouse, fingers and keys, and read back
+the chart, the message, the overlays and the figures. One works out each chapter's score from the
+percentages on show. Tests also check that every chapter can be won, and that the old pictures win none.
 
 ## The code
 
