@@ -33,7 +33,8 @@ pub fn Alphabet.erase(edit self, thing: Thing) {
 // Takes each sign that's offered, and keeps its own for the other things.
 pub fn Alphabet.adopt(edit self, offered: Alphabet) {
   claim every thing: Thing {
-    @signs.get(thing) == if offered.signs.has(thing) { offered.signs.get(thing) } else { (old @signs).get(thing) }
+    @signs.get(thing)
+      == if offered.signs.has(thing) { offered.signs.get(thing) } else { (old @signs).get(thing) }
   }
 
   for thing, stroke in offered.signs { @signs[thing] = stroke }

@@ -17,6 +17,7 @@ pub type Habit =
   // Turns the whole sign by this many degrees, clockwise if it's positive.
   | tilts(degrees: Int)
   | mirrors
+
 Habit is Json
 
 // A scribe is given one sign to copy. They never see its original, or the rest of the alphabet.

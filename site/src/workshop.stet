@@ -19,11 +19,16 @@ pub const first_hires: List<Scribe> = [
 
 // The line as the browser keeps it. One that the workshop couldn't have made isn't read.
 pub data Crew { scribes: List<Scribe> }
-  where Set.of(scribes.map(it => it.name)).size == scribes.size and scribes.all(it => is_for_hire(it))
+  where Set.of(scribes.map(it => it.name)).size == scribes.size
+    and scribes.all(it => is_for_hire(it))
+
 Crew is Json
 
 fn is_for_hire(scribe: Scribe) -> Bool {
-  if dial_for(scribe.habit) is some(dial) and not (dial.low <= dial.value <= dial.high) { return false }
+  if dial_for(scribe.habit) is some(dial) and not (dial.low <= dial.value <= dial.high) {
+    return false
+  }
+
   names.has(scribe.name)
 }
 
