@@ -1,6 +1,6 @@
 import ./helpers { alphabet_of, sturdy_sign }
-import ./spelling { read_alphabet }
-import ./stroke { Stroke }
+import ./scribes { descend }
+import ./stroke { Stroke, stroke_of }
 
 test "one alphabet can win every chapter" {
   expect each(chapters).is_won_by(alphabet_of(thing => sturdy_sign(thing)))
@@ -12,15 +12,12 @@ test "no chapter is won by the old pictures, or by joining the dots in order" {
   expect not chapter.is_won_by(alphabet_of(thing => Stroke.through(thing.dots())))
 }
 
-fn score_in_sinai(house: Str) -> Int? {
-  signs = read_alphabet("ox.170.140.500.860.830.140_house.{house}_water.100.560.900.560")
-  sinai = chapters[0]
-  score(try hand_down(signs, sinai.things(), sinai.habits()), sinai.message.signs())
-}
-
-test "where two corners jut out equally, the way that the pen went can change the score" {
-  expect score_in_sinai("200.850.800.700.800.850.500.150") == 3
-  expect score_in_sinai("500.150.800.850.800.700.200.850") == 5
+test "a sign that turns twice at one place wears alike from either end, in every chapter" {
+  habits = each(chapters).habits()
+  forward = stroke_of([100, 560, 500, 360, 400, 460, 500, 360, 500, 560, 900, 560])
+  backward = stroke_of([900, 560, 500, 560, 500, 360, 400, 460, 500, 360, 100, 560])
+  expect descend(backward, habits).map(it => it.points)
+    == descend(forward, habits).map(it => it.points.reversed())
 }
 
 test "no chapter is won while one of its signs is missing" {

@@ -78,6 +78,24 @@ test "two signs with the same ink are a tie, though one pen went over a line twi
   expect tab.texts(css(".score")) == ["2 of 5 signs read correctly"]
 }
 
+// Two of this house's corners jut out equally.
+test "a house scores the same from either end, and an old best that was higher stays" {
+  (house, first_copy) = each(
+    ("200.850.800.700.800.850.500.150", "200,850 800,850 500,150"),
+    ("500.150.800.850.800.700.200.850", "500,150 800,850 200,850"),
+  )
+  tab = open_with("ox.170.140.500.860.830.140_house.{house}_water.100.560.900.560")
+  tab.store(:local, "best-scores", `{"by_place":{"Sinai":5}}`)
+  send(tab)
+  expect ink_in(tab, "#copy-house-1") == first_copy
+  tab.click("Worn house")
+  expect tab.texts(css(".evidence li")) == ["Ox 38%", "House 38%", "Water 24%"]
+  expect tab.texts(css(".word b")) == ["ox", "unreadable", "water", "water", "unreadable"]
+  expect tab.texts(css(".score")) == ["3 of 5 signs read correctly"]
+  tab.reload()
+  expect tab.texts(css(".stop small"))[0] == "Best 5 of 5"
+}
+
 test "the reader waits for the last scribe, unless they're hurried" {
   tab = open_with(simple_signs)
   tab.click("Send it to the reader")

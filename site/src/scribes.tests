@@ -14,11 +14,20 @@ test "of the two corners on a short side, the one that juts out more is kept" {
 }
 
 // Both of these corners stand 150 from the shortcuts that would replace them.
-test "of two corners that jut out equally, the one that the pen reached first is dropped" {
+test "of two corners that jut out equally, the higher is dropped" {
   house = stroke_of([200, 850, 800, 700, 800, 850, 500, 150])
-  backward = Stroke.through(house.points.reversed())
+  backward = stroke_of([500, 150, 800, 850, 800, 700, 200, 850])
   expect Habit.drops_corners(200).copy_of(house) == stroke_of([200, 850, 800, 850, 500, 150])
-  expect Habit.drops_corners(200).copy_of(backward) == stroke_of([500, 150, 800, 700, 200, 850])
+  expect Habit.drops_corners(200).copy_of(backward) == stroke_of([500, 150, 800, 850, 200, 850])
+}
+
+// Each corner turns by 70°, and the one that's left then turns by more than 120°.
+test "of two level corners that jut out equally, the left one is dropped or straightened" {
+  habit = each(Habit.drops_corners(200), Habit.straightens(80))
+  ox = stroke_of([170, 140, 430, 860, 570, 860, 830, 140])
+  backward = stroke_of([830, 140, 570, 860, 430, 860, 170, 140])
+  expect habit.copy_of(ox) == stroke_of([170, 140, 570, 860, 830, 140])
+  expect habit.copy_of(backward) == stroke_of([830, 140, 570, 860, 170, 140])
 }
 
 // Each corner turns by 27°, and the one that's left then turns by 41°.
