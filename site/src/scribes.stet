@@ -69,6 +69,12 @@ pub fn descend(original: Stroke, habits: [Habit]) -> List<Stroke> {
   copies
 }
 
+// Nothing on a copy shows which way the pen went, so no scribe can go by that.
+pub proof fn copies_either_way(habit: Habit, forward: Stroke, backward: Stroke) {
+  require backward.points == forward.points.reversed()
+  claim habit.copy_of(backward).points == habit.copy_of(forward).points.reversed()
+}
+
 // What a scribe goes by, to decide that a corner isn't worth drawing.
 type Measure = shorter_side | turn
 

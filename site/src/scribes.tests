@@ -116,6 +116,28 @@ test "no copy changes direction more often than the one before it" (
   }
 }
 
+// The points are on a small grid, so that many corners tie, and some are at one place. A stroke
+// that goes back the way it came is its own reverse, so no choice between its two halves can be
+// fair.
+test "every scribe copies a sign's reverse as the reverse of its copy" (
+  cells: List<u8>,
+  goes_back: Bool,
+  strength: u8,
+) {
+  there =
+    [at(300, 400)] + cells.map(cell => at(300 + Int(cell % 3) * 100, 300 + Int(cell / 3 % 3) * 100))
+  points = if goes_back { there + there.reversed() } else { there }
+  (forward, backward) = (Stroke.through(points), Stroke.through(points.reversed()))
+  for habit in [
+    Habit.drops_corners(strength),
+    Habit.straightens(strength),
+    Habit.tilts(strength),
+    Habit.mirrors,
+  ] {
+    expect habit.copy_of(backward).points == habit.copy_of(forward).points.reversed()
+  }
+}
+
 expect Habit.drops_corners(150).description() == "Drops any corner with a side under 1.5 squares"
 expect Habit.drops_corners(200).description() == "Drops any corner with a side under 2 squares"
 expect Habit.tilts(-20).description() == "Tilts the sign 20° to the left"
