@@ -22,12 +22,6 @@ It's written in Stet, whose pages are experimental, and it has only been tried i
 
 ## Open questions
 
-**Should the way that the pen went ever change a score?** The reader ignores it, but a scribe goes by it
-when two corners jut out equally, as How it works tells the player. With `ox.170.140.500.860.830.140` and
-`water.100.560.900.560`, Sinai scores 3 of 5 for `house.200.850.800.700.800.850.500.150`, and 5 of 5 for
-the same house drawn from its other end. It decides about 1 reading in 200 of random ruled signs. The
-alternative is to drop the corner that's higher up, and then farther left.
-
 **Should 43.9% against 43.1% be a tie?** It is, since the reader goes by the whole percentages on show.
 That makes about 1 reading in 36 of random ruled signs unreadable. The alternative is to compare exactly
 and show decimals, and then hardly anything but twins would tie.
@@ -44,9 +38,14 @@ dots. Saving it would replace the earlier sign at a moment when Undo is lost too
   units, so a side of 199.1 isn't under 2 squares.
 - **A bend is rounded to the nearest degree** before it's compared, so 59.5° isn't gentler than 60°.
 - **Corners go one at a time.** Of those under the limit, the first to go is the one that juts out
-  least from the line between its neighbors, going by the square of that gap, rounded up. If several
-  jut out equally, it's the one that the pen reached first. The rest are then judged afresh, and a
-  point that's no longer a corner goes too. A stroke's ends never go.
+  least from the line between its neighbors, going by the square of that gap, rounded up. Of several
+  that jut out equally, the highest goes, and of those the farthest left, as they lie on the copy that
+  this scribe was given. The rest are then judged afresh, and a point that's no longer a corner goes
+  too. A stroke's ends never go.
+- **Corners that still tie go together.** They're where a stroke turns more than once at the very same
+  place. No choice between them would do, since a stroke that goes back the way it came is its own reverse.
+- **The pen's direction never changes a score.** A sign drawn from its other end gets the same copy from
+  every scribe, point for point in reverse.
 - **A tilted sign** goes in the middle of the sheet, and is shrunk if it wouldn't fit. Its points are
   rounded to whole units, which can cost it a very slight corner.
 - **"By shape alone"** means that the reader ignores a sign's size, its position and the route that the
@@ -70,6 +69,7 @@ dots. Saving it would replace the earlier sign at a moment when Undo is lost too
 | Each copy is made from the previous copy and one scribe's habit, and nothing else. | Which scribes each chapter has, and that the page states their habits. |
 | No copy has more corners than any before it. A stroke's corners are just the places where it changes direction. | |
 | Dropping and straightening take out a corner only while it's under the limit, in the order given above, until none is. They keep both ends, and the points that stay keep their places and their order. A sign with no such corner is unchanged. A side's length and a corner's jut are exact, but for rounding up. | How a bend is measured in degrees. |
+| A scribe who drops, straightens or flips copies a sign's reverse as the reverse of its copy, and a stroke and its reverse look the same to the reader. | The same for a scribe who tilts, and so for a chapter's readings and score. |
 | A flip is an exact mirror image. A tilt turns, shrinks and moves every point alike, to the nearest whole unit, and shrinks only a sign that then spans the sheet. That's given a sine and a cosine from -1 to 1. | That the sine and cosine are those of the stated angle, at each whole degree that the page offers. That the tilted sign is centered. |
 | The reader compares the last copy with every original, and chooses one just when its likeness is higher than all the rest. Neither of two originals that ink the same cells is ever chosen. | |
 | Whether a side comes within half a cell of a cell's center is decided exactly. Two signs that leave the same ink look the same to the reader, wherever each began or went back over itself. So do two that differ by a move or a whole-number enlargement. A likeness is the same both ways, is from 0 to 100, and is 100 just when both signs ink the same cells. | Where a sign lies on the grid, and so which cells it inks, and the figures below 100, against a slow, plain reader. That reflecting two signs together leaves their likeness alone. |

@@ -1,4 +1,5 @@
-import ./helpers { alphabet_of, sturdy_sign }
+import ./helpers { alphabet_of, sign_with_flourish, sturdy_sign }
+import ./point { at }
 import ./scribes { descend }
 import ./stroke { Stroke, stroke_of }
 
@@ -18,6 +19,23 @@ test "a sign that turns twice at one place wears alike from either end, in every
   backward = stroke_of([900, 560, 500, 560, 500, 360, 400, 460, 500, 360, 100, 560])
   expect descend(backward, habits).map(it => it.points)
     == descend(forward, habits).map(it => it.points.reversed())
+}
+
+// The flourishes are on a coarse grid, where corners often tie.
+test "turning signs end for end changes no reading in any chapter" (
+  cells: List<u8>,
+  turned: List<Thing>,
+) {
+  flourish = cells.map(cell => at(400 + Int(cell % 4) * 100, 400 + Int(cell / 4 % 4) * 100))
+  signs = alphabet_of(thing => sign_with_flourish(thing, flourish))
+  var others = copy signs
+  for thing in turned {
+    expect others.set(thing, Stroke.through(sign_with_flourish(thing, flourish).points.reversed()))
+  }
+
+  chapter = chapters[cells.size % chapters.size]
+  expect hand_down(others, chapter.things(), chapter.habits())?.map(it => it.reading)
+    == hand_down(signs, chapter.things(), chapter.habits())?.map(it => it.reading)
 }
 
 test "no chapter is won while one of its signs is missing" {

@@ -7,7 +7,9 @@ test "the rules open and close" {
   tab = open_tab("/")
   tab.click(css(".masthead button", text: "How it works"))
   expect tab.count(css(".rules li")) == 4
-  expect tab.has_text(css(".small-print"), "the one that you drew first goes")
+  expect tab.has_text(css(".small-print"), "the highest goes, and of those the farthest left")
+  expect tab.has_text(css(".small-print"), "at the very same place, and go together")
+  expect not tab.has_text(css(".small-print"), "other end")
   tab.click("Back to the drawing")
   expect tab.count(css(".rules li")) == 0
 }

@@ -72,6 +72,12 @@ proof fn signs_agree(x: Int, y: Int, next_x: Int, next_y: Int) {
   }
 }
 
+// If the pen goes straight through two points in a row, it does so with either of them left out.
+pub proof fn runs_straight_on(a: Point, b: Point, c: Point, d: Point) {
+  require b != c and not is_corner(a, b, c) and not is_corner(b, c, d)
+  claim not is_corner(a, c, d) and not is_corner(a, b, d)
+}
+
 // The turn at b in whole degrees, from 0 for straight on to 180 for straight back.
 pub fn bend(a: Point, b: Point, c: Point) -> Int {
   claim never panics
@@ -91,6 +97,12 @@ pub fn squared_gap(point: Point, from: Point, to: Point) -> Int {
   if headway(point, from, to) >= 0 { return squared_distance(point, from) }
   if headway(from, to, point) >= 0 { return squared_distance(point, to) }
   squared_height(swerve(from, to, point), squared_distance(from, to))
+}
+
+pub proof fn measures_either_way(a: Point, b: Point, c: Point) {
+  claim distance(a, b) == distance(b, a) and distance(b, c) == distance(c, b)
+  claim bend(a, b, c) == bend(c, b, a)
+  claim squared_gap(b, a, c) == squared_gap(b, c, a)
 }
 
 // The square of a parallelogram's height, rounded up.

@@ -1,11 +1,11 @@
 // How a sign wears down as one scribe after another copies it.
 import json { Json }
 import ./point { Point, at, bend, distance, sheet_size, square_size, squared_gap }
-import ./stroke { Stroke, keeps_order }
+import ./stroke { Stroke, keeps_order, tidied }
 import ./tilting { Turn, tilt }
 import ./turning { is_mirror_image, is_tilted, mirror_keeps_corners }
 import ./wear {
-  goes_first, is_sturdy, is_too_slight, spares_the_sturdy, wear_keeps_order, wears_one_corner,
+  goes_before, goes_first, is_sturdy, is_too_slight, spared, wear_keeps_order, wears_either_way,
   worn_down,
 }
 
@@ -72,7 +72,14 @@ pub fn descend(original: Stroke, habits: [Habit]) -> List<Stroke> {
 // Nothing on a copy shows which way the pen went, so no scribe can go by that.
 pub proof fn copies_either_way(habit: Habit, forward: Stroke, backward: Stroke) {
   require backward.points == forward.points.reversed()
-  claim habit.copy_of(backward).points == habit.copy_of(forward).points.reversed()
+
+  spec is_alike = habit.copy_of(backward).points == habit.copy_of(forward).points.reversed()
+  claim if habit is not :tilts(_) { is_alike }
+
+  // A tilt makes no choice between corners, but the prover can't follow its floats exactly.
+  tested claim if habit is :tilts(_) { is_alike }
+
+  wears_either_way(habit, forward.points)
 }
 
 // What a scribe goes by, to decide that a corner isn't worth drawing.
@@ -93,7 +100,7 @@ fn Measure.of_corner(self, points: [Point], corner: Int) -> Int {
   }
 }
 
-// Leaves out the slightest corner, and looks again, until every corner measures up to the limit.
+// Leaves out the slightest corners, and looks again, until every corner measures up to the limit.
 fn wear_away(previous: Stroke, measure: Measure, limit: Int) -> Stroke {
   claim result.points.size <= previous.points.size
   claim every point in result.points { previous.points.has(point) }
@@ -105,49 +112,59 @@ fn wear_away(previous: Stroke, measure: Measure, limit: Int) -> Stroke {
   claim terminates
 
   var worn = previous
-  while slightest_corner(worn.points, measure, limit) is some(corner) {
+  loop {
+    // The rest of the wear leads to the same place as the whole of it.
     invariant worn_down(habit, worn.points) == worn_down(habit, previous.points)
     decreases worn.points.size
 
-    proof wears_one_corner(habit, worn.points, corner)
-    var points = copy worn.points
-    points.remove(corner)
-    worn = Stroke.through(points)
-  }
+    going = slightest_corners(worn.points, measure, limit)
+    if going.is_empty() { return worn }
+    var kept = List<Point>()
+    for i, point in worn.points {
+      invariant kept == spared(habit, worn.points, i)
+      invariant if i > 0 { kept.first() == worn.points.first() }
 
-  proof spares_the_sturdy(habit, worn.points)
-  worn
+      if not going.has(i) { kept.push(point) }
+    }
+
+    prove goes_first(habit, worn.points, going[0])
+    prove worn_down(habit, worn.points) == worn_down(habit, tidied(kept))
+    worn = Stroke.through(kept)
+  }
 }
 
 // Of the corners that fall short of the limit, the position of the one that juts out least. A short
 // side has a corner at each end, and this spares the one that does more for the sign's shape.
-fn slightest_corner(points: [Point], measure: Measure, limit: Int) -> Int? {
+// Ties go by height and then from the left. Corners that tie at the very same place are all given,
+// since in a stroke that goes back the way it came, only the pen's direction tells them apart.
+fn slightest_corners(points: [Point], measure: Measure, limit: Int) -> List<Int> {
   spec habit = measure.habit(limit)
-  claim if result is some(corner) {
-    goes_first(habit, points, corner)
-  } else {
-    is_sturdy(habit, points)
-  }
+  claim every corner: Int { result.has(corner) == goes_first(habit, points, corner) }
+  claim result.is_empty() == is_sturdy(habit, points)
 
-  var slightest: Int? = none, least_jut = 0
+  var slightest = List<Int>(), least = (0, 0, 0)
   for corner in 1..points.size - 1 {
-    invariant if slightest is some(best) {
-      best < corner
-        and is_too_slight(habit, points, best)
-        and least_jut == wear.jut(points, best)
-        and every other in 1..corner {
-          if is_too_slight(habit, points, other) {
-            least_jut < wear.jut(points, other)
-              or (least_jut == wear.jut(points, other) and best <= other)
-          }
-        }
-    } else {
-      every other in 1..corner { not is_too_slight(habit, points, other) }
+    invariant every other: Int {
+      slightest.has(other)
+        == (other < corner
+          and is_too_slight(habit, points, other)
+          and least == (wear.jut(points, other), Int(points[other].y), Int(points[other].x)))
+    }
+
+    invariant every other in 1..corner {
+      if is_too_slight(habit, points, other) {
+        not slightest.is_empty() and not goes_before(points, other, slightest[0])
+      }
     }
 
     if measure.of_corner(points, corner) >= limit { continue }
-    jut = squared_gap(points[corner], points[corner - 1], points[corner + 1])
-    if slightest is none or jut < least_jut { (slightest, least_jut) = (corner, jut) }
+    here = points[corner]
+    rank = (squared_gap(here, points[corner - 1], points[corner + 1]), Int(here.y), Int(here.x))
+    if slightest.is_empty() or rank < least {
+      (slightest, least) = ([corner], rank)
+    } else if rank == least {
+      slightest.push(corner)
+    }
   }
 
   slightest

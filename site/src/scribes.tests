@@ -30,6 +30,31 @@ test "of two level corners that jut out equally, the left one is dropped or stra
   expect habit.copy_of(backward) == stroke_of([830, 140, 570, 860, 170, 140])
 }
 
+// The flip leaves the corner that was on the right, at 570, on the left.
+test "left and higher mean as they lie on the copy that the scribe was given" {
+  ox = stroke_of([170, 140, 430, 860, 570, 860, 830, 140])
+  expect descend(ox, [:mirrors, :drops_corners(200)])[2]
+    == stroke_of([830, 140, 570, 860, 170, 140])
+
+  // Upside down, the higher corner is the one that was lower.
+  house = stroke_of([200, 850, 800, 700, 800, 850, 500, 150])
+  expect descend(house, [:tilts(180), :drops_corners(200)])[2]
+    == stroke_of([800, 150, 200, 300, 500, 850])
+}
+
+// The first three corners all stand 141 from their shortcuts. Once the two at 500, 360 have gone,
+// the one at 500, 560 has a short side, and goes too.
+test "height counts for more than being to the left, and corners tied at one place go together" {
+  water = stroke_of([100, 560, 500, 360, 400, 460, 500, 360, 500, 560, 900, 560])
+  expect Habit.drops_corners(150).copy_of(water) == stroke_of([100, 560, 400, 460, 900, 560])
+}
+
+// The pen turns twice at 500, 300, and both of those corners have a side of 100.
+test "of two corners at one place, the one that juts out more is judged afresh" {
+  spur = stroke_of([100, 300, 500, 300, 500, 200, 500, 300, 100, 100])
+  expect Habit.drops_corners(150).copy_of(spur) == stroke_of([100, 300, 500, 300, 100, 100])
+}
+
 // Each corner turns by 27°, and the one that's left then turns by 41°.
 test "a corner is spared if it measures up once its neighbor has gone" {
   arch = stroke_of([100, 500, 300, 400, 500, 400, 900, 600])

@@ -1,5 +1,7 @@
 // One unbroken line of ink.
-import ./point { Coordinate, Point, distance, is_corner, squared_distance, squared_gap }
+import ./point {
+  Coordinate, Point, distance, is_corner, runs_straight_on, squared_distance, squared_gap,
+}
 
 // A stroke holds its two ends and its corners, and nothing else. If it could hold a point in the
 // middle of a straight line, rounding that point in a tilted copy would make a new corner of it.
@@ -106,6 +108,49 @@ proof fn skips_a_pause(kept: [Point], rest: [Point]) {
   claim is_tidy(next) and tidied(kept + rest) == tidied(next + rest[1..])
 
   if kept.last() == rest[0] { skips_first_idle(kept + rest, kept.size) }
+}
+
+// It doesn't matter which idle point is left out first.
+proof fn skips_any_idle(points: [Point], idle: Int) {
+  require is_idle(points, idle)
+  decreases points.size
+  claim tidied(points) == tidied(points.without(idle))
+
+  // Whichever of this one and the first is left out, the other is still idle.
+  prove range_list(0, points.size)[idle] == idle
+  if range_list(0, points.size).find_where(i => is_idle(points, i)) is some(first) {
+    prove first <= idle
+    if points.without(first) != points.without(idle) {
+      if first + 1 == idle {
+        runs_straight_on(points[first - 1], points[first], points[idle], points[idle + 1])
+      }
+
+      skips_any_idle(points.without(first), idle - 1)
+      skips_any_idle(points.without(idle), first)
+    }
+  }
+}
+
+pub proof fn tidies_either_way(points: [Point]) {
+  decreases points.size
+  claim tidied(points.reversed()) == tidied(points).reversed()
+
+  back = points.reversed()
+  if range_list(0, points.size).find_where(i => is_idle(points, i)) is some(idle) {
+    // Of the two points of a pause, the idle one is whichever comes second.
+    its_twin = if points[idle] == points[idle - 1] {
+      points.size - idle
+    } else {
+      points.size - 1 - idle
+    }
+
+    prove back.without(its_twin) == points.without(idle).reversed()
+    skips_any_idle(back, its_twin)
+    tidies_either_way(points.without(idle))
+  } else {
+    prove every i in 0..points.size { not is_idle(points, i) }
+    prove is_tidy(back)
+  }
 }
 
 pub fn Stroke.corners(self) -> [Point] {

@@ -29,7 +29,7 @@ test "a worse score doesn't replace the best" {
     tab.click("Use the old picture")
   }
 
-  expect tab.texts(css(".so-far")) == ["2 of 5 read correctly"]
+  expect tab.texts(css(".so-far")) == ["3 of 5 read correctly"]
   expect tab.texts(css(".stop small"))[0] == "Best 5 of 5" and tab.count(css(".seal.won")) == 1
 }
 
