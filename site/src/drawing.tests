@@ -106,6 +106,16 @@ test "taps rule straight lines, and a second tap on the tip lifts the pen" {
   expect on_sheet(tab) == "170,140 500,860 830,140" and not tab.is_visible("Lift the pen")
 }
 
+// Both of the middle taps are 15 from the straight line, and steadying needs only one of them.
+test "the same taps make the same sign from either end" {
+  tab = open_desk()
+  tab.click("Water")
+  tap_out(tab, [100, 560, 300, 575, 700, 575, 900, 560, 900, 560])
+  expect on_sheet(tab) == "100,560 300,575 900,560"
+  tap_out(tab, [900, 560, 700, 575, 300, 575, 100, 560, 100, 560])
+  expect on_sheet(tab) == "900,560 300,575 100,560"
+}
+
 test "a ruled line can be finished or canceled by its buttons, and doesn't follow to another sign" {
   tab = open_desk()
   tap_out(tab, [170, 140, 500, 860, 830, 140])
