@@ -73,3 +73,15 @@ test "a near miss counts if the steadied line goes through the dot" {
   expect Thing.water.missed_dots(draft.points) == [at(500, 560)]
   expect Thing.water.allows(draft.steadied())
 }
+
+// The wanders are on a small grid around the middle dot, so that many of them tie, and some are at
+// one place. There's ink for them all, there and back.
+test "a line is steadied alike from either end" (wanders: List<u8>, goes_back: Bool) {
+  middle =
+    wanders.first_items(6).map(cell => at(490 + Int(cell % 3) * 10, 544 + Int(cell / 3 % 5) * 8))
+  there = [at(100, 560)] + middle + [at(860, 560)]
+  points = if goes_back { there + there.reversed() } else { there }
+  expect length(points) <= Thing.water.ink
+  expect draft_of(:water, points.reversed()).steadied().points
+    == draft_of(:water, points).steadied().points.reversed()
+}
