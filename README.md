@@ -60,7 +60,8 @@ dots. Saving it would replace the earlier sign at a moment when Undo is lost too
 - **Undo** covers the signs, from any chapter, until the page is reloaded or another tab changes them.
   It takes back an unfinished line whole, and doesn't cover the workshop's scribes.
 - Some scribes flip a sign, as happened when writing changed direction.
-- A stroke is steadied when the pen lifts, and it's the steadied line that has to pass the dots.
+- A stroke is steadied when the pen lifts, and it's the steadied line that has to pass the dots. Of
+  points that stray equally far, steadying keeps the highest first, and of those the farthest left.
 
 ## The rules, and how they're kept
 
@@ -77,7 +78,7 @@ dots. Saving it would replace the earlier sign at a moment when Undo is lost too
 | A best score is never below zero or above full marks. A new score raises it or leaves it, and leaves the other chapters' alone. | That the page records each score, and the browser keeps it. |
 | An alphabet takes a stroke just when it passes every dot and is within its ink, and never holds one that doesn't, even from a link or from storage. Its length is the sum of its sides, and it passes a dot if any place on it is close enough. | That a sign which is saved or shared reads back the same. Where each sign's dots are, and how much ink it has. |
 | Taking a link's signs changes those signs and no others. | Undo, and that no tab saves over another's work. Two saves within a few milliseconds can still lose one. That the workshop's scribes are kept. |
-| The pen can't overdraw its ink, and reaches any place that it has the ink for. | Where it stops when it runs dry, how it steadies a line, and that steadying never loses a dot. |
+| The pen can't overdraw its ink, and reaches any place that it has the ink for. | Where it stops when it runs dry, how it steadies a line, and that steadying never loses a dot and is alike from either end. |
 
 The proofs are about calls that return, and most don't rule out a panic. That a score is in range when
 it's recorded, and that the workshop's scribes are within their dials, are checked at run time.

@@ -69,13 +69,21 @@ pub fn Draft.steadied(self) -> Stroke {
 }
 
 // The points after the first that are needed to stay within `tolerance` of the whole path. This is
-// the method of Douglas and Peucker.
+// the method of Douglas and Peucker. So that it doesn't go by the pen's direction, ties go by
+// height and then from the left, and the path is split at every visit to the farthest place.
 fn turning_points(points: [Point], tolerance: Int) -> List<Point> {
-  last = points.size - 1
-  gaps = points.map(point => squared_gap(point, points[0], points[last]))
-  if gaps.find_max_by(gap => gap) is some(farthest) and gaps[farthest] > tolerance * tolerance {
-    turning_points(points[..=farthest], tolerance) + turning_points(points[farthest..], tolerance)
-  } else {
-    [points[last]]
+  (start, end) = (points[0], points[points.size - 1])
+  farthest = points.min_by(point => (-squared_gap(point, start, end), point.y, point.x))
+    else panic("a path has no points")
+  if squared_gap(farthest, start, end) <= tolerance * tolerance { return [end] }
+
+  var needed = List<Point>(), from = 0
+  for i, point in points {
+    if point == farthest {
+      needed += turning_points(points[from..=i], tolerance)
+      from = i
+    }
   }
+
+  needed + turning_points(points[from..], tolerance)
 }
