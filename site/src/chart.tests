@@ -1,4 +1,5 @@
 import test_tabs { BrowserTab, css }
+import ./chapters { chapters }
 import ./gestures { open_with, send, visit_chapter }
 import ./helpers { alphabet_of }
 import ./spelling { spell }
@@ -48,4 +49,47 @@ test "the nine columns of a full workshop show whole" {
     expect_whole_chart(tab, 6 * 9)
     expect names(tab) == "You Ani Baruch Cassia Dudu Ezra Fabia Gaius Huy"
   }
+}
+
+// These are on both sides of each width at which the page is laid out anew, and spread between
+// them.
+const widths = [360, 375, 414, 480, 560, 639, 640, 700, 860, 1023, 1024, 1100, 1190, 1280, 1920]
+
+// Checks the chart at each width, against the scribes that the page lists beside the sheet.
+fn expect_fit_at_any_width(tab: BrowserTab) {
+  scribes = tab.texts(css(".scriptorium li strong"))
+  copies = tab.count(css(".chart tbody tr")) * (scribes.size + 1)
+  for width in widths {
+    tab.resize(width, 800)
+    expect_whole_chart(tab, copies)
+    expect names(tab) == (["You"] + scribes).join(" ")
+    if width >= 1024 {
+      (chart, letter) = (tab.bounding_box(css(".chart")), tab.bounding_box(css(".letter")))
+      expect chart.x + chart.width <= letter.x and letter.y < chart.y + chart.height
+    }
+  }
+}
+
+test "every chapter's chart shows whole at any width, and has all its captions at 1280" {
+  set_time_limit(2m)
+  chapter = each(chapters)
+  tab = open_chart(chapter.place)
+  expect_fit_at_any_width(tab)
+  tab.resize(1280, 800)
+  expect tab.texts(css(".chart th small")) == ["draw"] + chapter.habits().map(it => it.summary())
+  expect tab.texts(css(".chart td small")).size
+    == chapter.things().size * (chapter.scribes.size + 1)
+}
+
+test "the workshop's chart shows whole at any width, with any number of scribes" {
+  set_time_limit(2m)
+  tab = open_chart("Workshop")
+  for name in ["Ani", "Baruch", "Cassia", "Dudu"] { tab.click("Dismiss {name}") }
+
+  // These two have the longest captions.
+  for i in 0..each(0..=8) {
+    tab.click(if i % 2 == 0 { "Straightener" } else { "Corner dropper" })
+  }
+
+  expect_fit_at_any_width(tab)
 }
