@@ -59,6 +59,9 @@ dots. Saving it would replace the earlier sign at a moment when Undo is lost too
 - **A shared link** replaces just the signs that it carries, and asks first.
 - **Undo** covers the signs, from any chapter, until the page is reloaded or another tab changes them.
   It takes back an unfinished line whole, and doesn't cover the workshop's scribes.
+- **The whole chart shows** at any width from 360 pixels up, with no scrolling sideways, and from 1024 up
+  it's beside the message. As its columns narrow, the captions are left out, and then the scribes' names
+  stand on end. A phone never has the captions.
 - Some scribes flip a sign, as happened when writing changed direction.
 - A stroke is steadied when the pen lifts, and it's the steadied line that has to pass the dots. Of
   points that stray equally far, steadying keeps the highest first, and of those the farthest left.
@@ -84,7 +87,8 @@ The proofs are about calls that return, and most don't rule out a panic. That a 
 it's recorded, and that the workshop's scribes are within their dials, are checked at run time.
 Everything on the screen is only tested: page tests draw with a mouse, fingers and keys, and read back
 the chart, the message, the overlays and the figures. One works out each chapter's score from the
-percentages on show. Tests also check that every chapter can be won, and that the old pictures win none.
+percentages on show, and others measure each chart at fifteen widths, in the fonts that are installed.
+Tests also check that every chapter can be won, and that the old pictures win none.
 
 ## The code
 

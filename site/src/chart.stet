@@ -23,13 +23,7 @@ pub view Chart(lineages: [Lineage]) {
     )
   live table = data_table.table(@rows, row => row.title, @columns)
 
-  <data_table.Table
-    table={@table}
-    label="Chart of descent"
-    cards={false}
-    class="chart pin-first"
-    style.--generations={@columns.size - 1}
-  >
+  <data_table.Table table={@table} label="Chart of descent" cards={false} class="chart">
     view header(_, column) { <Heading column={column}/> }
     view cell(row, field) {
       if field.to_int() is some(generation) {
@@ -43,9 +37,13 @@ pub view Chart(lineages: [Lineage]) {
 
 view Heading(column: Column) {
   <th scope="col">
-    {column.label}
     if column.field.to_int() is some(generation) {
-      <small>{journey.chapter.scribes.get(generation - 1)?.habit.summary() else "draw"}</small>
+      <div class="heading">
+        <span class="name">{column.label}</span>
+        <small>{journey.chapter.scribes.get(generation - 1)?.habit.summary() else "draw"}</small>
+      </div>
+    } else {
+      {column.label}
     }
   </th>
 }
