@@ -1,6 +1,10 @@
 // The buttons that lead back to the sheet.
-import test_tabs { BrowserTab, css }
-import ./gestures { on_sheet, open_with, send, weak_ox }
+import test_tabs { BrowserTab, css, wait }
+import ./alphabet { Alphabet }
+import ./gestures { on_sheet, open_with, saved_signs, send, visit_chapter, weak_ox }
+import ./helpers { alphabet_of }
+import ./spelling { spell }
+import ./things { Thing }
 
 with test_tabs
 
@@ -23,4 +27,59 @@ test "Space on Draw next leaves a keyboard player on the sheet, with the pen up"
   tab.press_in("Draw the house next", "space")
   expect tab.is_focused(css("#sheet")) and chosen(tab) == ["House"]
   expect on_sheet(tab) == "" and not tab.is_visible("Lift the pen")
+}
+
+// A key is held until it repeats, since the sheet may hear the rest of the press.
+fn work_button(tab: BrowserTab, label: Str, way: Str) {
+  if way == "click" { return tab.click(label) }
+  tab.focus(label)
+  tab.key_down(way)
+  tab.key_repeat(way)
+  tab.key_up(way)
+}
+
+fn expect_ready_to_draw(tab: BrowserTab, thing: Thing, signs: Alphabet) {
+  expect tab.is_focused(css("#sheet")) and chosen(tab) == [thing.title]
+  expect not tab.is_visible("Lift the pen") and saved_signs(tab) == signs
+
+  // The keys draw at once, starting from the first dot.
+  for key in ["space", "right", "space"] { tab.press(key) }
+  dot = thing.dots()[0]
+  expect on_sheet(tab) == "{dot.x},{dot.y} {dot.x + 50},{dot.y}"
+}
+
+test "however Redraw is worked, for any sign, the keys then draw that sign" {
+  (thing, way) = (each(Thing.all), each("enter", "space", "click"))
+  signs = alphabet_of(it => it.picture())
+  tab = open_with(spell(signs))
+  visit_chapter(tab, "Rome")
+  send(tab)
+  tab.click("Worn {thing.name}")
+  work_button(tab, "Redraw the {thing.name}", way)
+  expect_ready_to_draw(tab, thing, signs)
+}
+
+test "however Draw next is worked, for any sign, the keys then draw that sign" {
+  (thing, way) = (each(Thing.all), each("enter", "space", "click"))
+  var signs = alphabet_of(it => it.picture())
+  signs.erase(thing)
+  tab = open_with(spell(signs))
+  visit_chapter(tab, "Rome")
+  tab.click(css(".tile-title", text: if thing == :ox { "House" } else { "Ox" }))
+  work_button(tab, "Draw the {thing.name} next", way)
+  expect_ready_to_draw(tab, thing, signs)
+}
+
+test "on a phone, both buttons bring the whole sheet into view, and a tap doesn't draw" {
+  set_time_limit(2m)
+  (signs, label) =
+    each((weak_ox, "Redraw the ox"), ("ox.170.140.500.860.830.140", "Draw the house next"))
+  tab = open_with(signs)
+  tab.resize(360, 640)
+  if signs == weak_ox { send(tab) }
+  tab.tap(label)
+  wait(1s)
+  sheet = tab.bounding_box(css("#sheet"))
+  expect -1.0 < sheet.y and sheet.y + sheet.height < 641.0
+  expect tab.is_focused(css("#sheet")) and not tab.is_visible("Lift the pen")
 }
