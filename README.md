@@ -59,6 +59,8 @@ dots. Saving it would replace the earlier sign at a moment when Undo is lost too
 - **A shared link** replaces just the signs that it carries, and asks first.
 - **Undo** covers the signs, from any chapter, until the page is reloaded or another tab changes them.
   It takes back an unfinished line whole, and doesn't cover the workshop's scribes.
+- **"Redraw the ox" and "Draw the house next"** choose that sign and put the focus on the sheet, with
+  the pen up.
 - **The whole chart shows** at any width from 360 pixels up, with no scrolling sideways, and from 1024 up
   it's beside the message. As its columns narrow, the captions are left out, and then the scribes' names
   stand on end. A phone never has the captions.

@@ -35,10 +35,11 @@ pub fn choose(chosen: Thing) {
   @thing = chosen
 }
 
-// Chooses a sign from elsewhere on the page, and brings the sheet into view.
+// Chooses a sign from elsewhere on the page, brings the sheet into view and gives it the keys.
 pub fn turn_to(chosen: Thing) {
   choose(chosen)
   Window.scroll_into_view("sheet")
+  Window.focus("sheet")
 }
 
 // It's easy to forget to lift the pen, so a ruled line that has reached its dots is kept.
