@@ -20,15 +20,6 @@ It's written in Stet, whose pages are experimental, and it has only been tried i
     stet prove
     stet release        # writes the site to site/dist
 
-## Open questions
-
-**Should 43.9% against 43.1% be a tie?** It is, since the reader goes by the whole percentages on show.
-That makes about 1 reading in 36 of random ruled signs unreadable. The alternative is to compare exactly
-and show decimals, and then hardly anything but twins would tie.
-
-**Should a line be kept if the page closes before the pen lifts?** It's lost, even if it has reached its
-dots. Saving it would replace the earlier sign at a moment when Undo is lost too.
-
 ## Where the brief was silent
 
 - **A corner is any change of direction,** so a curve is a run of gentle corners. A scribe who turns
@@ -42,8 +33,8 @@ dots. Saving it would replace the earlier sign at a moment when Undo is lost too
   that jut out equally, the highest goes, and of those the farthest left, as they lie on the copy that
   this scribe was given. The rest are then judged afresh, and a point that's no longer a corner goes
   too. A stroke's ends never go.
-- **Corners that still tie go together.** They're where a stroke turns more than once at the very same
-  place. No choice between them would do, since a stroke that goes back the way it came is its own reverse.
+- **Corners that still tie go together.** That happens where a stroke turns more than once at the very
+  same place. No choice between them would do, since a stroke can be its own reverse.
 - **The pen's direction never changes a score.** A sign drawn from its other end gets the same copy from
   every scribe, point for point in reverse.
 - **A tilted sign** goes in the middle of the sheet, and is shrunk if it wouldn't fit. Its points are
@@ -53,10 +44,13 @@ dots. Saving it would replace the earlier sign at a moment when Undo is lost too
   A cell is inked if the line comes within half a cell of its center, going across and then down.
   The likeness is 1,200 / (12 + g) percent, rounded down, where g is the mean squared gap from one
   sign's cells to the other's nearest, averaged over both ways.
-- **A tie** is two originals with the same whole percentage for first place. The page shows those figures.
+- **A tie** is two originals with the same whole percentage for first place, so 43.9% against 43.1% is
+  unreadable. The player can always tell the reading from the figures on show.
 - **A sign scores each time** that it's in the message.
 - **A saved best score** that's below zero or above full marks is ignored, and the next score replaces it.
-- **A shared link** replaces just the signs that it carries, and asks first.
+- **A shared link** replaces just the signs that it carries, and asks first. One that's cut inside its
+  last sign may offer a shorter sign, which the preview shows.
+- **A line is lost** if the page closes before the pen lifts, even if it has reached its dots.
 - **Undo** covers the signs, from any chapter, until the page is reloaded or another tab changes them.
   It takes back an unfinished line whole, and doesn't cover the workshop's scribes.
 - **"Redraw the ox" and "Draw the house next"** choose that sign and put the focus on the sheet, with

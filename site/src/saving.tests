@@ -18,6 +18,15 @@ test "signs are still there after a reload" {
   expect on_sheet(tab) == "170,140 500,860 830,140"
 }
 
+test "a line is lost if the page closes before the pen lifts, and the earlier sign is kept" {
+  tab = open_desk()
+  draw(tab, [170, 140, 500, 860, 830, 140])
+  tap_out(tab, [170, 140, 830, 140, 500, 860])
+  expect on_sheet(tab) == "170,140 830,140 500,860"
+  tab.reload()
+  expect on_sheet(tab) == "170,140 500,860 830,140"
+}
+
 test "Undo and Redo turn to the sign that they change" {
   tab = open_tab("/")
   expect tab.is_disabled("Undo") and tab.is_disabled("Erase")

@@ -47,6 +47,14 @@ test "a link that's been cut short doesn't erase the signs that it has lost" {
   expect on_sheet(tab) == "100,560 900,560"
 }
 
+test "a link that's cut inside its last sign shows the shorter sign, and asks first" {
+  tab = open_with(simple_signs)
+  whole = "/?signs=water.100.560.900.560.900.200"
+  tab.visit(whole.first_bytes(whole.size - 1))
+  expect ink_in(tab, ".specimen li") == "100,560 900,560 900,20"
+  expect tab.is_visible("It would replace your water.") and spell(saved_signs(tab)) == simple_signs
+}
+
 test "a link that's accepted changes the signs that it carries, and no others" {
   var rng = random.new(each(0..6))
   var own = alphabet_of(thing => sturdy_sign(thing))
