@@ -118,6 +118,7 @@ proof fn skips_any_idle(points: [Point], idle: Int) {
 
   // Whichever of this one and the first is left out, the other is still idle.
   prove range_list(0, points.size)[idle] == idle
+
   if range_list(0, points.size).find_where(i => is_idle(points, i)) is some(first) {
     prove first <= idle
     if points.without(first) != points.without(idle) {
