@@ -7,7 +7,8 @@ hurried scribes wears it down, and a reader tries a message in what's left.
    from corner to corner. On the keyboard, the arrows aim, Space makes a corner and Enter lifts the pen.
 2. **Send it to the reader.** A chart shows each sign's descent beside the message, and each worn sign
    is laid over the originals to show why it was read as it was.
-3. **Redraw** what was misread, and the results follow.
+3. **Reshape or redraw** what was misread, and the results follow. The standings show how each sign
+   would fare in all five chapters.
 
 Five chapters go from Sinai to Rome, and from three signs to six. One alphabet can survive them all.
 In the workshop you hire your own scribes, and Share copies a link to your signs. The browser keeps
@@ -19,6 +20,49 @@ It's written in Stet, whose pages are experimental, and it has only been tried i
     stet test           # needs Node 22.15 or later, and Chromium
     stet prove
     stet release        # writes the site to site/dist
+
+## Reshaping
+
+"Reshape" gives every end and corner of the chosen sign a handle, and the sheet then draws no new line.
+It lasts, across signs and chapters, until "Done" or until the chosen sign is undrawn.
+
+| To | With a mouse or a finger | With the keys, on the sheet |
+|-|-|-|
+| Choose a point or a side | Press it | Space goes to the next along the line, and Shift+Space to the one before |
+| Move a point | Drag its handle | The arrows, by half a square, or by a tenth with Shift |
+| Pull out a new corner | Drag from a side | The arrows, starting from the middle of the chosen side |
+| Let go | Release it | Enter |
+| Put a held point back | Undo | Escape, or Ctrl+Z |
+| Remove the chosen point | "Remove point" | Delete or Backspace |
+
+- **While a point is held,** the dots, the ink gauge, the scribes' copies and the standings follow it.
+  Your saved signs, your best scores and the reader's results don't.
+- **On letting go or removing,** a shape that passes its dots and is within its ink is kept, as one step
+  of Undo. It isn't steadied, but a point that's no longer a corner goes. Any other shape goes back, and
+  the sheet blames the dots, the ink or both. Neither that, nor a move that changes nothing, is a step.
+- **A press takes the nearest handle in reach,** or else the nearest side. The reach is 0.4 of a square,
+  or 0.65 for a finger. Of several that are as near, it takes the first along the line.
+- **A handle moves as far as the pointer does,** and doesn't jump to it, so a press alone only chooses.
+  A side gets no corner until it's pulled.
+- **A held point also goes back** on choosing another sign or chapter, on sending, on "Done", and when
+  another tab or a link changes that sign. Redo and Space wait until it's let go.
+
+## The standings
+
+The table by the sheet has a row for each sign and a column for each chapter.
+
+- **A margin** is the worn sign's whole percentage against its own original, less its highest against
+  any other in that chapter. Its cell also says whether the sign is read correctly, is unreadable, or is
+  misread and as what. The cell is blank if the chapter doesn't use the sign.
+- **Each column ends with the score** that today's signs would get. When all five are full, the table
+  says that this one alphabet survives every chapter. It sets no best score, and takes away no tick.
+- **A chapter with no best score** says "Not sent yet". Otherwise, one that lacks signs names them.
+  Neither shows any figures.
+- **While a held shape isn't allowed,** the figures are the kept sign's, and the table says so.
+- **Choosing a margin** goes to that chapter and sign, sends the alphabet without the wait, and brings
+  the reader's comparison of that sign into view. With the keys, tab to it and press Enter or Space.
+- **At 1280 by 800,** the whole sheet and the table show together. At 360 by 740, so can the sheet and
+  any sign's row. The sheet never shifts under a held point.
 
 ## Where the brief was silent
 
