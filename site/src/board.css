@@ -30,6 +30,12 @@
 .dot.reached { fill: #d9873aa0; stroke: transparent }
 .corner { fill: var(--papyrus) }
 
+/* A handle at the very edge shows whole, and can be taken from outside it. */
+.sheet.reshaping { overflow: visible; cursor: grab }
+.handle { fill: var(--papyrus); stroke: var(--lapis); stroke-width: 7 }
+.chosen { fill: var(--lapis); stroke: var(--papyrus); stroke-width: 6 }
+.chosen-side { fill: none; stroke: var(--papyrus); stroke-width: 6; stroke-dasharray: 14 12 }
+
 .next-line, .tip, .aim { fill: none; stroke: var(--lapis); stroke-width: 5 }
 .next-line { stroke-dasharray: 14 12 }
 
@@ -43,6 +49,7 @@
 
 .ink-well { display: flex; align-items: center; gap: 0.6rem; font-size: 0.875rem }
 .ink-well span { min-width: 9.5em; color: var(--muted-foreground); font-weight: 400; text-align: end }
+.overdrawn span { color: var(--wrong) }
 .gauge { flex: 1; height: 0.5rem; overflow: hidden; border-radius: 0.25rem; background: var(--edge) }
 .gauge div { height: 100%; background: var(--foreground) }
 
@@ -51,8 +58,9 @@
 .advice.refused { color: var(--wrong) }
 
 .tools { display: flex; flex-wrap: wrap; gap: 0.25rem; min-height: 2rem }
+.tools :global(button) { padding-inline: 0.4rem }
+.tools.crowded :global(button svg) { display: none }
 
 @media (width < 40rem) {
-  .tools :global(button) { padding-inline: 0.4rem }
   .tools :global(button svg) { display: none }
 }

@@ -6,30 +6,74 @@ import ./journey
 import ./pen { farthest_toward }
 import ./point { Point, nearest_point, sheet_size, square_size }
 import ./portfolio
+import ./reshaping
 import ./sharing { ShareButton }
-import ./stroke { length, passes }
+import ./stroke { Stroke, length, passes }
 import ./things { dot_radius }
 
-// The line that's on show: the one being drawn, a refused attempt, or else the finished sign.
-live line = desk.draft?.points else desk.refused?.points else desk.sign?.points else []
+// The line that's on show: the one being drawn or reshaped, a refused attempt, or else the finished
+// sign.
+live line = desk.draft?.points
+  else reshaping.shape?.points
+  else desk.refused?.points
+  else desk.sign?.points
+  else []
+
 live ink_left = desk.thing.ink - length(@line)
 
 pub view Board() {
   <div class="board">
     <Sheet/>
     <InkWell/>
-    <p class="advice" class.refused={desk.refused is not none} role="status">{advice()}</p>
+    <p
+      class="advice"
+      class.refused={desk.refused is not none or reshaping.refused is not none}
+      role="status"
+    >
+      if reshaping.is_on { {reshaping_advice()} } else { {advice()} }
+    </p>
     <Tools/>
   </div>
 }
 
-fn place_of(event: PointerEvent) -> Point {
+// How near a press has to be to a handle or a side.
+const pointer_reach = 40
+const finger_reach = 65
+
+fn spot_of(event: PointerEvent) -> (F64, F64) {
   scale = F64(sheet_size) / max(event.width, 1.0)
-  nearest_point(event.x * scale, event.y * scale)
+  (event.x * scale, event.y * scale)
+}
+
+fn press(event: PointerEvent) {
+  (x, y) = spot_of(event)
+  if reshaping.is_on {
+    reshaping.press(event.id, x, y, if event.touch { finger_reach } else { pointer_reach })
+  } else {
+    desk.press(event.id, nearest_point(x, y))
+  }
+}
+
+fn move(event: PointerEvent) {
+  (x, y) = spot_of(event)
+  if reshaping.is_on {
+    reshaping.move(event.id, x, y)
+  } else {
+    desk.move(event.id, nearest_point(x, y))
+  }
+}
+
+fn release(event: PointerEvent) {
+  (x, y) = spot_of(event)
+  if reshaping.is_on {
+    reshaping.release(event.id, x, y)
+  } else {
+    desk.release(event.id, nearest_point(x, y))
+  }
 }
 
 fn steer(event: KeyEvent) {
-  if event.ctrl or event.meta or event.alt { return }
+  if event.ctrl or event.meta or event.alt or reshaping.is_on { return }
   step = if event.shift { square_size / 10 } else { square_size / 2 }
   match event.key {
     "ArrowLeft" => desk.nudge(-step, 0)
@@ -50,16 +94,17 @@ view Sheet() {
     id="sheet"
     class="sheet papyrus"
     class.refused={desk.refused is not none}
+    class.reshaping={reshaping.is_on}
     viewBox="0 0 {sheet_size} {sheet_size}"
     role="application"
     aria-label="Drawing sheet. Arrow keys aim, Space makes a corner, and Enter lifts the pen."
     tabindex="0"
     on.keydown={steer(event)}
     on.pointerleave={desk.stop_aiming()}
-    on.pointerdown={if event.button == 0 { desk.press(event.id, place_of(event)) }}
-    on.pointermove={desk.move(event.id, place_of(event))}
-    on.pointerup={desk.release(event.id, place_of(event))}
-    on.pointercancel={desk.cancel(event.id)}
+    on.pointerdown={if event.button == 0 { press(event) }}
+    on.pointermove={move(event)}
+    on.pointerup={release(event)}
+    on.pointercancel={if reshaping.is_on { reshaping.cancel(event.id) } else { desk.cancel(event.id) }}
   >
     for at in square_size..sheet_size by square_size {
       <path class="ruling" d="M {at} 0 V {sheet_size} M 0 {at} H {sheet_size}"/>
@@ -71,7 +116,9 @@ view Sheet() {
     }
     <Dots/>
     <g class="stroke"><Ink points={@line} nib={15}/></g>
-    if desk.draft is none and desk.refused is none and desk.sign is some(sign) {
+    if reshaping.is_on {
+      <Handles/>
+    } else if desk.draft is none and desk.refused is none and desk.sign is some(sign) {
       for i, corner in sign.corners() key i {
         <circle class="corner" cx={corner.x} cy={corner.y} r="5"/>
       }
@@ -79,8 +126,19 @@ view Sheet() {
     if desk.is_ruling and desk.draft?.tip() is some(tip) {
       <circle class="tip" cx={tip.x} cy={tip.y} r="26"/>
     }
-    if desk.aim is some(aim) { <Aim place={aim}/> }
+    if not reshaping.is_on and desk.aim is some(aim) { <Aim place={aim}/> }
   </svg>
+}
+
+view Handles() {
+  live points = reshaping.chosen?.points() else @line
+
+  for i, point in @points key i { <circle class="handle" cx={point.x} cy={point.y} r="17"/> }
+  hold = reshaping.chosen else return
+  if hold.position() is none and hold.part is :side(i) {
+    <polyline class="chosen-side" points={svg_points(hold.sign.points[i..=i + 1])}/>
+  }
+  <circle class="chosen" cx={hold.place.x} cy={hold.place.y} r="24"/>
 }
 
 view Aim(place: Point) {
@@ -92,11 +150,19 @@ view Aim(place: Point) {
 }
 
 view Tools() {
-  <div class="tools">
+  <div class="tools" class.crowded={reshaping.is_on}>
     if desk.is_ruling {
       <button class="small primary" on.click={desk.lift_pen()}>"Lift the pen"</button>
       <button class="small ghost" on.click={desk.abandon()}>"Cancel"</button>
     } else {
+      <button
+        class="small"
+        class.primary={reshaping.is_on}
+        disabled={desk.sign is none}
+        on.click={reshaping.toggle()}
+      >
+        if reshaping.is_on { "Done" } else { "Reshape" }
+      </button>
       <button class="small" on.click={desk.use_picture()}>"Use the old picture"</button>
       <button class="small ghost" disabled={desk.sign is none} on.click={desk.erase()}>
         <Icon name={icons.eraser}/>"Erase"
@@ -133,13 +199,18 @@ view Dots() {
 }
 
 view InkWell() {
-  <div class="ink-well">
+  <div class="ink-well" class.overdrawn={@ink_left < 0}>
     "Ink"
     <div class="gauge" aria-hidden="true">
-      <div style.width="{F64(@ink_left) * 100.0 / F64(desk.thing.ink)}%"></div>
+      <div style.width="{F64(max(@ink_left, 0)) * 100.0 / F64(desk.thing.ink)}%"></div>
     </div>
     <span class="number">
-      "{in_squares(@ink_left)} of {desk.thing.ink / square_size} squares left"
+      if @ink_left < 0 {
+        // This rounds up, or the last few drops would be 0.0.
+        "{in_squares(-@ink_left + square_size / 10 - 1)} squares too long"
+      } else {
+        "{in_squares(@ink_left)} of {desk.thing.ink / square_size} squares left"
+      }
     </span>
   </div>
 }
@@ -170,6 +241,25 @@ fn advice() -> Text {
   sign = desk.sign
     else return "Draw a sign for “{desk.thing.name}” by dragging, or by tapping from corner to corner. Trace the old picture, or invent your own."
   "Your {desk.thing.name} has {sign.corners().size.with_noun("corner")}. Draw again to replace it."
+}
+
+fn reshaping_advice() -> Text {
+  if reshaping.refused is some(shape) { return "That {faults_of(shape)}, so it went back." }
+  if reshaping.shape is some(shape) {
+    if desk.thing.allows(shape) { return "Let go to keep this shape." }
+    return "This has {faults_of(shape)}, so it would go back."
+  }
+
+  corners = desk.sign?.corners().size else return ""
+  "Your {desk.thing.name} has {corners.with_noun("corner")}. Drag a handle, or pull a new corner out of a side."
+}
+
+fn faults_of(shape: Stroke) -> Text {
+  var faults = List<Text>()
+  missed = desk.thing.missed_dots(shape.points).size
+  if missed > 0 { faults.push("missed {missed.with_noun("dot")}") }
+  if length(shape.points) > desk.thing.ink { faults.push("used too much ink") }
+  faults.join(" and ")
 }
 
 // A slanting line can't use up the very last drop, since its end is rounded.

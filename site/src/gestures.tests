@@ -51,6 +51,10 @@ pub const simple_signs =
 // The ox is shaped like a 7, which looks like the house's roof once it's tilted.
 pub const weak_ox = "ox.170.140.830.140.500.860_house.200.850.500.150.800.850_water.100.560.900.560"
 
+// The house ties with the ox in Sinai, and moving one corner mends it.
+pub const tied_house =
+  "ox.170.140.500.860.830.140_house.200.850.800.700.800.850.500.150_water.100.560.900.560"
+
 // Opens the page with an alphabet already saved.
 pub fn open_with(spelling: Str) -> BrowserTab {
   tab = open_blank_tab()
@@ -62,6 +66,16 @@ pub fn open_with(spelling: Str) -> BrowserTab {
 // The alphabet that a reload would bring back.
 pub fn saved_signs(tab: BrowserTab) -> Alphabet {
   read_alphabet((tab.stored(:local, "alphabet") else "").replace("\"", ""))
+}
+
+pub fn choose_sign(tab: BrowserTab, title: Str) { tab.click(css(".tile-title", text: title)) }
+
+// Opens the page with an alphabet, and begins to reshape one of its signs.
+pub fn open_to_reshape(spelling: Str, title: Str) -> BrowserTab {
+  tab = open_with(spelling)
+  choose_sign(tab, title)
+  tab.click("Reshape")
+  tab
 }
 
 pub fn visit_chapter(tab: BrowserTab, place: Str) { tab.click(css(".stop b", text: place)) }

@@ -104,6 +104,23 @@ pub fn Hold.shape(self) -> Stroke {
   Stroke.through(@points())
 }
 
+// The held point's position in `points`. A side that hasn't been pulled has none.
+pub fn Hold.position(self) -> Int? {
+  claim if result is some(i) { @points().get(i) == @place }
+
+  match @part {
+    :point(i) => i
+    :side(i) => if @place == @start { none } else { i + 1 }
+  }
+}
+
+// What the held part becomes in `shape`. If it's no longer a corner, that's the side that it's on.
+pub fn Hold.part_in_shape(self) -> Part {
+  position = @position() else return @part
+  i = Stroke.through(@points()[..=position]).points.size - 1
+  if @shape().points.get(i) == @place { :point(i) } else { :side(i - 1) }
+}
+
 // A corner's neighbors are joined, and an end takes its side with it.
 pub fn without_point(sign: Stroke, i: Int) -> Stroke {
   require sign.points.size >= 2 and 0 <= i < sign.points.size

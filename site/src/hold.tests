@@ -39,3 +39,18 @@ expect part_near(Thing.house.picture().points, at(420, 850), 40) == :point(0)
 expect without_point(stroke_of(vee), 1) == stroke_of([170, 140, 830, 140])
 expect without_point(stroke_of(vee), 0) == stroke_of([500, 860, 830, 140])
 expect without_point(stroke_of([0, 0, 50, 0, 70, 90, 90, 0, 200, 0]), 2).points.size == 2
+
+// The points are on a coarse grid, where they often meet or line up.
+test "what was held can still be found once it's let go" (cells: List<u8>, pick: u8, target: u8) {
+  sign = Stroke.through([at(0, 0), at(300, 100)] + cells.map(cell => on_grid(cell)))
+  i = Int(pick) % (2 * sign.points.size - 1)
+  var hold = Hold(sign, if i % 2 == 0 { :point(i / 2) } else { :side(i / 2) })
+  hold.move_to(on_grid(target))
+  points = hold.shape().points
+  match hold.part_in_shape() {
+    :point(j) => expect points[j] == hold.place
+    :side(j) => expect squared_gap(hold.place, points[j], points[j + 1]) == 0
+  }
+}
+
+fn on_grid(cell: u8) -> Point { at(Int(cell % 4) * 100, Int(cell / 4 % 3) * 100) }

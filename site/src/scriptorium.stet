@@ -5,11 +5,12 @@ import ./desk
 import ./glyph { Glyph }
 import ./hiring { Hiring }
 import ./journey
+import ./reshaping
 import ./scribes { descend }
 import ./stroke { Stroke }
 import ./timeline { Onward }
 
-live copies = descend(desk.sign else desk.thing.picture(), journey.chapter.habits())
+live copies = descend(reshaping.shape else desk.sign else desk.thing.picture(), journey.chapter.habits())
 
 pub view Scriptorium() {
   <section class="scriptorium" aria-label="The scribes">

@@ -1,0 +1,121 @@
+import test_tabs { css, open_tab }
+import ./gestures {
+  advice, choose_sign, draw, ghost_in, ink_left, on_sheet, open_to_reshape, point, saved_signs,
+  slide, sweep, tied_house, touch, visit_chapter,
+}
+import ./spelling { spell }
+
+with test_tabs
+
+const long_water = "water.100.0.100.560.1000.560.1000.100"
+
+test "a corner is kept as far as its dot allows, as one step of Undo" {
+  tab = open_to_reshape(tied_house, "Ox")
+  draw(tab, [500, 860, 500, 814])
+  expect on_sheet(tab) == "170,140 500,860 830,140" and tab.is_disabled("Undo")
+  expect advice(tab) == "That missed 1 dot, so it went back."
+  draw(tab, [500, 860, 600, 700, 500, 815])
+  expect on_sheet(tab) == "170,140 500,815 830,140"
+  draw(tab, [500, 815, 500, 814])
+  expect spell(saved_signs(tab)) == tied_house.replace("500.860", "500.815")
+  tab.click("Undo")
+  expect spell(saved_signs(tab)) == tied_house and tab.is_disabled("Undo")
+}
+
+test "an end is kept as far as the ink allows" {
+  tab = open_to_reshape(long_water, "Water")
+  draw(tab, [1000, 100, 1000, 20])
+  expect on_sheet(tab) == "100,0 100,560 1000,560 1000,20"
+  expect ink_left(tab) == "0.0 of 20 squares left"
+  sweep(tab, [1000, 20, 1000, 19])
+  expect ink_left(tab) == "0.1 squares too long"
+  point(tab, 1000, 10)
+  expect ink_left(tab) == "0.1 squares too long"
+  expect advice(tab) == "This has used too much ink, so it would go back."
+  tab.pointer_up()
+  expect on_sheet(tab) == "100,0 100,560 1000,560 1000,20"
+  expect advice(tab) == "That used too much ink, so it went back."
+  draw(tab, [1000, 560, 1000, 990])
+  expect advice(tab) == "That missed 2 dots and used too much ink, so it went back."
+  tab.click("Undo")
+  expect spell(saved_signs(tab)) == long_water and tab.is_disabled("Undo")
+}
+
+test "a side gives a new corner, which isn't steadied, and goes once it's in line" {
+  tab = open_to_reshape(tied_house, "Water")
+  draw(tab, [each(700, 400), 560, 700, 565])
+  expect on_sheet(tab) == "100,560 700,565 900,560" and tab.count(css(".handle")) == 3
+  expect advice(tab).starts_with("Your water has 1 corner.")
+  draw(tab, [700, 565, 700, 560])
+  expect spell(saved_signs(tab)) == tied_house and tab.count(css(".handle")) == 2
+  expect advice(tab).starts_with("Your water has 0 corners.")
+}
+
+test "a drag takes only one of two ends at the same place" {
+  tab = open_tab("/")
+  choose_sign(tab, "House")
+  tab.click("Use the old picture")
+  tab.click("Reshape")
+  draw(tab, [420, 850, 420, 950])
+  expect on_sheet(tab)
+    == "420,950 200,850 200,440 500,150 800,440 800,850 580,850 580,630 420,630 420,850"
+}
+
+test "the dots, the ink and the scribes follow a held point, and nothing is saved" {
+  tab = open_to_reshape(tied_house, "Water")
+  sweep(tab, [900, 560, 600, 560])
+  expect on_sheet(tab) == "100,560 600,560" and tab.count(css(".dot.reached")) == 2
+  expect ink_left(tab) == "15.0 of 20 squares left"
+  expect ghost_in(tab, ".line-of-scribes li:first-child") == "100,560 600,560"
+  expect spell(saved_signs(tab)) == tied_house
+
+  // The point stops at the edge of the sheet.
+  point(tab, 1100, 560)
+  tab.pointer_up()
+  expect on_sheet(tab) == "100,560 1000,560"
+}
+
+test "a press alone, a drag that comes back and a drag on the bare sheet change nothing" {
+  tab = open_to_reshape(tied_house, "Ox")
+  draw(tab, [520, 850])
+  draw(tab, [340, 480])
+  draw(tab, [500, 860, 600, 600, 500, 860])
+  draw(tab, [500, 140, 170, 140, 500, 860, 830, 140])
+  expect on_sheet(tab) == "170,140 500,860 830,140" and tab.is_disabled("Undo")
+  expect not tab.is_visible("Lift the pen")
+}
+
+test "a finger reaches farther, a second is ignored, and one that's interrupted moves nothing" {
+  tab = open_to_reshape(tied_house, "Water")
+  touch(tab, 900, 500, 1)
+  touch(tab, 100, 560, 2)
+  slide(tab, 100, 590, 2)
+  tab.finger_up(finger: 2)
+  slide(tab, 950, 500, 1)
+  expect on_sheet(tab) == "100,560 950,560"
+  tab.cancel_touch()
+  expect on_sheet(tab) == "100,560 900,560" and tab.is_disabled("Undo")
+}
+
+test "reshaping lasts across signs and chapters, until Done or an undrawn sign" {
+  tab = open_to_reshape(tied_house, "Ox")
+  choose_sign(tab, "House")
+  visit_chapter(tab, "Workshop")
+  expect tab.count(css(".handle")) == 4
+  match each("Done", "Erase", "Byblos") {
+    "Done" => tab.click("Done")
+    "Erase" => {
+      tab.click("Erase")
+      expect tab.is_disabled("Reshape")
+      tab.click("Undo")
+    }
+    else => {
+      visit_chapter(tab, "Byblos")
+      choose_sign(tab, "House")
+    }
+  }
+
+  expect tab.count(css(".handle")) == 0 and tab.is_enabled("Reshape")
+  tab.press_in(css("#sheet"), "space")
+  expect tab.is_visible("Lift the pen")
+}
