@@ -73,13 +73,16 @@ fn release(event: PointerEvent) {
 }
 
 fn steer(event: KeyEvent) {
-  if event.ctrl or event.meta or event.alt or reshaping.is_on { return }
+  if event.ctrl or event.meta or event.alt { return }
   step = if event.shift { square_size / 10 } else { square_size / 2 }
   match event.key {
-    "ArrowLeft" => desk.nudge(-step, 0)
-    "ArrowRight" => desk.nudge(step, 0)
-    "ArrowUp" => desk.nudge(0, -step)
-    "ArrowDown" => desk.nudge(0, step)
+    "ArrowLeft" => nudge(-step, 0)
+    "ArrowRight" => nudge(step, 0)
+    "ArrowUp" => nudge(0, -step)
+    "ArrowDown" => nudge(0, step)
+    " " if reshaping.is_on => reshaping.choose_next(event.shift)
+    "Enter" if reshaping.is_on => reshaping.let_go()
+    "Delete" | "Backspace" if reshaping.is_on => reshaping.remove()
     " " => if not event.repeat { desk.tap_at_aim() }
     "Enter" => desk.lift_pen()
     "Escape" => desk.abandon()
@@ -87,6 +90,10 @@ fn steer(event: KeyEvent) {
   }
 
   event.prevent_default()
+}
+
+fn nudge(across: Int, down: Int) {
+  if reshaping.is_on { reshaping.nudge(across, down) } else { desk.nudge(across, down) }
 }
 
 view Sheet() {
@@ -97,7 +104,13 @@ view Sheet() {
     class.reshaping={reshaping.is_on}
     viewBox="0 0 {sheet_size} {sheet_size}"
     role="application"
-    aria-label="Drawing sheet. Arrow keys aim, Space makes a corner, and Enter lifts the pen."
+    aria-label={
+      if reshaping.is_on {
+        "Reshaping sheet. Space chooses the next point or side, arrow keys move it, Enter lets go, and Delete removes a point."
+      } else {
+        "Drawing sheet. Arrow keys aim, Space makes a corner, and Enter lifts the pen."
+      }
+    }
     tabindex="0"
     on.keydown={steer(event)}
     on.pointerleave={desk.stop_aiming()}
@@ -163,6 +176,11 @@ view Tools() {
       >
         if reshaping.is_on { "Done" } else { "Reshape" }
       </button>
+      if reshaping.is_on {
+        <button class="small" disabled={not reshaping.can_remove} on.click={remove_point()}>
+          "Remove point"
+        </button>
+      }
       <button class="small" on.click={desk.use_picture()}>"Use the old picture"</button>
       <button class="small ghost" disabled={desk.sign is none} on.click={desk.erase()}>
         <Icon name={icons.eraser}/>"Erase"
@@ -184,6 +202,12 @@ view Tools() {
       <ShareButton/>
     }
   </div>
+}
+
+// The button may be disabled by its own press, which would strand the focus.
+fn remove_point() {
+  reshaping.remove()
+  Window.focus("sheet")
 }
 
 view Dots() {
@@ -245,13 +269,23 @@ fn advice() -> Text {
 
 fn reshaping_advice() -> Text {
   if reshaping.refused is some(shape) { return "That {faults_of(shape)}, so it went back." }
-  if reshaping.shape is some(shape) {
-    if desk.thing.allows(shape) { return "Let go to keep this shape." }
-    return "This has {faults_of(shape)}, so it would go back."
+  if reshaping.held is some(hold) {
+    if desk.thing.allows(hold.shape()) {
+      return "Held at {hold.place.x}, {hold.place.y}. Let go or press Enter to keep it. Escape puts it back."
+    }
+
+    return "This has {faults_of(hold.shape())}, so it would go back."
   }
 
   corners = desk.sign?.corners().size else return ""
-  "Your {desk.thing.name} has {corners.with_noun("corner")}. Drag a handle, or pull a new corner out of a side."
+  count = "Your {desk.thing.name} has {corners.with_noun("corner")}."
+  hold = reshaping.chosen
+    else return "{count} Drag a handle or a side, or press Space to choose one."
+  place = "{hold.place.x}, {hold.place.y}"
+  match hold.part {
+    :point(_) => "{count} Arrows move the point at {place}, and Space chooses the next."
+    :side(_) => "{count} Arrows pull the side at {place}, and Space chooses the next."
+  }
 }
 
 fn faults_of(shape: Stroke) -> Text {

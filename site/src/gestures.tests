@@ -25,6 +25,11 @@ pub fn draw(tab: BrowserTab, places: [Int]) {
   tab.pointer_up()
 }
 
+// Presses each of these keys, which have spaces between them.
+pub fn press_keys(tab: BrowserTab, keys: Str) {
+  for key in keys.words() { tab.press(key) }
+}
+
 pub fn tap_out(tab: BrowserTab, places: [Int]) {
   for place in places.chunks(2) { draw(tab, place) }
 }

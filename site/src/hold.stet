@@ -12,6 +12,29 @@ pub fn Part.is_on(self, points: [Point]) -> Bool {
   }
 }
 
+// The part that's one step along the line, or one step back. The two ends lead to each other.
+pub fn Part.next(self, points: [Point], is_backward: Bool) -> Part {
+  require @is_on(points)
+  spec last = 2 * points.size - 2
+  claim result.is_on(points)
+  claim if not is_backward { rank(result) == if rank(self) == last { 0 } else { rank(self) + 1 } }
+  claim if is_backward { rank(result) == if rank(self) == 0 { last } else { rank(self) - 1 } }
+
+  match self {
+    :side(i) => :point(if is_backward { i } else { i + 1 })
+    :point(i) if is_backward => if i == 0 { :point(points.size - 1) } else { :side(i - 1) }
+    :point(i) => if i == points.size - 1 { :point(0) } else { :side(i) }
+  }
+}
+
+// How many points and sides come before this one.
+spec fn rank(part: Part) -> Int {
+  match part {
+    :point(i) => 2 * i
+    :side(i) => 2 * i + 1
+  }
+}
+
 // What a press takes: the nearest point in reach, or failing that the nearest side.
 pub fn part_near(points: [Point], place: Point, reach: u8) -> Part? {
   spec limit = Int(reach) * reach

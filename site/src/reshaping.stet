@@ -1,7 +1,7 @@
 // The gestures that change the chosen sign one point at a time.
 import ./desk
-import ./hold { Hold, part_near }
-import ./point { nearest_point }
+import ./hold { Hold, Part, part_near, without_point }
+import ./point { Point, nearest_point }
 import ./portfolio
 import ./stroke { Stroke }
 
@@ -11,7 +11,7 @@ pub var is_on = false
 pub var chosen: Hold? = none
 
 // A pointer keeps its distance from the point that it took, so that a press alone moves nothing.
-type Grip = free | pointer(id: Int, across: F64, down: F64)
+type Grip = free | keys | pointer(id: Int, across: F64, down: F64)
 var grip = Grip.free
 
 pub live held = if @grip == :free { none } else { @chosen }
@@ -35,6 +35,7 @@ pub fn toggle() {
   desk.put_pen_away()
   choose(none)
   @is_on = not @is_on
+  if @is_on { desk.turn_to(desk.thing) }
 }
 
 fn choose(take hold: Hold?) { (@chosen, @grip, @refused) = (hold, :free, none) }
@@ -44,10 +45,20 @@ pub fn press(id: Int, x: F64, y: F64, reach: u8) {
   if @grip is :pointer(_, _, _) { return }
   sign = desk.sign else return
   place = nearest_point(x, y)
-  part = part_near(sign.points, place, reach) else return choose(none)
-  hold = Hold(sign, part, pressed: place)
+  hold = hold_near(sign, place, reach) else return choose(none)
   choose(hold)
-  @grip = :pointer(id, F64(hold.start.x) - x, F64(hold.start.y) - y)
+  @grip = :pointer(id, F64(hold.place.x) - x, F64(hold.place.y) - y)
+}
+
+// A pointer can take over the point that the keys are holding. Any other press puts that back.
+fn hold_near(sign: Stroke, place: Point, reach: u8) -> Hold? {
+  if @held is some(hold)
+      and part_near(hold.points(), place, reach) is some(:point(i))
+      and hold.position() == i {
+    return hold
+  }
+
+  Hold(sign, try part_near(sign.points, place, reach), pressed: place)
 }
 
 pub fn move(id: Int, x: F64, y: F64) {
@@ -67,6 +78,22 @@ pub fn cancel(id: Int) {
 
 fn is_held_by(id: Int) -> Bool { @grip is :pointer(holder, _, _) and holder == id }
 
+// With nothing chosen yet, this starts from one end or the other.
+pub fn choose_next(is_backward: Bool) {
+  if @grip != :free { return }
+  sign = desk.sign else return
+  end = Part.point(if is_backward { sign.points.size - 1 } else { 0 })
+  choose(Hold(sign, @chosen?.part.next(sign.points, is_backward) else end))
+}
+
+pub fn nudge(across: Int, down: Int) {
+  if @grip is :pointer(_, _, _) { return }
+  var hold = @chosen else return choose_next(false)
+  hold.move_to(nearest_point(F64(hold.place.x + across), F64(hold.place.y + down)))
+  choose(hold)
+  @grip = :keys
+}
+
 pub fn put_back() { choose(@chosen.map(hold => Hold(hold.sign, hold.part))) }
 
 pub fn let_go() {
@@ -75,6 +102,15 @@ pub fn let_go() {
   if hold.place != hold.start and keep(hold.shape()) {
     choose(Hold(hold.shape(), hold.part_in_shape()))
   }
+}
+
+pub live can_remove = @chosen?.position() is not none
+
+// A corner that's still being pulled out was never in the sign, so it only has to be put back.
+pub fn remove() {
+  hold = @chosen else return
+  put_back()
+  if hold.part is :point(i) and keep(without_point(hold.sign, i)) { choose(none) }
 }
 
 // Returns false if the sign stays as it was.

@@ -1,7 +1,7 @@
 import test_tabs { css, open_tab }
 import ./gestures {
-  advice, choose_sign, draw, ghost_in, ink_left, on_sheet, open_to_reshape, point, saved_signs,
-  slide, sweep, tied_house, touch, visit_chapter,
+  advice, choose_sign, draw, ghost_in, ink_left, on_sheet, open_to_reshape, open_with, point,
+  press_keys, saved_signs, slide, sweep, tied_house, touch, visit_chapter,
 }
 import ./spelling { spell }
 
@@ -118,4 +118,82 @@ test "reshaping lasts across signs and chapters, until Done or an undrawn sign" 
   expect tab.count(css(".handle")) == 0 and tab.is_enabled("Reshape")
   tab.press_in(css("#sheet"), "space")
   expect tab.is_visible("Lift the pen")
+}
+
+test "Remove point joins a corner's neighbors, or takes an end with its side" {
+  tab = open_to_reshape(long_water, "Water")
+  expect tab.is_disabled("Remove point")
+  draw(tab, [500, 560])
+  expect tab.is_disabled("Remove point")
+  draw(tab, [100, 10])
+  tab.click("Remove point")
+  expect on_sheet(tab) == "100,560 1000,560 1000,100" and tab.is_disabled("Remove point")
+  tab.click("Undo")
+  expect spell(saved_signs(tab)) == long_water and tab.is_disabled("Undo")
+  choose_sign(tab, "House")
+  tab.click("Use the old picture")
+  tab.click("Reshape")
+  draw(tab, [200, 440])
+  tab.click("Remove point")
+  expect on_sheet(tab).starts_with("420,850 200,850 500,150 800,440")
+}
+
+test "a point that a dot needs can't be removed" {
+  (title, keys, faults) =
+    each(("Ox", "space space space", "missed 1 dot"), ("Water", "space", "missed 2 dots"))
+  tab = open_to_reshape(tied_house, title)
+  press_keys(tab, keys)
+  if each(true, false) { tab.click("Remove point") } else { tab.press("delete") }
+  expect advice(tab) == "That {faults}, so it went back."
+  expect spell(saved_signs(tab)) == tied_house and tab.is_disabled("Undo")
+}
+
+test "the keys alone pull out a corner, and put it back in line" {
+  tab = open_with(tied_house)
+  choose_sign(tab, "Water")
+  tab.press_in("Reshape", each("enter", "space"))
+  press_keys(tab, "space space right right right right shift+up")
+  expect on_sheet(tab) == "100,560 700,550 900,560" and spell(saved_signs(tab)) == tied_house
+  tab.press("enter")
+  expect spell(saved_signs(tab)).ends_with("water.100.560.700.550.900.560")
+  expect advice(tab).starts_with("Your water has 1 corner. Arrows move the point at 700, 550")
+  press_keys(tab, each("shift+down enter", "delete", "backspace"))
+  expect spell(saved_signs(tab)) == tied_house and tab.count(css(".handle")) == 2
+}
+
+test "the keys reach either of two ends at the same place" {
+  (key, first, last) = each(("space", "420,950", "420,850"), ("shift+space", "420,850", "420,950"))
+  tab = open_tab("/")
+  choose_sign(tab, "House")
+  tab.click("Use the old picture")
+  tab.click("Reshape")
+  press_keys(tab, "{key} down down enter")
+  expect on_sheet(tab)
+    == "{first} 200,850 200,440 500,150 800,440 800,850 580,850 580,630 420,630 {last}"
+}
+
+test "Space visits every point and side in turn, but not while one is held" {
+  tab = open_to_reshape(tied_house, "Ox")
+  round = [
+    "point at 170, 140", "side at 335, 500", "point at 500, 860", "side at 665, 500",
+    "point at 830, 140",
+  ]
+  (key, order) = each(("space", round.list()), ("shift+space", round.reversed()))
+  for part in order + order {
+    tab.press(key)
+    expect advice(tab).contains(part)
+    expect tab.count(css(".chosen-side")) == if part.starts_with("side") { 1 } else { 0 }
+    press_keys(tab, "left {key} right enter")
+  }
+
+  expect spell(saved_signs(tab)) == tied_house and tab.is_disabled("Undo")
+}
+
+test "a pointer takes over the point that the keys hold, and the keys leave the pointer's alone" {
+  tab = open_to_reshape(tied_house, "Water")
+  press_keys(tab, "space space up up")
+  sweep(tab, [500, 460, 500, 540])
+  press_keys(tab, "up space")
+  tab.pointer_up()
+  expect spell(saved_signs(tab)).ends_with("water.100.560.500.540.900.560")
 }
