@@ -7,6 +7,7 @@ import ./desk
 import ./journey
 import ./masthead { Masthead }
 import ./portfolio { Direction }
+import ./reshaping
 import ./results { Results }
 import ./scriptorium { Scriptorium }
 import ./sharing { Gift }
@@ -27,6 +28,8 @@ view Page() {
     id="top"
     class="page"
     on.keydown={
+      // A point stays held when the focus leaves the sheet.
+      if event.key == "Escape" { reshaping.put_back() }
       if @listener.press(event, commands) is some(direction) {
         desk.retrace(direction, journey.rack)
       }

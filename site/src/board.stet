@@ -187,14 +187,14 @@ view Tools() {
       </button>
       <button
         class="small ghost"
-        disabled={not portfolio.history.can_undo()}
+        disabled={not portfolio.history.can_undo() and reshaping.held is none}
         on.click={desk.retrace(:back, journey.rack)}
       >
         <Icon name={icons.undo_2}/>"Undo"
       </button>
       <button
         class="small ghost"
-        disabled={not portfolio.history.can_redo()}
+        disabled={not portfolio.history.can_redo() or reshaping.held is not none}
         on.click={desk.retrace(:forward, journey.rack)}
       >
         <Icon name={icons.redo_2}/>"Redo"

@@ -3,6 +3,7 @@ import widgets/toasts
 import ./pen { Draft }
 import ./point { Point, distance, nearest_point }
 import ./portfolio
+import ./reshaping
 import ./things { Thing, names_of }
 
 // A freehand stroke takes a new point only once the pointer has gone this far.
@@ -48,7 +49,11 @@ pub fn put_pen_away() {
   abandon()
 }
 
-pub fn abandon() { (@draft, @refused, @grip) = (none, none, :free) }
+// Gives up whatever is under way, be it a line or a held point.
+pub fn abandon() {
+  (@draft, @refused, @grip) = (none, none, :free)
+  reshaping.put_back()
+}
 
 pub fn press(id: Int, place: Point) {
   if @grip == :free { @grip = :pressing(id, place) }
@@ -132,10 +137,10 @@ pub fn erase() {
   portfolio.erase(@thing)
 }
 
-// Undo takes back an unfinished stroke first, and Redo waits for it. After that, each turns to the
+// Undo takes back an unfinished stroke or a held point first, and Redo waits for it. After that, each turns to the
 // sign that it has changed, if that's one of those on the rack, and names any that aren't.
 pub fn retrace(direction: portfolio.Direction, rack: [Thing]) {
-  if @draft is not none {
+  if @draft is not none or reshaping.held is not none {
     if direction == :back { abandon() }
     return
   }

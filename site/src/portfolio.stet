@@ -19,6 +19,9 @@ fn newest() -> Alphabet {
   @alphabet
 }
 
+// Whether a sign is still as this tab last saw it.
+pub fn still_has(thing: Thing, stroke: Stroke) -> Bool { newest().signs.get(thing) == stroke }
+
 // Returns false if the stroke isn't allowed for that thing.
 pub fn set_sign(thing: Thing, stroke: Stroke) -> ignorable Bool {
   var changed = newest()

@@ -99,7 +99,7 @@ pub fn put_back() { choose(@chosen.map(hold => Hold(hold.sign, hold.part))) }
 pub fn let_go() {
   hold = @held else return
   put_back()
-  if hold.place != hold.start and keep(hold.shape()) {
+  if hold.place != hold.start and keep(hold.shape(), hold.sign) {
     choose(Hold(hold.shape(), hold.part_in_shape()))
   }
 }
@@ -110,11 +110,12 @@ pub live can_remove = @chosen?.position() is not none
 pub fn remove() {
   hold = @chosen else return
   put_back()
-  if hold.part is :point(i) and keep(without_point(hold.sign, i)) { choose(none) }
+  if hold.part is :point(i) and keep(without_point(hold.sign, i), hold.sign) { choose(none) }
 }
 
-// Returns false if the sign stays as it was.
-fn keep(shape: Stroke) -> Bool {
+// Returns false if the shape isn't allowed, or another tab has changed the sign that it came from.
+fn keep(shape: Stroke, made_from: Stroke) -> Bool {
+  if not portfolio.still_has(desk.thing, made_from) { return false }
   is_kept = portfolio.set_sign(desk.thing, shape)
   if not is_kept { @refused = shape }
   is_kept
