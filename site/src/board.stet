@@ -117,7 +117,9 @@ view Sheet() {
     on.pointerdown={if event.button == 0 { press(event) }}
     on.pointermove={move(event)}
     on.pointerup={release(event)}
-    on.pointercancel={if reshaping.is_on { reshaping.cancel(event.id) } else { desk.cancel(event.id) }}
+    on.pointercancel={
+      if reshaping.is_on { reshaping.cancel(event.id) } else { desk.cancel(event.id) }
+    }
   >
     for at in square_size..sheet_size by square_size {
       <path class="ruling" d="M {at} 0 V {sheet_size} M 0 {at} H {sheet_size}"/>
@@ -146,8 +148,12 @@ view Sheet() {
 view Handles() {
   live points = reshaping.chosen?.points() else @line
 
-  for i, point in @points key i { <circle class="handle" cx={point.x} cy={point.y} r="17"/> }
+  for i, point in @points key i {
+    <circle class="handle" cx={point.x} cy={point.y} r="17"/>
+  }
+
   hold = reshaping.chosen else return
+
   if hold.position() is none and hold.part is :side(i) {
     <polyline class="chosen-side" points={svg_points(hold.sign.points[i..=i + 1])}/>
   }
@@ -279,8 +285,8 @@ fn reshaping_advice() -> Text {
 
   corners = desk.sign?.corners().size else return ""
   count = "Your {desk.thing.name} has {corners.with_noun("corner")}."
-  hold = reshaping.chosen
-    else return "{count} Drag a handle or a side, or press Space to choose one."
+  hold =
+    reshaping.chosen else return "{count} Drag a handle or a side, or press Space to choose one."
   place = "{hold.place.x}, {hold.place.y}"
   match hold.part {
     :point(_) => "{count} Arrows move the point at {place}, and Space chooses the next."

@@ -137,8 +137,9 @@ pub fn erase() {
   portfolio.erase(@thing)
 }
 
-// Undo takes back an unfinished stroke or a held point first, and Redo waits for it. After that, each turns to the
-// sign that it has changed, if that's one of those on the rack, and names any that aren't.
+// Undo takes back an unfinished stroke or a held point first, and Redo waits for it. After that,
+// each turns to the sign that it has changed, if that's one of those on the rack, and names any
+// that aren't.
 pub fn retrace(direction: portfolio.Direction, rack: [Thing]) {
   if @draft is not none or reshaping.held is not none {
     if direction == :back { abandon() }

@@ -17,8 +17,13 @@ pub fn Part.next(self, points: [Point], is_backward: Bool) -> Part {
   require @is_on(points)
   spec last = 2 * points.size - 2
   claim result.is_on(points)
-  claim if not is_backward { rank(result) == if rank(self) == last { 0 } else { rank(self) + 1 } }
-  claim if is_backward { rank(result) == if rank(self) == 0 { last } else { rank(self) - 1 } }
+  claim if not is_backward {
+    rank(result) == if rank(self) == last { 0 } else { rank(self) + 1 }
+  }
+
+  claim if is_backward {
+    rank(result) == if rank(self) == 0 { last } else { rank(self) - 1 }
+  }
 
   match self {
     :side(i) => :point(if is_backward { i } else { i + 1 })

@@ -10,7 +10,8 @@ import ./scribes { descend }
 import ./stroke { Stroke }
 import ./timeline { Onward }
 
-live copies = descend(reshaping.shape else desk.sign else desk.thing.picture(), journey.chapter.habits())
+live copies =
+  descend(reshaping.shape else desk.sign else desk.thing.picture(), journey.chapter.habits())
 
 pub view Scriptorium() {
   <section class="scriptorium" aria-label="The scribes">
