@@ -48,3 +48,24 @@ pub fn Reading.is_closest(self, original: Int) -> Bool {
 
   @likenesses.all(other => other <= @likenesses[original])
 }
+
+// How far an original is ahead of the closest of the others. It's negative if that one is closer.
+pub fn Reading.margin_of(self, original: Int) -> Int {
+  require 0 <= original < @likenesses.size and @likenesses.size >= 2
+  claim every rival, figure in @likenesses {
+    rival == original or result <= @likenesses[original] - figure
+  }
+
+  claim any rival, figure in @likenesses {
+    rival != original and result == @likenesses[original] - figure
+  }
+
+  // A margin never looks good for a sign that's lost, or bad for one that's read.
+  claim (result > 0) == (@choice == original)
+  claim if result == 0 { @choice is none }
+
+  prove if @choice is some(chosen) { stands_out(@likenesses, chosen) }
+  var rivals = @likenesses
+  rivals.remove(original)
+  @likenesses[original] - (rivals.max() else panic("an original has no rival"))
+}

@@ -39,18 +39,81 @@ pub fn hand_down(alphabet: Alphabet, things: [Thing], habits: [Habit]) -> List<L
 
   var originals = List<Stroke>()
   for thing in things { originals.push(try alphabet.signs.get(thing)) }
-  shapes = originals.map(original => Shape.of(original))
+  read_all(
+    things,
+    originals.map(original => Shape.of(original)),
+    originals.map(original => Descent.of(original, habits)),
+  )
+}
+
+// A sign's copies, and what the reader sees of the last.
+pub data Descent { copies: List<Stroke>, worn: Shape }
+
+pub fn Descent.of(original: Stroke, habits: [Habit]) -> Descent {
+  claim result.copies == descend(original, habits)
+  claim result.worn == Shape.of(result.copies[result.copies.size - 1])
+
+  copies = descend(original, habits)
+  Descent { worn: Shape.of(copies[habits.size]), copies }
+}
+
+// The three lists are in the same order.
+pub fn read_all(things: [Thing], originals: [Shape], descents: [Descent]) -> List<Lineage> {
+  require originals.size == things.size and descents.size == things.size
+  claim result.size == things.size and every i, lineage in result {
+    lineage.thing == things[i]
+      and lineage.copies == descents[i].copies
+      and lineage.reading == read_sign(descents[i].worn, originals)
+      and lineage.read_as == lineage.reading.choice.map(chosen => things[chosen])
+  }
 
   List.filled_by(things.size, i => {
-    copies = descend(originals[i], habits)
-    reading = read_sign(Shape.of(copies[habits.size]), shapes)
+    reading = read_sign(descents[i].worn, originals)
     Lineage {
       thing: things[i],
       read_as: reading.choice.map(chosen => things[chosen]),
-      copies,
+      copies: descents[i].copies,
       reading,
     }
   })
+}
+
+// Whether a shape and a descent are those of a thing's sign.
+pub spec fn is_of(
+  alphabet: Alphabet,
+  thing: Thing,
+  habits: [Habit],
+  shape: Shape,
+  descent: Descent,
+) -> Bool {
+  alphabet.signs.get(thing) is some(sign)
+    and shape == Shape.of(sign)
+    and descent.copies == descend(sign, habits)
+    and descent.copies.last() is some(last)
+    and descent.worn == Shape.of(last)
+}
+
+// Shapes and descents that were worked out earlier are read just as fresh ones would be.
+pub proof fn reads_as_if_handed_down(
+  alphabet: Alphabet,
+  things: [Thing],
+  habits: [Habit],
+  shapes: [Shape],
+  descents: [Descent],
+) {
+  require shapes.size == things.size and descents.size == things.size
+  require every i in 0..things.size { is_of(alphabet, things[i], habits, shapes[i], descents[i]) }
+  claim hand_down(alphabet, things, habits) == read_all(things, shapes, descents)
+
+  lineages = read_all(things, shapes, descents)
+  if hand_down(alphabet, things, habits) is some(sent) {
+    prove every i, lineage in sent { lineage.copies == descents[i].copies }
+    prove every i, lineage in sent { shapes[i] == Shape.of(lineage.original()) }
+    prove every i, lineage in sent { descents[i].worn == Shape.of(lineage.worn()) }
+    prove every i, lineage in lineages { lineage.reading.likenesses == sent[i].reading.likenesses }
+    prove every i, lineage in lineages { lineage.reading.choice == sent[i].reading.choice }
+    prove every i, lineage in lineages { lineage == sent[i] }
+  }
 }
 
 // The last copy was compared with every original, and was read as the thing that the reader chose.

@@ -1,0 +1,36 @@
+import ./chapters { chapters }
+import ./helpers { alphabet_of, sturdy_sign }
+import ./stroke { stroke_of }
+
+fn sturdy() -> Forecast { Forecast(alphabet_of(thing => sturdy_sign(thing)), chapters) }
+
+test "the alphabet that survives has these margins" {
+  (stage, full_marks, margins) = each(
+    (0, 5, "4 16 21"),
+    (1, 6, "6 7 27 13"),
+    (2, 7, "15 12 25 13 38"),
+    (3, 7, "3 30 62 2 31"),
+    (4, 8, "6 7 15 2 20 5"),
+  )
+  :scores(earned, verdicts) = standing_in(sturdy(), stage) else panic("there are no figures")
+  expect earned == full_marks and verdicts.map(it => "{it.margin}").join(" ") == margins
+}
+
+test "a sign that's behind two others which tie is unreadable" {
+  snake = stroke_of([300, 200, 130, 270, 870, 730, 500, 520, 600, 400, 300, 600])
+  expect standing_in(sturdy().with_sign(:snake, snake), 3).verdict_for(:snake)
+    == Verdict { thing: :snake, margin: -2, outcome: :unreadable, read_as: none }
+}
+
+test "a sign that isn't allowed changes no figure" {
+  expect standing_in(sturdy().with_sign(:ox, stroke_of([0, 0, 900, 0])), 0)
+    == standing_in(sturdy(), 0)
+}
+
+test "a chapter names just the signs that it lacks" {
+  var signs = sturdy().alphabet
+  for thing in [Thing.hand, :snake] { signs.erase(thing) }
+  forecast = Forecast(signs, chapters)
+  expect standing_in(forecast, 0) is :scores(5, _) and standing_in(forecast, 1) == :lacks([:snake])
+  expect standing_in(forecast, 4) == :lacks([:snake, :hand])
+}
