@@ -76,10 +76,12 @@ dialog { background: var(--panel) }
   --sheet-size: 31.25rem;
   display: grid;
   grid-template-columns: minmax(0, 1fr);
-  gap: 1.5rem 2.5rem;
+  gap: 0.4rem 2.5rem;
   width: min(100%, 36.4rem);
   margin-inline: auto;
 }
+
+.beside { display: grid; grid-template-columns: minmax(0, 1fr); align-content: start; gap: 0.9rem }
 
 @media (width >= 64rem) {
   /* The sheet gives way on a short screen, to keep its buttons in view. */

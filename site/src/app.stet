@@ -11,6 +11,7 @@ import ./reshaping
 import ./results { Results }
 import ./scriptorium { Scriptorium }
 import ./sharing { Gift }
+import ./standings { Standings }
 import ./studio { Studio }
 import ./timeline { Timeline }
 
@@ -39,7 +40,10 @@ view Page() {
     <Timeline/>
     <tabs.Panel id="chapters" class="workbench">
       <Studio things={journey.rack}/>
-      <Scriptorium/>
+      <div class="beside">
+        <Standings/>
+        <Scriptorium/>
+      </div>
     </tabs.Panel>
     <Results/>
     <Gift/>

@@ -1,0 +1,118 @@
+// The standings, which have a row for each sign and a column for each chapter.
+import fields
+import icons { Icon }
+import extra/data_table { Column }
+import ./chapters { chapters }
+import ./desk
+import ./forecast { Forecast }
+import ./journey
+import ./portfolio
+import ./progress
+import ./reshaping
+import ./standing { Standing, Verdict, standing_in }
+import ./things { Thing, names_of }
+
+// These are apart so that a held point costs only its own sign's trials.
+live kept = Forecast(portfolio.alphabet, chapters)
+
+live forecast = if reshaping.shape is some(shape) {
+  @kept.with_sign(desk.thing, shape)
+} else {
+  @kept
+}
+
+live standings = List.filled_by(chapters.size, stage => {
+  if progress.best(chapters[stage]) is none {
+    Standing.not_sent
+  } else {
+    standing_in(@forecast, stage)
+  }
+})
+
+live shows_kept = reshaping.shape is some(shape) and not desk.thing.allows(shape)
+live survives = not chapters.size.any_below(stage => not is_full(stage))
+
+fn is_full(stage: Int) -> Bool {
+  @standings[stage] is :scores(score, _) and score == chapters[stage].full_marks()
+}
+
+// The last row has no thing, and gives the scores.
+data StandingsRow { title: Text }
+StandingsRow is fields.Fields
+
+pub view Standings() {
+  live rows =
+    Thing.all.map(thing => StandingsRow { title: thing.title }) + [StandingsRow { title: "Score" }]
+  live columns = [data_table.column("title", "Sign", sortable: false)] + List.filled_by(
+    chapters.size,
+    stage => data_table.column("{stage}", chapters[stage].place, has_data: false),
+  )
+  live table = data_table.table(@rows, row => row.title, @columns)
+
+  <section class="standings" class.kept={@shows_kept} aria-label="The standings">
+    <header>
+      <h3>"Standings"</h3>
+      <p class="remark" class.survives={@survives and not @shows_kept} role="status">{remark()}</p>
+    </header>
+    <data_table.Table table={@table} label="Standings" cards={false} class="margins">
+      view header(_, column) { <Heading column={column}/> }
+      view row(index, row) {
+        <Row title={row.record.title} thing={Thing.all.get(index)}/>
+      }
+    </data_table.Table>
+  </section>
+}
+
+fn remark() -> Text {
+  match (@shows_kept, @survives) {
+    (false, false) => "How far each worn sign leads its closest rival"
+    (false, true) => "This one alphabet survives every chapter."
+    (true, false) => "Not allowed, so these are the kept {desk.thing.name}'s figures."
+    (true, true) => "Kept {desk.thing.name}: this one alphabet survives every chapter."
+  }
+}
+
+view Heading(column: Column) {
+  <th scope="col" class.current={column.field == "{journey.stage}"}>{column.label}</th>
+}
+
+view Row(title: Str, thing: Thing?) {
+  <tr class.current={thing == desk.thing} class.totals={thing is none}>
+    <th scope="row">{title}</th>
+    for stage, standing in @standings key stage {
+      if thing is some(sign) {
+        <td id="margin-{sign.name}-{stage}" class.used={chapters[stage].things().has(sign)}>
+          if standing.verdict_for(sign) is some(verdict) {
+            <Margin verdict={verdict}/>
+          }
+        </td>
+      } else {
+        <td class.full={is_full(stage)}>
+          match standing {
+            :not_sent => <small>"Not sent yet"</small>
+            :lacks(missing) => <small>"Lacks the {names_of(missing)}"</small>
+            :scores(score, _) => <b>"{score} of {chapters[stage].full_marks()}"</b>
+          }
+        </td>
+      }
+    }
+  </tr>
+}
+
+view Margin(verdict: Verdict) {
+  <span class="margin {verdict.outcome.name}">
+    <b>{signed(verdict.margin)}</b>
+    " "
+    <small>
+      match verdict.outcome {
+        :correct => <Icon name={icons.check}/> "correct"
+        :misread => <Icon name={icons.x}/> "as {verdict.read_as?.name else ""}"
+        :unreadable => "unreadable"
+      }
+    </small>
+  </span>
+}
+
+fn signed(margin: Int) -> Text {
+  if margin > 0 { "+{margin}" } else if margin < 0 { "−{-margin}" } else { "0" }
+}

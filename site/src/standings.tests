@@ -1,0 +1,129 @@
+import test_tabs { BrowserTab, css, open_tab }
+import ./gestures {
+  choose_sign, draw, open_all_sent, open_with, point, press_keys, saved_signs, send, sweep,
+  tied_house, visit_chapter,
+}
+import ./helpers { alphabet_of, sturdy_sign }
+import ./spelling { spell }
+
+with test_tabs
+
+fn sturdy() -> Text { spell(alphabet_of(thing => sturdy_sign(thing))) }
+
+// A chapter's column from the top, with a bar between its cells.
+fn column(tab: BrowserTab, place: Str) -> Text {
+  position = tab.texts(css(".standings thead th")).find(place) else panic("{place} has no column")
+  tab.texts(css(".standings td:nth-child({position + 1})")).join("|")
+}
+
+fn remark_in(tab: BrowserTab) -> Text { tab.texts(css(".remark")).join("") }
+fn best_in_sinai(tab: BrowserTab) -> Text { tab.texts(css(".stop small"))[0] }
+
+const tied_column = "+14 correct|0 unreadable|+16 correct||||3 of 5"
+
+test "a chapter has no figures until its first trip is over" {
+  tab = open_tab("/?signs={tied_house}")
+  tab.click("Use these signs")
+  expect tab.texts(css(".standings tbody th")) == Thing.all.map(it => Text(it.title)) + ["Score"]
+  for chapter in chapters { expect column(tab, chapter.place) == "||||||Not sent yet" }
+  tab.click("Send it to the reader")
+  expect column(tab, "Sinai") == "||||||Not sent yet"
+  tab.click("Hurry them")
+  expect column(tab, "Sinai") == tied_column
+  for chapter in chapters[1..] { expect column(tab, chapter.place) == "||||||Not sent yet" }
+}
+
+test "the table follows a held point, and the results and the best wait until it's let go" {
+  tab = open_with(tied_house)
+  send(tab)
+  choose_sign(tab, "House")
+  tab.click("Reshape")
+  sweep(tab, [800, 700, 900, 700])
+  expect column(tab, "Sinai").contains("|−7 as ox|")
+  point(tab, 800, 600)
+  expect column(tab, "Sinai").contains("|+3 correct|") and column(tab, "Sinai").ends_with("|5 of 5")
+  expect tab.texts(css(".score b")) == ["3 of 5"] and best_in_sinai(tab) == "Best 3 of 5"
+  tab.press("escape")
+  tab.pointer_up()
+  expect column(tab, "Sinai") == tied_column and best_in_sinai(tab) == "Best 3 of 5"
+  draw(tab, [800, 700, 800, 600])
+  expect tab.texts(css(".score b")) == ["5 of 5"] and best_in_sinai(tab) == "Best 5 of 5"
+  tab.click("Undo")
+  expect spell(saved_signs(tab)) == tied_house and column(tab, "Sinai") == tied_column
+  expect tab.count(css(".seal.won")) == 1
+}
+
+test "full marks in the table set no best score" {
+  tab = open_with(tied_house)
+  send(tab)
+  tab.reload()
+  choose_sign(tab, "House")
+  tab.click("Reshape")
+  press_keys(tab, "space space space up up enter")
+  expect column(tab, "Sinai").ends_with("|5 of 5") and best_in_sinai(tab) == "Best 3 of 5"
+}
+
+test "a held shape that isn't allowed leaves the kept sign's figures, marked as such" {
+  tab = open_all_sent(tied_house)
+  tab.click("Reshape")
+  press_keys(tab, "space space space up")
+  expect column(tab, "Sinai") == tied_column and tab.count(css(".standings.kept")) == 1
+  expect remark_in(tab) == "Not allowed, so these are the kept ox's figures."
+  press_keys(tab, each("shift+down", "enter", "escape"))
+  expect not remark_in(tab).contains("kept") and tab.count(css(".standings.kept")) == 0
+}
+
+test "one alphabet that's sent in all five chapters is said to survive them" {
+  tab = open_with(sturdy())
+  for chapter in chapters {
+    expect not remark_in(tab).contains("survives")
+    visit_chapter(tab, chapter.place)
+    send(tab)
+  }
+
+  expect chapters.map(it => column(tab, it.place).replace(" correct", "")) == [
+    "+4|+16|+21||||5 of 5",
+    "+6|+7|+27|+13|||6 of 6",
+    "+15|+12|+25|+13|+38||7 of 7",
+    "+3|+30|+62|+2|+31||7 of 7",
+    "+6|+7|+15|+2|+20|+5|8 of 8",
+  ]
+  expect remark_in(tab) == "This one alphabet survives every chapter."
+  tab.click("Reshape")
+  press_keys(tab, "space up")
+  expect remark_in(tab) == "Kept ox: this one alphabet survives every chapter."
+}
+
+fn open_in_rome(title: Str) -> BrowserTab {
+  tab = open_all_sent(sturdy())
+  visit_chapter(tab, "Rome")
+  choose_sign(tab, title)
+  tab.click("Reshape")
+  tab
+}
+
+fn cell(tab: BrowserTab, place: Str, thing: Thing) -> Text {
+  column(tab, place).split('|').list()[Int(thing)]
+}
+
+fn scores(tab: BrowserTab) -> List<Text> { tab.texts(css(".totals td")) }
+
+test "a change that keeps Rome can be seen to lose Euboea, which keeps its tick" {
+  tab = open_in_rome("Eye")
+  draw(tab, [500, 900, 500, 700])
+  expect scores(tab)[3..] == ["5 of 7", "8 of 8"] and cell(tab, "Euboea", :snake) == "−2 as eye"
+  expect tab.count(css(".seal.won")) == 5 and not remark_in(tab).contains("survives")
+}
+
+test "a sign can be misread in some chapters and unreadable in another, or be lacking" {
+  tab = open_in_rome("Snake")
+  draw(tab, [300, 800, 300, 600])
+  expect scores(tab) == ["5 of 5", "4 of 6", "7 of 7", "5 of 7", "6 of 8"]
+  for place in ["Byblos", "Rome"] { expect cell(tab, place, :snake) == "−4 as water" }
+  expect cell(tab, "Euboea", :snake) == "−2 unreadable"
+  before = (column(tab, "Sinai"), column(tab, "Byblos"))
+  choose_sign(tab, "Eye")
+  tab.click("Erase")
+  expect not tab.is_visible("Done") and (column(tab, "Sinai"), column(tab, "Byblos")) == before
+  for place in ["Tyre", "Euboea", "Rome"] { expect column(tab, place) == "||||||Lacks the eye" }
+}
