@@ -1,4 +1,4 @@
-.comparison { grid-column: 1 / -1 }
+.comparison { grid-column: 1 / -1; outline: 0; scroll-margin-block: 1rem }
 .comparison .evidence { display: flex; flex-wrap: wrap; align-items: center; gap: 1rem 2rem; margin: 0; padding: 0 }
 
 ul { display: flex; flex-wrap: wrap; gap: 0.3rem; margin: 0; padding: 0 }

@@ -2,26 +2,24 @@
 import widgets/tabs
 import ./desk
 import ./glyph { svg_points }
+import ./journey
 import ./stroke { Stroke }
-import ./things { Thing }
 import ./trial { Lineage }
 
 pub view Comparison(lineages: [Lineage]) {
-  var chosen: Thing? = none
-
   // Until the player chooses, it shows the first sign that went wrong.
-  live lineage = lineages.first_where(it => it.thing == @chosen)
+  live lineage = lineages.first_where(it => it.thing == journey.compared)
     else lineages.first_where(it => it.outcome() != :correct)
     else lineages[0]
 
-  <section class="panel comparison">
+  <section id="comparison" class="panel comparison" tabindex="-1">
     <h2>"How the reader decided"</h2>
     <tabs.Tabs
       id="compared"
       aria-label="Worn signs"
       items={lineages.map(it => it.thing)}
       selected={@lineage.thing}
-      on.select={@chosen = value}
+      on.select={journey.compare(value)}
     >
       view label(thing) { "Worn {thing.name}" }
     </tabs.Tabs>

@@ -79,3 +79,24 @@ pub action send() {
     await sleep(copying_time)
   }
 }
+
+// The worn sign that the player has asked to see beside the originals.
+pub var compared: Thing? = none
+
+pub fn compare(thing: Thing) { @compared = thing }
+
+task forget_compared {
+  run while @score is none
+
+  @compared = none
+}
+
+// Sends the alphabet without the wait, and shows how the reader decided on one sign.
+pub fn look_into(next: Int, thing: Thing) {
+  go_to(next)
+  send.stop()
+  desk.choose(thing)
+  (@is_sent, @compared) = (true, thing)
+  Window.scroll_into_view("comparison")
+  Window.focus("comparison")
+}

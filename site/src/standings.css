@@ -45,6 +45,8 @@ small { color: inherit; font-size: 0.66rem; line-height: 1 }
 .totals small { display: block; color: var(--muted-foreground); line-height: 1.1 }
 
 .margin { display: flex; flex-direction: column; align-items: center; justify-content: center; width: 100%; height: 1.85rem; line-height: 1 }
+.margin:hover { background: var(--rule) }
+.margin:focus-visible { outline-offset: -2px }
 .margin small { display: flex; align-items: center; gap: 1px; white-space: nowrap }
 .margin :global(svg) { width: 0.9em; height: 0.9em; stroke-width: 3.5 }
 .margin.correct, .full { color: var(--right) }

@@ -81,9 +81,9 @@ view Row(title: Str, thing: Thing?) {
     <th scope="row">{title}</th>
     for stage, standing in @standings key stage {
       if thing is some(sign) {
-        <td id="margin-{sign.name}-{stage}" class.used={chapters[stage].things().has(sign)}>
+        <td class.used={chapters[stage].things().has(sign)}>
           if standing.verdict_for(sign) is some(verdict) {
-            <Margin verdict={verdict}/>
+            <Margin verdict={verdict} stage={stage}/>
           }
         </td>
       } else {
@@ -99,8 +99,12 @@ view Row(title: Str, thing: Thing?) {
   </tr>
 }
 
-view Margin(verdict: Verdict) {
-  <span class="margin {verdict.outcome.name}">
+view Margin(verdict: Verdict, stage: Int) {
+  <button
+    class="plain margin {verdict.outcome.name}"
+    aria-label="{verdict.thing.title} in {chapters[stage].place}: {signed(verdict.margin)}, {in_words(verdict)}"
+    on.click={journey.look_into(stage, verdict.thing)}
+  >
     <b>{signed(verdict.margin)}</b>
     " "
     <small>
@@ -110,7 +114,12 @@ view Margin(verdict: Verdict) {
         :unreadable => "unreadable"
       }
     </small>
-  </span>
+  </button>
+}
+
+fn in_words(verdict: Verdict) -> Text {
+  read_as = verdict.read_as else return "unreadable"
+  if read_as == verdict.thing { "read correctly" } else { "misread as {read_as.name}" }
 }
 
 fn signed(margin: Int) -> Text {

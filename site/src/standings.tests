@@ -1,9 +1,11 @@
-import test_tabs { BrowserTab, css, open_tab }
+import random
+import test_tabs { BrowserTab, css, open_tab, wait }
 import ./gestures {
-  choose_sign, draw, open_all_sent, open_with, point, press_keys, saved_signs, send, sweep,
-  tied_house, visit_chapter,
+  choose_sign, draw, on_sheet, open_all_sent, open_with, point, press_keys, saved_signs, send,
+  sweep, tied_house, visit_chapter,
 }
-import ./helpers { alphabet_of, sturdy_sign }
+import ./helpers { alphabet_of, sign_with_flourish, sturdy_sign }
+import ./point as geometry { at }
 import ./spelling { spell }
 
 with test_tabs
@@ -106,13 +108,25 @@ fn cell(tab: BrowserTab, place: Str, thing: Thing) -> Text {
   column(tab, place).split('|').list()[Int(thing)]
 }
 
+// The chosen sign on the rack, and then in the reader's comparison.
+fn selected(tab: BrowserTab) -> List<Text> {
+  tab.texts(css(":is(.rack, .comparison) [aria-selected=true]"))
+}
+
 fn scores(tab: BrowserTab) -> List<Text> { tab.texts(css(".totals td")) }
 
 test "a change that keeps Rome can be seen to lose Euboea, which keeps its tick" {
   tab = open_in_rome("Eye")
+  tab.resize(1280, 800)
   draw(tab, [500, 900, 500, 700])
   expect scores(tab)[3..] == ["5 of 7", "8 of 8"] and cell(tab, "Euboea", :snake) == "−2 as eye"
   expect tab.count(css(".seal.won")) == 5 and not remark_in(tab).contains("survives")
+  tab.click("Snake in Euboea: −2, misread as eye")
+  expect tab.texts(css(".scriptorium h2")) == ["Euboea, 750 BC"]
+  expect tab.texts(css(".score b")) == ["5 of 7"] and tab.count(css(".seal.won")) == 5
+  expect selected(tab) == ["Snake", "Worn snake"]
+  comparison = tab.bounding_box(css("#comparison"))
+  expect 0.0 <= comparison.y and comparison.y + comparison.height <= 800.0
 }
 
 test "a sign can be misread in some chapters and unreadable in another, or be lacking" {
@@ -126,4 +140,65 @@ test "a sign can be misread in some chapters and unreadable in another, or be la
   tab.click("Erase")
   expect not tab.is_visible("Done") and (column(tab, "Sinai"), column(tab, "Byblos")) == before
   for place in ["Tyre", "Euboea", "Rome"] { expect column(tab, place) == "||||||Lacks the eye" }
+}
+
+test "a margin in the open chapter cuts a trip short, and turns an open comparison to its sign" {
+  tab = open_all_sent(tied_house)
+  tab.click("Send it to the reader")
+  tab.press_in("Water in Sinai: +16, read correctly", "enter")
+  expect tab.texts(css(".score b")) == ["3 of 5"] and selected(tab) == ["Water", "Worn water"]
+  expect tab.is_focused(css("#comparison"))
+  tab.click("Worn house")
+  tab.click("Water in Sinai: +16, read correctly")
+  wait(10s)
+  expect selected(tab) == ["Water", "Worn water"]
+
+  // The next trip starts from the first sign that went wrong, as it always has.
+  send(tab)
+  expect selected(tab) == ["Water", "Worn house"]
+}
+
+test "choosing a margin puts a held point back, and sends the kept signs" {
+  tab = open_with(tied_house)
+  send(tab)
+  choose_sign(tab, "House")
+  tab.click("Reshape")
+  press_keys(tab, "space space space up up")
+  tab.click("House in Sinai: +3, read correctly")
+  expect on_sheet(tab) == "200,850 800,700 800,850 500,150" and column(tab, "Sinai") == tied_column
+  expect best_in_sinai(tab) == "Best 3 of 5"
+}
+
+// This takes the table's word while a point is held, and then asks the reader.
+test "every cell says what the reader then shows" {
+  set_time_limit(2m)
+  var rng = random.new(each(1, 2, 3))
+  places = List.filled_by(Thing.all.size, _ => at(rng.below(1001), rng.below(1001)))
+  tab = open_all_sent(spell(alphabet_of(thing => sign_with_flourish(thing, [places[Int(thing)]]))))
+  before = saved_signs(tab)
+  tab.click("Reshape")
+  press_keys(tab, "shift+space up up")
+  foretold = chapters.map(chapter => column(tab, chapter.place))
+  tab.press("enter")
+  expect saved_signs(tab) != before
+  for stage, chapter in chapters {
+    visit_chapter(tab, chapter.place)
+    send(tab)
+    cells = Thing.all.map(it => if chapter.things().has(it) { as_compared(tab, it) } else { "" })
+    expect foretold[stage] == (cells + tab.texts(css(".score b"))).join("|")
+  }
+}
+
+// A cell as it follows from the percentages in the reader's comparison.
+fn as_compared(tab: BrowserTab, thing: Thing) -> Text {
+  tab.click("Worn {thing.name}")
+  figures = tab.texts(css(".evidence b")).map(it => it.replace("%", "").to_int() else panic("{it}"))
+  own = figures[Int(thing)]
+  rivals = Thing.all[..figures.size].filter(it => it != thing)
+  highest = rivals.map(it => figures[Int(it)]).max() else panic("there's no rival")
+  if own > highest { return "+{own - highest} correct" }
+  if own == highest { return "0 unreadable" }
+  [winner] =
+    rivals.filter(it => figures[Int(it)] == highest) else return "−{highest - own} unreadable"
+  "−{highest - own} as {winner.name}"
 }
