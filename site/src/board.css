@@ -61,6 +61,9 @@
 .tools :global(button) { padding-inline: 0.4rem }
 .tools.crowded :global(button svg) { display: none }
 
+/* A phone has to show the sheet and the standings' last row together. */
 @media (width < 40rem) {
+  .board { gap: 0.4rem }
+  .advice { font-size: 0.85rem; line-height: 1.35 }
   .tools :global(button svg) { display: none }
 }

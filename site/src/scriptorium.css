@@ -23,7 +23,9 @@ li + li::before {
 }
 
 .habit { margin: 0; font-size: 0.925rem }
-.tally { color: var(--muted-foreground); white-space: nowrap }
+
+/* Its width is steady, so that the habit beside it doesn't rewrap as a held point changes the count. */
+.tally { min-width: 7.5em; color: var(--muted-foreground); text-align: end; white-space: nowrap }
 
 .dispatch { display: grid; gap: 0.5rem; margin-top: 0.6rem }
 
@@ -37,3 +39,25 @@ blockquote {
 
 blockquote b { color: var(--primary-text); font-style: normal }
 .dispatch :global(button) { height: 2.6rem; padding-inline: 1.1rem; font-size: 1rem }
+
+/* Side by side, the copies and the message stay in view below the standings. */
+@media (width >= 75rem) {
+  .scriptorium h3 { margin: 0 }
+  .line-of-scribes { grid-auto-flow: column; grid-auto-columns: minmax(0, 1fr); gap: 0.3rem }
+  .line-of-scribes:has(> :nth-child(5)) { --glyph-size: 3.6rem }
+  .line-of-scribes li { flex-direction: column; align-items: stretch; gap: 0.1rem }
+  .line-of-scribes li::before { content: none }
+
+  .line-of-scribes li:not(:last-child)::after {
+    content: "";
+    position: absolute;
+    inset: calc(var(--glyph-size) / 2 - 1px) -0.3rem auto var(--glyph-size);
+    border-top: 2px solid var(--ochre);
+  }
+
+  .habit { font-size: 0.85rem; line-height: 1.25 }
+  .tally { min-width: 0; overflow: hidden; text-align: start; text-overflow: ellipsis }
+  .line-of-scribes:has(> :nth-child(5)) .habit { font-size: 0.75rem }
+  .line-of-scribes:has(> :nth-child(5)) .tally { font-size: 0.68rem }
+  .dispatch { margin-top: 0.3rem }
+}

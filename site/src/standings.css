@@ -12,7 +12,7 @@ header { display: flex; align-items: baseline; justify-content: space-between; g
 .remark { margin: 0; color: var(--muted-foreground); font-size: min(0.85rem, 3.7cqi); line-height: 1.2rem; white-space: nowrap }
 .remark.survives { color: var(--right); font-weight: 600 }
 .kept .remark { color: var(--wrong); font-weight: 600 }
-.kept td { font-style: italic; opacity: 0.6 }
+.kept td { font-style: italic; opacity: 0.8 }
 
 .margins { --edge: 0px; border: 1px solid var(--rule); border-radius: 8px; background: var(--panel); box-shadow: none }
 .margins :global(table) { width: 100%; table-layout: fixed }
@@ -44,7 +44,18 @@ b { font-size: 0.875rem; font-variant-numeric: tabular-nums }
 small { color: inherit; font-size: 0.66rem; line-height: 1 }
 .totals small { display: block; color: var(--muted-foreground); line-height: 1.1 }
 
-.margin { display: flex; flex-direction: column; align-items: center; justify-content: center; width: 100%; height: 1.85rem; line-height: 1 }
+.margin {
+  display: flex;
+  flex-direction: column;
+  align-items: center;
+  justify-content: center;
+  gap: 0;
+  width: 100%;
+  height: 1.85rem;
+  min-height: 0;
+  line-height: 1;
+}
+
 .margin:hover { background: var(--rule) }
 .margin:focus-visible { outline-offset: -2px }
 .margin small { display: flex; align-items: center; gap: 1px; white-space: nowrap }

@@ -1,0 +1,83 @@
+// Where the sheet and the standings are, as Chromium lays them out.
+import test_tabs { BrowserTab, css, open_blank_tab }
+import ./chapters { chapters }
+import ./gestures { advice, choose_sign, open_all_sent, point, sweep, tied_house, visit_chapter }
+import ./helpers { alphabet_of }
+import ./spelling { spell }
+
+with test_tabs
+
+fn pictures() -> Text { spell(alphabet_of(thing => thing.picture())) }
+
+fn bottom_of(tab: BrowserTab, selector: Str) -> F64 {
+  box = tab.bounding_box(css(selector))
+  box.y + box.height
+}
+
+fn expect_nothing_sideways(tab: BrowserTab) {
+  expect not tab.overflows_horizontally(css("html"))
+  expect not tab.overflows_horizontally(
+    css(".standings, .standings :is(header, div, th, td, button)")
+  )
+}
+
+test "at 1280 by 800, the first screen has the sheet, the table and the chapter's copies" {
+  set_time_limit(2m)
+  tab = open_all_sent(each(pictures(), tied_house))
+  tab.resize(1280, 800)
+  for place in chapters.map(it => it.place) + ["Workshop"] {
+    visit_chapter(tab, place)
+    expect tab.bounding_box(css(".masthead")).y > 0.0
+    for part in ["#sheet", ".tools", ".standings", ".scriptorium li:last-child"] {
+      expect bottom_of(tab, part) <= 800.0
+    }
+
+    expect_nothing_sideways(tab)
+  }
+}
+
+test "at 360 by 740, the sheet and the last sign's row fit together" {
+  set_time_limit(2m)
+  tab = open_blank_tab()
+  if each(true, false) { tab.add_touch_screen() }
+  tab.store(:local, "alphabet", "\"{pictures()}\"")
+  tab.store(:local, "best-scores", `{"by_place":{"Sinai":0,"Euboea":0,"Rome":0}}`)
+  tab.visit("/")
+  visit_chapter(tab, "Rome")
+  tab.resize(360, 740)
+  choose_sign(tab, "Hand")
+  for label in ["Use the old picture", "Reshape", "Erase"] {
+    tab.click(label)
+    expect bottom_of(tab, ".standings tr.current") - tab.bounding_box(css("#sheet")).y <= 740.0
+    expect_nothing_sideways(tab)
+  }
+}
+
+test "the table shows whole at any width" {
+  set_time_limit(2m)
+  tab = open_all_sent(each(pictures(), tied_house))
+  visit_chapter(tab, "Rome")
+  for width in [360, 414, 480, 560, 640, 1023, 1024, 1199, 1200, 1920] {
+    tab.resize(width, 800)
+    expect_nothing_sideways(tab)
+  }
+}
+
+// If the page's height changed while it was scrolled to its end, the sheet would shift too.
+test "neither the sheet nor the page's height changes under a held point" {
+  set_time_limit(2m)
+  (width, height) = each((360, 740), (800, 900), (1024, 768), (1200, 600), (1280, 800))
+  tab = open_all_sent(pictures())
+  visit_chapter(tab, "Rome")
+  tab.resize(width, height)
+  choose_sign(tab, "Eye")
+  tab.click("Reshape")
+  point(tab, 900, 500)
+  before = (tab.bounding_box(css("#sheet")), tab.bounding_box(css("#top")))
+  tab.pointer_down()
+  for (x, y) in [(920, 500), (700, 500), (990, 990), (990, 500), (900, 500)] {
+    point(tab, x, y)
+    expect advice(tab).starts_with("Held at") or advice(tab).starts_with("This has")
+    expect (tab.bounding_box(css("#sheet")), tab.bounding_box(css("#top"))) == before
+  }
+}
