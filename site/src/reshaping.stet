@@ -110,7 +110,13 @@ pub live can_remove = @chosen?.position() is not none
 pub fn remove() {
   hold = @chosen else return
   put_back()
-  if hold.part is :point(i) and keep(without_point(hold.sign, i), hold.sign) { choose(none) }
+  :point(i) = hold.part else return
+  rest = without_point(hold.sign, i)
+
+  // A side is chosen next, so that the keys carry on from here but a repeat removes nothing more.
+  if keep(rest, hold.sign) {
+    choose(Hold(rest, :side((i - 1).clamp(0, rest.points.size - 2))))
+  }
 }
 
 // Returns false if the shape isn't allowed, or another tab has changed the sign that it came from.

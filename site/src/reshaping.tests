@@ -197,3 +197,14 @@ test "a pointer takes over the point that the keys hold, and the keys leave the 
   tab.pointer_up()
   expect spell(saved_signs(tab)).ends_with("water.100.560.500.540.900.560")
 }
+
+test "once a point is removed, the keys carry on from the side that's left there" {
+  tab = open_to_reshape("water.50.400.100.560.500.540.900.560.950.400", "Water")
+  (keys, line, side) = each(
+    ("space", "100,560 500,540 900,560 950,400", "300, 550"),
+    ("space space space space space", "50,400 100,560 900,560 950,400", "500, 560"),
+    ("shift+space", "50,400 100,560 500,540 900,560", "700, 550"),
+  )
+  press_keys(tab, "{keys} delete delete")
+  expect on_sheet(tab) == line and advice(tab).contains("the side at {side}")
+}
