@@ -99,6 +99,10 @@ pub fn open_desk() -> BrowserTab {
 // Opens the page as if the alphabet had won every chapter.
 pub fn open_all_sent(spelling: Str) -> BrowserTab {
   tab = open_with(spelling)
-  tab.store(:local, "best-scores", `{"by_place":{"Sinai":5,"Byblos":6,"Tyre":7,"Euboea":7,"Rome":8}}`)
+  tab.store(
+    :local,
+    "best-scores",
+    `{"by_place":{"Sinai":5,"Byblos":6,"Tyre":7,"Euboea":7,"Rome":8}}`,
+  )
   tab
 }

@@ -37,7 +37,7 @@ view Rules(on.close) {
       </li>
       <li>
         <b>"You score "</b>
-        "a point for each sign in the message that's read correctly. Redraw a sign, and the results follow."
+        "a point for each sign in the message that's read correctly. Reshape or redraw a sign, and the results follow."
       </li>
     </ol>
     <p class="muted small-print">
@@ -46,6 +46,24 @@ view Rules(on.close) {
     <p class="muted">
       "To draw with the keyboard, tab to the sheet. The arrow keys aim, in finer steps with Shift. Space makes a corner, Enter lifts the pen, and Escape cancels."
     </p>
+    <h3>"Reshaping"</h3>
+    <div class="about-reshaping">
+      <p>
+        "Reshape gives each end and corner a handle, until you press Done. Drag a handle to move it, or drag from a side to pull out a new corner. Remove point takes out the one that you've chosen. When you let go, a shape that misses a dot or needs too much ink goes back."
+      </p>
+      <p class="muted">
+        "With the keyboard, Space chooses the next point or side, and Shift+Space the one before. The arrow keys move the point, or pull a corner from the middle of the side. Enter lets go, Escape or Undo puts it back, and Delete removes the point."
+      </p>
+    </div>
+    <h3>"The standings"</h3>
+    <div class="about-standings">
+      <p>
+        "Once you've sent a chapter, the table shows what its reader would make of today's signs, even while you hold a point. A margin is the worn sign's percentage against its own original, less its highest against any other, so it has to be above 0. Only sending sets a best score."
+      </p>
+      <p class="muted">
+        "Choose a margin to send that chapter at once and see why. With the keyboard, tab to it and press Enter."
+      </p>
+    </div>
     <footer><button class="primary" on.click={on.close()}>"Back to the drawing"</button></footer>
   </dialog.Dialog>
 }

@@ -25,3 +25,14 @@ test "the real history follows the sign on the sheet, and a win shows it for eve
     "Water, then Phoenician mem, then M",
   ]
 }
+
+test "the rules explain reshaping and the standings, with their keys" {
+  tab = open_tab("/")
+  tab.click(css(".masthead button", text: "How it works"))
+  for key in ["Space", "Shift+Space", "arrow keys", "Enter", "Escape", "Delete"] {
+    expect tab.has_text(css(".about-reshaping"), key)
+  }
+
+  expect tab.has_text(css(".about-standings"), "less its highest against any other")
+  expect tab.has_text(css(".about-standings"), "press Enter")
+}
