@@ -26,12 +26,26 @@ pub type Forecast {
     }
   }
 
-pub fn Forecast.new(alphabet: Alphabet, chapters: [Chapter]) -> Forecast {
-  claim identical(result.alphabet, alphabet) and result.chapters == chapters
+pub fn Forecast.new(chapters: [Chapter]) -> Forecast {
+  claim result.chapters == chapters
+
+  Forecast { alphabet: Alphabet(), chapters: chapters.list(), studies: Map() }
+}
+
+// The forecast for another alphabet. Only the signs that differ are studied again.
+pub fn Forecast.updated(self, alphabet: Alphabet) -> Forecast {
+  claim identical(result.alphabet, alphabet) and result.chapters == @chapters
 
   var studies = Map<Thing, Study>()
-  for thing, sign in alphabet.signs { studies[thing] = study_of(sign, chapters) }
-  Forecast { alphabet, chapters: chapters.list(), studies }
+  for thing, sign in alphabet.signs {
+    studies[thing] = if @alphabet.signs.get(thing) == sign {
+      @studies[thing]
+    } else {
+      study_of(sign, @chapters)
+    }
+  }
+
+  Forecast { alphabet, chapters: @chapters, studies }
 }
 
 // The forecast with one sign changed. A stroke that isn't allowed leaves it as it is.
@@ -42,9 +56,9 @@ pub fn Forecast.with_sign(self, thing: Thing, sign: Stroke) -> Forecast {
       == if other == thing and thing.allows(sign) { some(sign) } else { @alphabet.signs.get(other) }
   }
 
-  var alphabet = @alphabet, studies = @studies
-  if alphabet.set(thing, sign) { studies[thing] = study_of(sign, @chapters) }
-  Forecast { alphabet, chapters: @chapters, studies }
+  var alphabet = @alphabet
+  _ = alphabet.set(thing, sign)
+  @updated(alphabet)
 }
 
 pub fn Forecast.lineages(self, stage: Int) -> List<Lineage>? {

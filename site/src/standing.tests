@@ -2,7 +2,9 @@ import ./chapters { chapters }
 import ./helpers { alphabet_of, sturdy_sign }
 import ./stroke { stroke_of }
 
-fn sturdy() -> Forecast { Forecast(alphabet_of(thing => sturdy_sign(thing)), chapters) }
+fn sturdy() -> Forecast {
+  Forecast(chapters).updated(alphabet_of(thing => sturdy_sign(thing)))
+}
 
 test "the alphabet that survives has these margins" {
   (stage, full_marks, margins) = each(
@@ -30,7 +32,7 @@ test "a sign that isn't allowed changes no figure" {
 test "a chapter names just the signs that it lacks" {
   var signs = sturdy().alphabet
   for thing in [Thing.hand, :snake] { signs.erase(thing) }
-  forecast = Forecast(signs, chapters)
+  forecast = sturdy().updated(signs)
   expect standing_in(forecast, 0) is :scores(5, _) and standing_in(forecast, 1) == :lacks([:snake])
   expect standing_in(forecast, 4) == :lacks([:snake, :hand])
 }

@@ -12,13 +12,22 @@ import ./reshaping
 import ./standing { Standing, Verdict, standing_in }
 import ./things { Thing, names_of }
 
-// These are apart so that a held point costs only its own sign's trials.
-live kept = Forecast(portfolio.alphabet, chapters)
+// Each forecast starts from the one before, so a change costs only its own sign's trials. That
+// matters for a link's signs, which can have thousands of corners.
+var earlier = Forecast(chapters)
+live kept = @earlier.updated(portfolio.alphabet)
 
 live forecast = if reshaping.shape is some(shape) {
   @kept.with_sign(desk.thing, shape)
 } else {
   @kept
+}
+
+task remember_forecast {
+  run while chapters.any(chapter => progress.best(chapter) is not none)
+  restart on portfolio.alphabet
+
+  @earlier = @kept
 }
 
 live standings = List.filled_by(chapters.size, stage => {

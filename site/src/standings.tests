@@ -4,7 +4,7 @@ import ./gestures {
   choose_sign, draw, on_sheet, open_all_sent, open_with, point, press_keys, saved_signs, send,
   sweep, tied_house, visit_chapter,
 }
-import ./helpers { alphabet_of, sign_with_flourish, sturdy_sign }
+import ./helpers { alphabet_of, busiest_sign, sign_with_flourish, sturdy_sign }
 import ./point as geometry { at }
 import ./spelling { spell }
 
@@ -201,4 +201,19 @@ fn as_compared(tab: BrowserTab, thing: Thing) -> Text {
   [winner] =
     rivals.filter(it => figures[Int(it)] == highest) else return "−{highest - own} unreadable"
   "−{highest - own} as {winner.name}"
+}
+
+test "signs with the most corners that their ink allows can be reshaped" {
+  set_time_limit(2m)
+  tab = open_all_sent(spell(alphabet_of(thing => busiest_sign(thing))))
+  visit_chapter(tab, "Rome")
+  choose_sign(tab, "Hand")
+  tab.click("Reshape")
+  expect tab.count(css(".handle")) == 2457
+  press_keys(tab, "shift+space shift+up")
+  foretold = cell(tab, "Rome", :hand)
+  tab.press("enter")
+  expect on_sheet(tab).ends_with(" 420,870")
+  send(tab)
+  expect foretold == as_compared(tab, :hand)
 }
