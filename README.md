@@ -45,7 +45,10 @@ It lasts, across signs and chapters, until "Done" or until the chosen sign is un
 - **A handle moves as far as the pointer does,** and doesn't jump to it, so a press alone only chooses.
   A side gets no corner until it's pulled.
 - **A held point also goes back** on choosing another sign or chapter, on sending, on "Done", and when
-  another tab or a link changes that sign. Redo and Space wait until it's let go.
+  another tab or a link changes that sign. Redo and Space wait until it's let go. A pointer can take
+  over the point that the keys are holding, and a press anywhere else on the sheet puts that back.
+- **"Reshape" and "Remove point" put the focus on the sheet.** Once a point is removed, a side is chosen
+  in its place, so a repeated press removes nothing more.
 
 ## The standings
 
@@ -62,7 +65,8 @@ The table by the sheet has a row for each sign and a column for each chapter.
 - **Choosing a margin** goes to that chapter and sign, sends the alphabet without the wait, and brings
   the reader's comparison of that sign into view. With the keys, tab to it and press Enter or Space.
 - **At 1280 by 800,** the whole sheet and the table show together. At 360 by 740, so can the sheet and
-  any sign's row. The sheet never shifts under a held point.
+  any sign's row. The sheet never shifts under a held point. From 1200 pixels up, a chapter's scribes
+  stand side by side, to stay in view below the table.
 
 ## Where the brief was silent
 
@@ -98,7 +102,7 @@ The table by the sheet has a row for each sign and a column for each chapter.
 - **Undo** covers the signs, from any chapter, until the page is reloaded or another tab changes them.
   It takes back an unfinished line whole, and doesn't cover the workshop's scribes.
 - **"Redraw the ox" and "Draw the house next"** choose that sign and put the focus on the sheet, with
-  the pen up.
+  the pen up. Like any choice of a sign that's drawn, "Redraw" doesn't end reshaping.
 - **The whole chart shows** at any width from 360 pixels up, with no scrolling sideways, and from 1024 up
   it's beside the message. As its columns narrow, the captions are left out, and then the scribes' names
   stand on end. A phone never has the captions.
@@ -122,12 +126,16 @@ The table by the sheet has a row for each sign and a column for each chapter.
 | An alphabet takes a stroke just when it passes every dot and is within its ink, and never holds one that doesn't, even from a link or from storage. Its length is the sum of its sides, and it passes a dot if any place on it is close enough. | That a sign which is saved or shared reads back the same. Where each sign's dots are, and how much ink it has. |
 | Taking a link's signs changes those signs and no others. | Undo, and that no tab saves over another's work. Two saves within a few milliseconds can still lose one. That the workshop's scribes are kept. |
 | The pen can't overdraw its ink, and reaches any place that it has the ink for. | Where it stops when it runs dry, how it steadies a line, and that steadying never loses a dot and is alike from either end. |
+| Reshaping moves one point, adds one on the chosen side or removes one, and then leaves out just the points that are no longer corners. The rest keep their places and their order, and a point that's let go where it was taken changes nothing. The alphabet's own rule, above, decides whether it's kept. | That the page saves just that shape, and only on letting go or removing. Putting a point back, the steps of Undo, and what the sheet blames. |
+| A press finds the nearest point in reach, or failing that the nearest side. Stepping along the line comes to each point and side in turn. | That the pointer and the keys are tied to those, which of several is taken, and what's chosen afterward. |
+| A column's readings and score are those that sending the same signs would give, though it reuses earlier work. A margin is the lead over the highest other likeness, and is above 0 just when the reader chooses that sign's own original. A column that lacks signs names just those. A held shape stands in for its sign just when it's allowed. | That the table is given today's signs, and puts each figure in its cell. "Not sent yet", the words about surviving, and choosing a margin. |
 
 The proofs are about calls that return, and most don't rule out a panic. That a score is in range when
 it's recorded, and that the workshop's scribes are within their dials, are checked at run time.
 Everything on the screen is only tested: page tests draw with a mouse, fingers and keys, and read back
 the chart, the message, the overlays and the figures. One works out each chapter's score from the
-percentages on show, and others measure each chart at fifteen widths, in the fonts that are installed.
+percentages on show, and another does so for every cell of the standings. Others measure each chart at
+fifteen widths and the standings at eleven, in the fonts that are installed.
 Tests also check that every chapter can be won, and that the old pictures win none.
 
 ## The code
@@ -136,11 +144,11 @@ It's all in site/src.
 
 | Part | Files |
 |-|-|
-| Rules, with no vars or views | point, stroke, pen, things, alphabet, scribes, tilting, offset, shape, reader, trial, message, chapters, bests, workshop, spelling |
+| Rules, with no vars or views | point, stroke, pen, hold, things, alphabet, scribes, tilting, offset, shape, reader, trial, message, chapters, forecast, standing, bests, workshop, spelling |
 | Definitions and lemmas for the claims, which never run | wear, turning, covering, parabola |
-| State | portfolio (the alphabet), desk (the gestures), journey (the chapter), progress |
-| Views | app, masthead, ancestry, timeline, studio, board, glyph, scriptorium, hiring, results, chart, letter, comparison, sharing |
+| State | portfolio (the alphabet), desk (drawing), reshaping, journey (the chapter), progress |
+| Views | app, masthead, ancestry, timeline, studio, board, glyph, standings, scriptorium, hiring, results, chart, letter, comparison, sharing |
 
 The page uses Stet's look, icons, tabs, dialog, toasts, shortcuts, undo, sortable and data_table. It
 leaves out tooltips, since its few icon-only buttons are plain enough, and extra/sortable's dragging
-helper, which makes a finger rest before it moves and so doesn't suit a pen.
+helper, which makes a finger rest before it moves and so doesn't suit a pen or a handle.
