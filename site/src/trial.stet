@@ -111,7 +111,6 @@ pub proof fn reads_as_if_handed_down(
     prove every i, lineage in sent { shapes[i] == Shape.of(lineage.original()) }
     prove every i, lineage in sent { descents[i].worn == Shape.of(lineage.worn()) }
     prove every i, lineage in lineages { lineage.reading.likenesses == sent[i].reading.likenesses }
-    prove every i, lineage in lineages { lineage.reading.choice == sent[i].reading.choice }
     prove every i, lineage in lineages { lineage == sent[i] }
   }
 }
