@@ -208,3 +208,14 @@ test "once a point is removed, the keys carry on from the side that's left there
   press_keys(tab, "{keys} delete delete")
   expect on_sheet(tab) == line and advice(tab).contains("the side at {side}")
 }
+
+// The mark that the finger lands on is gone as soon as the side is pulled.
+test "a finger can pull a side that's already chosen" {
+  tab = open_to_reshape(tied_house, "Water")
+  press_keys(tab, "space space")
+  touch(tab, 700, 560, 1)
+  slide(tab, 700, 500, 1)
+  slide(tab, 700, 540, 1)
+  tab.finger_up(finger: 1)
+  expect spell(saved_signs(tab)).ends_with("water.100.560.700.540.900.560")
+}
