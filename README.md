@@ -68,6 +68,36 @@ The table by the sheet has a row for each sign and a column for each chapter.
   any sign's row. The sheet never shifts under a held point. From 1200 pixels up, a chapter's scribes
   stand side by side, to stay in view below the table.
 
+## The trimmer
+
+Real letters lost their tails once they were written between ruled lines. The workshop's "Trimmer" has
+two level lines, equally far above and below the middle of the sheet. The dial sets them from 2 to 9
+squares apart, by half squares, and starts at 6. They show faintly on that scribe's copies, beside the
+sheet and in the chart. No chapter has a trimmer.
+
+- **Nothing in the copy lies beyond the lines,** and a sign that already fits is copied exactly.
+- **Ends and corners between the lines, or on one, don't move.** The sign isn't shrunk or centered.
+- **An end that's beyond a line loses its tail.** The copy ends where the stroke, followed from that end,
+  first meets the line.
+- **A part that goes beyond a line and comes back** is cut down to that line, and still reaches it. A flat
+  foot or a rounded top comes out as a run along the line, from where it went out to where it came back.
+- **A sign that lies wholly beyond one line** is pressed flat on it, straight up or down.
+- **A place where the stroke meets a line** is rounded to the nearest whole unit, and a half goes to the
+  right.
+
+The ticket left these open:
+
+- **A tip stays one corner.** A tip is a part with just one corner beyond the line, however gentle. A run
+  would make two corners of it, and no scribe adds a corner, even one who has cut others off elsewhere.
+  So it goes to the nearest place on the run that it would have had, which is straight up or down unless
+  it leans past the run's end. Its sides swing in to follow it. At 6 squares, the ox
+  `170.140.500.860.830.140` is copied as `198.200.500.800.803.200`.
+- **A tip does get its run** if the point before or after it is on that line, since that adds no corner.
+- **Touching a line is meeting it.** So a sign that's beyond a line, but for one point on it, loses both
+  tails and is left as a blot.
+- **A point that's no longer a corner goes,** such as one in the middle of a run. The line still passes
+  through its place.
+
 ## Where the brief was silent
 
 - **A corner is any change of direction,** so a curve is a run of gentle corners. A scribe who turns
@@ -80,7 +110,7 @@ The table by the sheet has a row for each sign and a column for each chapter.
   least from the line between its neighbors, going by the square of that gap, rounded up. Of several
   that jut out equally, the highest goes, and of those the farthest left, as they lie on the copy that
   this scribe was given. The rest are then judged afresh, and a point that's no longer a corner goes
-  too. A stroke's ends never go.
+  too. Dropping and straightening never take a stroke's ends.
 - **Corners that still tie go together.** That happens where a stroke turns more than once at the very
   same place. No choice between them would do, since a stroke can be its own reverse.
 - **The pen's direction never changes a score.** A sign drawn from its other end gets the same copy from
