@@ -13,6 +13,7 @@ table Trade    | label: Str       | habit: Habit {
   straightener | "Straightener"   | :straightens(45)
   tilter       | "Tilter"         | :tilts(15)
   flipper      | "Flipper"        | :mirrors
+  trimmer      | "Trimmer"        | :trims(600)
 }
 
 live saved = storage.slot("workshop", Crew { scribes: first_hires })

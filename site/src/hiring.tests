@@ -1,5 +1,7 @@
 import test_tabs { BrowserTab, css }
-import ./gestures { ghost_in, ink_in, open_with, send, simple_signs, visit_chapter }
+import ./gestures {
+  ghost_in, ink_in, on_sheet, open_all_sent, open_with, send, simple_signs, visit_chapter,
+}
 
 with test_tabs
 
@@ -76,6 +78,24 @@ test "a saved line that the workshop couldn't have made gives way to the first h
   expect terms(tab) == first_terms
   tab.click("Dismiss Ani")
   expect terms(tab) == first_terms[1..]
+}
+
+test "signs, scores and scribes that were saved before there were trimmers come back" {
+  tab = open_all_sent(simple_signs)
+  crew = `{"scribes":[{"name":"Huy","habit":{"drops_corners":70}},`
+    + `{"name":"Baruch","habit":{"straightens":60}},{"name":"Dudu","habit":{"tilts":-45}},`
+    + `{"name":"Ezra","habit":"mirrors"}]}`
+  tab.store(:local, "workshop", crew)
+  tab.reload()
+  visit_chapter(tab, "Workshop")
+  expect on_sheet(tab) == "170,140 500,860 830,140"
+  expect tab.texts(css(".stop small"))[..5] == [5, 6, 7, 7, 8].map(it => "Best {it} of {it}")
+  expect terms(tab) == [
+    "Huy Drops any corner with a side under 0.7 squares",
+    "Baruch Straightens any bend gentler than 60°",
+    "Dudu Tilts the sign 45° to the left",
+    "Ezra Writes the other way, so flips the sign",
+  ]
 }
 
 test "a tab that was asleep keeps the scribe that another tab hired meanwhile" {

@@ -3,6 +3,7 @@ import json { Json }
 import ./point { Point, at, bend, distance, sheet_size, square_size, squared_gap }
 import ./stroke { Stroke, keeps_order, tidied }
 import ./tilting { Turn, tilt }
+import ./trimming { Lines, Spacing, trim }
 import ./turning { is_mirror_image, is_tilted, mirror_keeps_corners }
 import ./wear {
   goes_before, goes_first, is_sturdy, is_too_slight, spared, wear_keeps_order, wears_either_way,
@@ -17,6 +18,8 @@ pub type Habit =
   // Turns the whole sign by this many degrees, clockwise if it's positive.
   | tilts(degrees: Int)
   | mirrors
+  // Cuts the sign down to two level lines that are this far apart.
+  | trims(apart: Spacing)
 
 Habit is Json
 
@@ -51,6 +54,7 @@ pub fn Habit.copy_of(self, previous: Stroke) -> Stroke {
     :straightens(limit) => wear_away(previous, :turn, limit)
     :tilts(degrees) => tilt(previous, Turn.by(degrees))
     :mirrors => flip(previous)
+    :trims(spacing) => trim(previous, Lines.apart(spacing))
   }
 }
 
@@ -187,6 +191,7 @@ pub fn Habit.description(self) -> Text {
     :tilts(degrees) =>
       "Tilts the sign {degrees.abs()}° to the {if degrees < 0 { "left" } else { "right" }}"
     :mirrors => "Writes the other way, so flips the sign"
+    :trims(spacing) => "Trims the sign to lines {F64(spacing) / F64(square_size)} squares apart"
   }
 }
 
@@ -197,5 +202,6 @@ pub fn Habit.summary(self) -> Text {
     :straightens(_) => "straightens"
     :tilts(degrees) => "tilts {degrees.abs()}°"
     :mirrors => "flips"
+    :trims(_) => "trims"
   }
 }

@@ -158,6 +158,8 @@ test "every scribe copies a sign's reverse as the reverse of its copy" (
     Habit.straightens(strength),
     Habit.tilts(strength),
     Habit.mirrors,
+    Habit.trims(200),
+    Habit.trims(250),
   ] {
     expect habit.copy_of(backward).points == habit.copy_of(forward).points.reversed()
   }

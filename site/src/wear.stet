@@ -11,7 +11,7 @@ pub spec fn is_too_slight(habit: Habit, points: [Point], corner: Int) -> Bool {
   match habit {
     :drops_corners(limit) => distance(before, here) < limit or distance(here, after) < limit
     :straightens(limit) => bend(before, here, after) < limit
-    :tilts(_) | :mirrors => false
+    :tilts(_) | :mirrors | :trims(_) => false
   }
 }
 

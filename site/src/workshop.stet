@@ -64,6 +64,7 @@ pub fn dial_for(habit: Habit) -> Dial? {
     :straightens(value) => Dial { value, low: 10, high: 150, step: 5 }
     :tilts(value) => Dial { value, low: -90, high: 90, step: 5 }
     :mirrors => none
+    :trims(value) => Dial { value, low: 200, high: 900, step: 50 }
   }
 }
 
@@ -73,5 +74,6 @@ pub fn turned_to(habit: Habit, value: Int) -> Habit {
     :straightens(_) => :straightens(value)
     :tilts(_) => :tilts(value)
     :mirrors => :mirrors
+    :trims(_) => :trims(value)
   }
 }

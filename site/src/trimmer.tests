@@ -1,0 +1,90 @@
+// The trimmer, as a player meets one in the workshop.
+import test_tabs { BrowserTab, css, open_tab }
+import ./gestures { ink_in, open_with, send, visit_chapter }
+
+with test_tabs
+
+const flat_signs = "ox.170.140.400.860.600.860.830.140_house.200.850.400.150.600.150.800.850"
+  + "_water.100.560.900.560"
+
+// Opens the workshop with just these scribes, who are Ani, Baruch and so on.
+fn open_with_hires(spelling: Str, labels: [Str]) -> BrowserTab {
+  tab = open_with(spelling)
+  visit_chapter(tab, "Workshop")
+  for name in ["Ani", "Baruch", "Cassia", "Dudu"] { tab.click("Dismiss {name}") }
+  for label in labels { tab.click(label) }
+  tab
+}
+
+test "the copies and the reading follow a trimmer's dial" {
+  tab = open_with_hires(flat_signs, ["Trimmer"])
+  expect tab.texts(css(".habit")) == ["Trims the sign to lines 6 squares apart"]
+  expect ink_in(tab, ".hire") == "189,200 381,800 619,800 811,200"
+  send(tab)
+  expect tab.texts(css(".chart th small")) == ["draw", "trims"]
+  expect ink_in(tab, "#copy-house-1") == "214,800 386,200 614,200 786,800"
+  expect ink_in(tab, "#copy-water-1") == "100,560 900,560"
+  expect tab.texts(css(".so-far")) == ["3 of 3 read correctly"]
+  tab.click("Worn ox")
+  expect tab.texts(css(".evidence li")) == ["Ox 92%", "House 32%", "Water 23%"]
+
+  tab.type("Ani's habit", "800")
+  for thing in ["ox", "house", "water"] {
+    expect ink_in(tab, "#copy-{thing}-1") == ink_in(tab, "#copy-{thing}-0")
+  }
+
+  tab.type("Ani's habit", "200")
+  expect ink_in(tab, "#copy-ox-1") == "253,400 317,600 683,600 747,400"
+  expect tab.texts(css(".evidence li")) == ["Ox 48%", "House 27%", "Water 44%"]
+}
+
+test "a trimmer works on the copy that the scribe before made" {
+  (label, dial, given, made) = each(
+    ("Straightener", "150", "170,140 830,140", "170,200 830,200"),
+    ("Tilter", "90", "860,170 140,400 140,600 860,830", "766,200 140,400 140,600 766,800"),
+  )
+  tab = open_with_hires(flat_signs, [label, "Trimmer"])
+  tab.type("Ani's habit", dial)
+  expect ink_in(tab, ".hires li:nth-child(1)") == given
+  expect ink_in(tab, ".hires li:nth-child(2)") == made
+}
+
+test "the dial goes from 2 to 9 squares, by halves" {
+  tab = open_with_hires(flat_signs, ["Trimmer"])
+  dial = "Ani's habit"
+  expect ["min", "max", "step"].map(it => tab.attribute(dial, it) else "") == ["200", "900", "50"]
+  for halves in 4..=18 {
+    tab.type(dial, "{halves * 50}")
+    squares = "{halves / 2}{if halves % 2 == 1 { ".5" } else { "" }}"
+    expect tab.texts(css(".habit")) == ["Trims the sign to lines {squares} squares apart"]
+  }
+}
+
+test "a new player's trimmer outlasts a reload" {
+  tab = open_tab("/")
+  visit_chapter(tab, "Workshop")
+  tab.click("Trimmer")
+  tab.type("Ezra's habit", "450")
+  tab.reload()
+  visit_chapter(tab, "Workshop")
+  expect tab.texts(css(".terms strong")) == ["Ani", "Baruch", "Cassia", "Dudu", "Ezra"]
+  expect tab.texts(css(".habit"))[4] == "Trims the sign to lines 4.5 squares apart"
+}
+
+test "a trimmer can be moved along the line, and dismissed" {
+  tab = open_with_hires(flat_signs, ["Flipper", "Trimmer"])
+  tab.focus("Move Baruch")
+  for key in ["space", "up", "space"] { tab.press(key) }
+  expect ink_in(tab, ".hires li:nth-child(1)") == "189,200 381,800 619,800 811,200"
+  tab.click("Dismiss Baruch")
+  expect ink_in(tab, ".hire") == "830,140 600,860 400,860 170,140"
+}
+
+test "a saved spacing that the dial couldn't have given isn't read" {
+  tab = open_with_hires(flat_signs, ["Trimmer"])
+  text = tab.stored(:local, "workshop") else panic("the line wasn't saved")
+  tab.store(:local, "workshop", text.replace("600", each("150", "950", "601", "-600")))
+  tab.reload()
+  visit_chapter(tab, "Workshop")
+  expect tab.texts(css(".terms strong")) == ["Ani", "Baruch", "Cassia", "Dudu"]
+}
