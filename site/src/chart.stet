@@ -50,6 +50,7 @@ view Heading(column: Column) {
 
 view Generation(lineage: Lineage, generation: Int) {
   copy_made = lineage.copies.get(generation) else return
+  lines = journey.chapter.scribes.get(generation - 1)?.habit.lines()
 
   <div
     class="generation"
@@ -57,7 +58,7 @@ view Generation(lineage: Lineage, generation: Int) {
     class.fresh={journey.send.running}
   >
     if journey.has_reached(generation) {
-      <Glyph stroke={copy_made} model={lineage.copies.get(generation - 1)}/>
+      <Glyph stroke={copy_made} model={lineage.copies.get(generation - 1)} lines={lines}/>
       <small>{copy_made.corners().size.with_noun("corner")}</small>
     } else {
       <div class="blank papyrus"></div>

@@ -7,6 +7,9 @@
 
 .ghost-line { fill: none; stroke: #b5401c55; stroke-width: 20; stroke-linejoin: round }
 
+/* These keep their width, so that they still show on the smallest copies. */
+.ruled-line { stroke: var(--lapis); stroke-opacity: 0.4; stroke-width: 1px; vector-effect: non-scaling-stroke }
+
 .glyph {
   display: block;
   flex: none;

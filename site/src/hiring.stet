@@ -70,7 +70,7 @@ view Hire(scribe: Scribe, copies: [Stroke]) {
   place = @line.find_where(it => it.name == scribe.name) else return
 
   <div class="hire">
-    <Glyph stroke={copies[place + 1]} model={copies[place]}/>
+    <Glyph stroke={copies[place + 1]} model={copies[place]} lines={scribe.habit.lines()}/>
     <div class="terms">
       <strong>{scribe.name}</strong>
       <span class="habit">{scribe.habit.description()}</span>

@@ -182,6 +182,11 @@ fn flip(previous: Stroke) -> Stroke {
   Stroke.through(flipped)
 }
 
+// The lines that show on this scribe's copies.
+pub fn Habit.lines(self) -> Lines? {
+  if self is :trims(spacing) { Lines.apart(spacing) } else { none }
+}
+
 // The habit as the page states it.
 pub fn Habit.description(self) -> Text {
   match self {

@@ -60,7 +60,34 @@ test "the dial goes from 2 to 9 squares, by halves" {
   }
 }
 
-test "a new player's trimmer outlasts a reload" {
+// The heights of the ruled lines on the copy inside an element.
+fn lines_in(tab: BrowserTab, selector: Str) -> Text {
+  List
+    .filled_by(tab.count(css("{selector} .ruled-line")), i => {
+      line = css("{selector} .ruled-line:nth-of-type({i + 1})")
+      expect tab.attribute(line, "y1") == tab.attribute(line, "y2")
+      tab.attribute(line, "y1") else panic("the line has no height")
+    })
+    .join(" ")
+}
+
+test "in the chart, each trimmer's copies have that trimmer's lines, and no others have any" {
+  tab = open_with_hires(flat_signs, ["Trimmer", "Flipper", "Trimmer"])
+  send(tab)
+  tab.type("Cassia's habit", "450")
+  for thing in ["ox", "house", "water"] {
+    expect [0, 1, 2, 3].map(it => lines_in(tab, "#copy-{thing}-{it}"))
+      == ["", "200 800", "", "275 725"]
+  }
+
+  tab.click("Dismiss Ani")
+  expect [0, 1, 2].map(it => lines_in(tab, "#copy-ox-{it}")) == ["", "", "275 725"]
+
+  // There are three copies in the chart, and one beside the sheet.
+  expect tab.count(css(".ruled-line")) == 2 * 4
+}
+
+test "a new player's trimmer outlasts a reload, and is the only one with lines" {
   tab = open_tab("/")
   visit_chapter(tab, "Workshop")
   tab.click("Trimmer")
@@ -69,6 +96,8 @@ test "a new player's trimmer outlasts a reload" {
   visit_chapter(tab, "Workshop")
   expect tab.texts(css(".terms strong")) == ["Ani", "Baruch", "Cassia", "Dudu", "Ezra"]
   expect tab.texts(css(".habit"))[4] == "Trims the sign to lines 4.5 squares apart"
+  expect [1, 2, 3, 4, 5].map(it => lines_in(tab, ".hires li:nth-child({it})"))
+    == ["", "", "", "", "275 725"]
 }
 
 test "a trimmer can be moved along the line, and dismissed" {
