@@ -41,7 +41,10 @@ view Rules(on.close) {
       </li>
     </ol>
     <p class="muted small-print">
-      "Corners go one at a time, beginning with the one that juts out least, and the rest are then judged afresh. Of several that jut out equally, the highest goes, and of those the farthest left, on the copy that the scribe was given. Any that still tie are at the very same place, and go together. A stroke's ends always stay. Bends are judged to the nearest degree, and a tilted sign is shrunk if it wouldn't fit."
+      "Corners go one at a time, beginning with the one that juts out least, and the rest are then judged afresh. Of several that jut out equally, the highest goes, and of those the farthest left, on the copy that the scribe was given. Any that still tie are at the very same place, and go together. Only a trimmer cuts off a stroke's ends. Bends are judged to the nearest degree, and a tilted sign is shrunk if it wouldn't fit."
+    </p>
+    <p class="muted about-trimming">
+      "The workshop's trimmer keeps between two ruled lines. Tails are cut off, and any other part that's beyond a line is cut down to it. A pointed tip keeps its point if cutting it flat would add a corner."
     </p>
     <p class="muted">
       "To draw with the keyboard, tab to the sheet. The arrow keys aim, in finer steps with Shift. Space makes a corner, Enter lifts the pen, and Escape cancels."

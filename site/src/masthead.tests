@@ -10,6 +10,8 @@ test "the rules open and close" {
   expect tab.has_text(css(".small-print"), "the highest goes, and of those the farthest left")
   expect tab.has_text(css(".small-print"), "at the very same place, and go together")
   expect not tab.has_text(css(".small-print"), "other end")
+  expect tab.has_text(css(".small-print"), "Only a trimmer cuts off a stroke's ends.")
+  expect tab.has_text(css(".about-trimming"), "keeps between two ruled lines")
   tab.click("Back to the drawing")
   expect tab.count(css(".rules li")) == 0
 }
