@@ -1,9 +1,10 @@
 // How a sign wears down as one scribe after another copies it.
 import json { Json }
+import ./cutting { keeps_within }
 import ./point { Point, at, bend, distance, sheet_size, square_size, squared_gap }
 import ./stroke { Stroke, keeps_order, tidied }
 import ./tilting { Turn, tilt }
-import ./trimming { Lines, Spacing, trim }
+import ./trimming { Lines, Spacing, trim, trims_either_way }
 import ./turning { is_mirror_image, is_tilted, mirror_keeps_corners }
 import ./wear {
   goes_before, goes_first, is_sturdy, is_too_slight, spared, wear_keeps_order, wears_either_way,
@@ -48,6 +49,14 @@ pub fn Habit.copy_of(self, previous: Stroke) -> Stroke {
     is_tilted(previous.points, result.points, Turn.by(degrees))
   }
 
+  // Nothing lies beyond a trimmer's lines, and a sign that fits is copied exactly. `trim` says
+  // more.
+  claim if self is :trims(spacing) {
+    result == trim(previous, Lines.apart(spacing))
+      and keeps_within(result, spacing)
+      and if keeps_within(previous, spacing) { result == previous }
+  }
+
   proof wear_keeps_order(self, previous.points)
   match self {
     :drops_corners(limit) => wear_away(previous, :shorter_side, limit)
@@ -84,6 +93,7 @@ pub proof fn copies_either_way(habit: Habit, forward: Stroke, backward: Stroke) 
   tested claim if habit is :tilts(_) { is_alike }
 
   wears_either_way(habit, forward.points)
+  if habit is :trims(spacing) { trims_either_way(forward, backward, Lines.apart(spacing)) }
 }
 
 // What a scribe goes by, to decide that a corner isn't worth drawing.

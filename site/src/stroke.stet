@@ -75,6 +75,17 @@ pub proof fn tidying_keeps_order(part: [Point], points: [Point]) {
   }
 }
 
+// The line still goes as high and as low as it did.
+pub proof fn tidying_keeps_height(points: [Point], level: Int) {
+  decreases points.size
+  claim if points.any(it => it.y <= level) { tidied(points).any(it => it.y <= level) }
+  claim if points.any(it => it.y >= level) { tidied(points).any(it => it.y >= level) }
+
+  if range_list(0, points.size).find_where(i => is_idle(points, i)) is some(idle) {
+    tidying_keeps_height(points.without(idle), level)
+  }
+}
+
 pub spec fn is_tidy(points: [Point]) -> Bool {
   (every i in 1..points.size { points[i - 1] != points[i] })
     and every i in 2..points.size { is_corner(points[i - 2], points[i - 1], points[i]) }
