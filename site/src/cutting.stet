@@ -89,6 +89,7 @@ pub proof fn leaves_either_way(there: [Point], back: [Point], lines: Lines, coun
     == left_by(back, lines, size - count) + left_by(there, lines, count).reversed()
 
   if count > 0 {
+    // A point leaves the same, whichever of its neighbors comes first.
     prove left_at(back, lines, size - count) == left_at(there, lines, count - 1)
     leaves_either_way(there, back, lines, count - 1)
   }

@@ -1,7 +1,7 @@
 // How a scribe keeps a sign between two ruled lines.
 import ./cutting {
-  first_meets, fits, is_tail, reaches_alike, is_tip_at, is_wholly_beyond, leaves_either_way,
-  left_by, loses_its_tail, meets_at,
+  first_meets, fits, is_tail, is_tip_at, is_wholly_beyond, leaves_either_way, left_by,
+  loses_its_tail, meets_at, reaches_alike,
 }
 import ./point { Coordinate, Point, at, sheet_size }
 import ./stroke { Stroke, tidied, tidies_either_way, tidying_keeps_height }
@@ -124,8 +124,7 @@ pub fn Lines.place_for(self, before: Point, here: Point, after: Point) -> Point?
   level = @level_for(here)
   if level == here.y { return here }
   match (crossing(here, before, level), crossing(here, after, level)) {
-    // A run between these would make two corners out of one, so a tip takes the nearest place on
-    // it.
+    // A run between these would add a corner, so a tip takes just the nearest place on it.
     (some(out), some(back)) => at(here.x.clamp(min(out, back), max(out, back)), level)
     (some(x), none) | (none, some(x)) => at(x, level)
     (none, none) => none
