@@ -1,6 +1,8 @@
 // The trimmer, as a player meets one in the workshop.
 import test_tabs { BrowserTab, css, open_tab }
-import ./gestures { ink_in, open_with, send, visit_chapter }
+import ./gestures { ink_in, open_with, send, sweep, visit_chapter }
+import ./helpers { alphabet_of, busiest_sign }
+import ./spelling { spell }
 
 with test_tabs
 
@@ -116,4 +118,21 @@ test "a saved spacing that the dial couldn't have given isn't read" {
   tab.reload()
   visit_chapter(tab, "Workshop")
   expect tab.texts(css(".terms strong")) == ["Ani", "Baruch", "Cassia", "Dudu"]
+}
+
+test "a trimmer's copy follows a held point" {
+  tab = open_with_hires(flat_signs, ["Trimmer"])
+  tab.click("Reshape")
+  sweep(tab, [600, 860, 600, 700])
+  expect ink_in(tab, ".hire") == "189,200 400,800 600,700 805,200"
+}
+
+// The hand's corners are all between the lines, so every scribe is given all of them.
+test "eight trimmers can copy the signs with the most corners that their ink allows" {
+  set_time_limit(2m)
+  tab = open_with_hires(spell(alphabet_of(thing => busiest_sign(thing))), ["Trimmer"; 8])
+  send(tab)
+  expect tab.count(css(".chart .ruled-line")) == 2 * 8 * 6
+  expect ink_in(tab, "#copy-ox-8") == "803,200 528,800"
+  expect ink_in(tab, "#copy-hand-8") == ink_in(tab, "#copy-hand-0").replace("420,880", "471,800")
 }
