@@ -147,8 +147,9 @@ The ticket left these open:
 | Each copy is made from the previous copy and one scribe's habit, and nothing else. | Which scribes each chapter has, and that the page states their habits. |
 | No copy has more corners than any before it. A stroke's corners are just the places where it changes direction. | |
 | Dropping and straightening take out a corner only while it's under the limit, in the order given above, until none is. They keep both ends, and the points that stay keep their places and their order. A sign with no such corner is unchanged. A side's length and a corner's jut are exact, but for rounding up. | How a bend is measured in degrees. |
-| A scribe who drops, straightens or flips copies a sign's reverse as the reverse of its copy, and a stroke and its reverse look the same to the reader. | The same for a scribe who tilts, and so for a chapter's readings and score. |
+| A scribe who drops, straightens, flips or trims copies a sign's reverse as the reverse of its copy, and a stroke and its reverse look the same to the reader. | The same for a scribe who tilts, and so for a chapter's readings and score. |
 | A flip is an exact mirror image. A tilt turns, shrinks and moves every point alike, to the nearest whole unit, and shrinks only a sign that then spans the sheet. That's given a sine and a cosine from -1 to 1. | That the sine and cosine are those of the stated angle, at each whole degree that the page offers. That the tilted sign is centered. |
+| Nothing in a trimmer's copy lies beyond the lines, a sign that fits is copied exactly, and one that reached a line still does. An end stays, or is where its tail first meets the line. A sign that's wholly beyond a line is pressed flat. In any other, a point between the lines or on one stays, and one beyond a line gives way to where its side crosses that line, or as a tip to the nearest place between its two crossings, or else goes. Then just the points that are no longer corners go. A crossing is exact, but for the stated rounding. | That those crossings make up each part's run, against a slow model that takes a part whole. The dial, and that the lines show at the right heights on just that scribe's copies. |
 | The reader compares the last copy with every original, and chooses one just when its likeness is higher than all the rest. Neither of two originals that ink the same cells is ever chosen. | |
 | Whether a side comes within half a cell of a cell's center is decided exactly. Two signs that leave the same ink look the same to the reader, wherever each began or went back over itself. So do two that differ by a move or a whole-number enlargement. A likeness is the same both ways, is from 0 to 100, and is 100 just when both signs ink the same cells. | Where a sign lies on the grid, and so which cells it inks, and the figures below 100, against a slow, plain reader. That reflecting two signs together leaves their likeness alone. |
 | The score is the number of signs in the message that were read as what was meant. A chapter asks for just the signs in its message. | How a message is made from its text, and that the page scores the chapter that it shows. |
@@ -174,8 +175,8 @@ It's all in site/src.
 
 | Part | Files |
 |-|-|
-| Rules, with no vars or views | point, stroke, pen, hold, things, alphabet, scribes, tilting, offset, shape, reader, trial, message, chapters, forecast, standing, bests, workshop, spelling |
-| Definitions and lemmas for the claims, which never run | wear, turning, covering, parabola |
+| Rules, with no vars or views | point, stroke, pen, hold, things, alphabet, scribes, tilting, trimming, offset, shape, reader, trial, message, chapters, forecast, standing, bests, workshop, spelling |
+| Definitions and lemmas for the claims, which never run | wear, turning, cutting, covering, parabola |
 | State | portfolio (the alphabet), desk (drawing), reshaping, journey (the chapter), progress |
 | Views | app, masthead, ancestry, timeline, studio, board, glyph, standings, scriptorium, hiring, results, chart, letter, comparison, sharing |
 
