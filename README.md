@@ -142,32 +142,54 @@ The ticket left these open:
 
 ## The rules, and how they're kept
 
+The proofs are about the rules, and not about what's on the screen or in the browser's storage. They cover
+calls that return, and most don't rule out a panic.
+
+**The scribes**
+
 | Proved | Only tested |
 |-|-|
-| Each copy is made from the previous copy and one scribe's habit, and nothing else. | Which scribes each chapter has, and that the page states their habits. |
+| Each copy is made from the previous copy and one scribe's habit, and nothing else. | That the scribes who copy are the ones on show, in that order and with those habits. |
 | No copy has more corners than any before it. A stroke's corners are just the places where it changes direction. | |
-| Dropping and straightening take out a corner only while it's under the limit, in the order given above, until none is. They keep both ends, and the points that stay keep their places and their order. A sign with no such corner is unchanged. A side's length and a corner's jut are exact, but for rounding up. | How a bend is measured in degrees. |
-| A scribe who drops, straightens, flips or trims copies a sign's reverse as the reverse of its copy, and a stroke and its reverse look the same to the reader. | The same for a scribe who tilts, and so for a chapter's readings and score. |
-| A flip is an exact mirror image. A tilt turns, shrinks and moves every point alike, to the nearest whole unit, and shrinks only a sign that then spans the sheet. That's given a sine and a cosine from -1 to 1. | That the sine and cosine are those of the stated angle, at each whole degree that the page offers. That the tilted sign is centered. |
-| Nothing in a trimmer's copy lies beyond the lines, a sign that fits is copied exactly, and one that reached a line still does. An end stays, or is where its tail first meets the line. A sign that's wholly beyond a line is pressed flat. In any other, a point between the lines or on one stays, and one beyond a line gives way to where its side crosses that line, or as a tip to the nearest place between its two crossings, or else goes. Then just the points that are no longer corners go. A crossing is exact, but for the stated rounding. | That those crossings make up each part's run, against a slow model that takes a part whole. The dial, and that the lines show at the right heights on just that scribe's copies. |
-| The reader compares the last copy with every original, and chooses one just when its likeness is higher than all the rest. Neither of two originals that ink the same cells is ever chosen. | |
-| Whether a side comes within half a cell of a cell's center is decided exactly. Two signs that leave the same ink look the same to the reader, wherever each began or went back over itself. So do two that differ by a move or a whole-number enlargement. A likeness is the same both ways, is from 0 to 100, and is 100 just when both signs ink the same cells. | Where a sign lies on the grid, and so which cells it inks, and the figures below 100, against a slow, plain reader. That reflecting two signs together leaves their likeness alone. |
-| The score is the number of signs in the message that were read as what was meant. A chapter asks for just the signs in its message. | How a message is made from its text, and that the page scores the chapter that it shows. |
-| A best score is never below zero or above full marks. A new score raises it or leaves it, and leaves the other chapters' alone. | That the page records each score, and the browser keeps it. |
-| An alphabet takes a stroke just when it passes every dot and is within its ink, and never holds one that doesn't, even from a link or from storage. Its length is the sum of its sides, and it passes a dot if any place on it is close enough. | That a sign which is saved or shared reads back the same. Where each sign's dots are, and how much ink it has. |
-| Taking a link's signs changes those signs and no others. | Undo, and that no tab saves over another's work. Two saves within a few milliseconds can still lose one. That the workshop's scribes are kept. |
-| The pen can't overdraw its ink, and reaches any place that it has the ink for. | Where it stops when it runs dry, how it steadies a line, and that steadying never loses a dot and is alike from either end. |
-| Reshaping moves one point, adds one on the chosen side or removes one, and then leaves out just the points that are no longer corners. The rest keep their places and their order, and a point that's let go where it was taken changes nothing. The alphabet's own rule, above, decides whether it's kept. | That the page saves just that shape, and only on letting go or removing. Putting a point back, the steps of Undo, and what the sheet blames. |
-| A press finds the nearest point in reach, or failing that the nearest side. Stepping along the line comes to each point and side in turn. | That the pointer and the keys are tied to those, which of several is taken, and what's chosen afterward. |
-| A column's readings and score are those that sending the same signs would give, though it reuses earlier work. A margin is the lead over the highest other likeness, and is above 0 just when the reader chooses that sign's own original. A column that lacks signs names just those. A held shape stands in for its sign just when it's allowed. | That the table is given today's signs, and puts each figure in its cell. "Not sent yet", the words about surviving, and choosing a margin. |
+| Dropping and straightening take out the corners that are under the limit, in the order given above, until none is left. Both ends stay, and no point moves. A sign with no such corner is copied exactly. | How a bend is measured in degrees, and so which bends are under a straightener's limit. |
+| A flip is an exact mirror image. | |
+| A tilt turns, shrinks and moves every point alike, to the nearest whole unit. A sign that's shrunk still spans the sheet. | That the turn is by the stated angle, since the proof takes its sine and cosine on trust. That the sign is centered. |
+| Nothing in a trimmer's copy lies beyond the lines. A sign that fits is copied exactly, and one that reached a line still does. | |
+| A trimmer moves no point that's between the lines or on one. A tail is cut where it first meets the line, and a sign that's wholly beyond a line is pressed flat. Tips and crossings go where "The trimmer" says, with its rounding. | That a part's two crossings join up as its run along the line. |
+| A sign drawn from its other end gets the same copy, in reverse, from a scribe who drops, straightens, flips or trims. | The same for a scribe who tilts, and for steadying. So it's only tested that the pen's direction never changes a score. |
 
-The proofs are about calls that return, and most don't rule out a panic. That a score is in range when
-it's recorded, and that the workshop's scribes are within their dials, are checked at run time.
-Everything on the screen is only tested: page tests draw with a mouse, fingers and keys, and read back
-the chart, the message, the overlays and the figures. One works out each chapter's score from the
-percentages on show, and another does so for every cell of the standings. Others measure each chart at
-fifteen widths and the standings at eleven, in the fonts that are installed.
-Tests also check that every chapter can be won, and that the old pictures win none.
+**The reader and the score**
+
+| Proved | Only tested |
+|-|-|
+| The reader compares the last copy with every original, and chooses the one whose likeness is higher than all the rest. A tie for first place is unreadable. | |
+| A likeness is from 0 to 100, and is the same both ways. It's 100 just when both signs ink the same cells. | Which cells a sign inks, and every figure below 100. So it's only tested that a closer shape gets a higher figure. |
+| Two signs that leave the same ink look the same to the reader, whatever route the pen took. So do two that differ by a move or a whole-number enlargement. | That flipping both signs leaves their likeness alone. |
+| The score is the number of signs in the message that were read as what was meant. A chapter asks for just the signs in its message. | How a message is made from its text, and that the page scores the chapter that it shows. |
+| A best score is never below zero or above full marks. A new score raises it or leaves it, and leaves the other chapters' alone. | That the page records each score. |
+| A column of the standings has the readings and the score that sending the same signs would give. If it lacks signs, it names just those. | That the table is given today's signs, and puts each figure in its cell. |
+| A margin is the lead over the highest other likeness. It's above 0 just when the reader chooses the sign's own original. | |
+| In the standings, a held shape stands in for its sign just when it's allowed. | |
+
+**Drawing, reshaping and saving**
+
+| Proved | Only tested |
+|-|-|
+| A stroke becomes a sign just when it passes every dot and is within its ink. That goes for one that's reshaped, shared or saved, too. | Where each sign's dots are, and how much ink it has. |
+| The pen can't overdraw its ink, and reaches any place that it has the ink for. | Where it stops when it runs dry, how it steadies a line, and that steadying never loses a dot. |
+| Reshaping moves, adds or removes one point, and then leaves out just the points that are no longer corners. The rest keep their places and their order. A point that's let go where it was taken changes nothing. | That the page saves just that shape, and only on letting go or removing. Putting a point back. |
+| A press finds the nearest point in reach, or else the nearest side in reach. Stepping along the line comes to each point and side in turn. | Which of several that are as near is taken, and what's chosen afterward. |
+| Taking a link's signs changes those signs and no others. | That a shared sign reads back the same, and that saved signs, scores and scribes come back. |
+| | Undo, and that no tab saves over another's work. Two saves within a few milliseconds can still lose one. |
+
+Two rules are checked as the page runs: that a score is in range when it's recorded, and that the
+workshop's scribes are within their dials.
+
+The page tests draw with a mouse, fingers and keys, and read back the chart, the message, the overlays,
+the figures, the dials and a trimmer's lines. One works out each chapter's score from the percentages on
+show, and another does so for every cell of the standings. Others measure each chart at fifteen widths
+and the standings at eleven, in the fonts that are installed. The reader and the trimmer are each compared
+with a slow, plain model. Tests also check that every chapter can be won, and that the old pictures win none.
 
 ## The code
 
