@@ -60,6 +60,12 @@ pub const weak_ox = "ox.170.140.830.140.500.860_house.200.850.500.150.800.850_wa
 pub const tied_house =
   "ox.170.140.500.860.830.140_house.200.850.800.700.800.850.500.150_water.100.560.900.560"
 
+// All six signs. They'd win every chapter if the snake ended at 300,800.
+pub const short_snake = "ox.500.860.170.140.830.140"
+  + "_house.200.500.500.150.800.600.800.850.200.850_water.900.560.100.560"
+  + "_snake.300.200.130.270.870.730.500.520.600.400.300.600"
+  + "_eye.500.290.900.500.500.900.100.500_hand.790.300.700.600.420.880.170.520"
+
 // Opens the page with an alphabet already saved.
 pub fn open_with(spelling: Str) -> BrowserTab {
   tab = open_blank_tab()

@@ -1,0 +1,72 @@
+// Best scores, when several tabs are scored at once.
+import random
+import test_tabs { BrowserTab, css, open_blank_tab }
+import ./chapters { chapters }
+import ./gestures { send, short_snake, visit_chapter }
+import ./helpers { alphabet_of, sturdy_sign }
+import ./spelling { spell }
+
+with test_tabs
+
+// The figure in "Best 4 of 6", for each chapter.
+fn bests_on_show(tab: BrowserTab) -> List<Int?> {
+  tab.texts(css(".stop small"))[..chapters.size]
+    .map(label => { (try label.strip_prefix("Best ")).cut(' ').0.to_int() })
+}
+
+// Sends an alphabet in a chapter, and returns the score that the reader gives.
+fn play(tab: BrowserTab, stage: Int, signs: Str) -> Int {
+  tab.store(:local, "alphabet", "\"{signs}\"")
+  visit_chapter(tab, chapters[stage].place)
+  send(tab)
+  tab.texts(css(".score b"))[0].cut(' ').0.to_int() else panic("there's no score")
+}
+
+// A tab that starts with what another has saved, but then neither hears it nor is heard.
+fn open_cut_off(from: BrowserTab, name: Str) -> BrowserTab {
+  tab = open_blank_tab(browser: name)
+  for key in from.stored_keys(:local) { tab.store(:local, key, from.stored(:local, key)) }
+  tab.visit("/")
+  tab
+}
+
+fn writes_of(tab: BrowserTab, since: BrowserTab) -> List<(Text, Text?)> {
+  (tab.stored_keys(:local) + since.stored_keys(:local))
+    .filter(key => tab.stored(:local, key) != since.stored(:local, key))
+    .map(key => (key, tab.stored(:local, key)))
+}
+
+// Tabs that are scored at the same moment all save before any has heard of the others, and their
+// writes then land in any order. This knows nothing of how scores are stored.
+test "a chapter's best is its highest score, in whatever order the tabs' saves land" {
+  set_time_limit(2m)
+  var rng = random.new(each(0..8))
+  alphabets: List<Text> = [
+    spell(alphabet_of(thing => thing.picture())),
+    short_snake,
+    spell(alphabet_of(thing => sturdy_sign(thing))),
+  ]
+  home = open_blank_tab()
+  home.store(:local, "best-scores", `{"by_place":{"Sinai":4,"Rome":6}}`)
+  home.visit("/")
+  var highest = [some(4), none, none, none, some(6)]
+  for round in 0..2 {
+    // The tabs share two chapters, so that some are scored in the same one.
+    stages = [rng.below(chapters.size), rng.below(chapters.size)]
+    var writes = List<(Text, Text?)>()
+    for i in 0..3 {
+      tab = open_cut_off(home, "tab {round}.{i}")
+      stage = stages[rng.below(2)]
+      score = play(tab, stage, alphabets[rng.below(3)])
+      highest[stage] = max(score, highest[stage] else 0)
+      writes.append(writes_of(tab, home))
+      tab.close()
+    }
+
+    rng.shuffle(edit writes)
+    for (key, value) in writes { home.store(:local, key, value) }
+    expect bests_on_show(home) == highest
+    home.reload()
+    expect bests_on_show(home) == highest
+  }
+}
