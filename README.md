@@ -18,6 +18,7 @@ It's written in Stet, whose pages are experimental, and it has only been tried i
 
     stet run --watch    # serves it at http://127.0.0.1:8080
     stet test           # needs Node 22.15 or later, and Chromium
+    stet test --scripts # also runs the scripts in test/, which need Python 3.10 or later
     stet prove
     stet release        # writes the site to site/dist
 
@@ -125,6 +126,8 @@ The ticket left these open:
 - **A tie** is two originals with the same whole percentage for first place, so 43.9% against 43.1% is
   unreadable. The player can always tell the reading from the figures on show.
 - **A sign scores each time** that it's in the message.
+- **Every score that the reader gives counts** toward its chapter's best, in any tab, however many are
+  scored at once. That includes a tab that has sent its chapter and is following another tab's change.
 - **A saved best score** that's below zero or above full marks is ignored, and the next score replaces it.
 - **A shared link** replaces just the signs that it carries, and asks first. One that's cut inside its
   last sign may offer a shorter sign, which the preview shows.
@@ -166,7 +169,7 @@ calls that return, and most don't rule out a panic.
 | A likeness is from 0 to 100, and is the same both ways. It's 100 just when both signs ink the same cells. | Which cells a sign inks, and every figure below 100. So it's only tested that a closer shape gets a higher figure. |
 | Two signs that leave the same ink look the same to the reader, whatever route the pen took. So do two that differ by a move or a whole-number enlargement. | That flipping both signs leaves their likeness alone. |
 | The score is the number of signs in the message that were read as what was meant. A chapter asks for just the signs in its message. | How a message is made from its text, and that the page scores the chapter that it shows. |
-| A best score is never below zero or above full marks. A new score raises it or leaves it, and leaves the other chapters' alone. | That the page records each score. |
+| A best score is never below zero or above full marks. A new score raises it or leaves it, and leaves the other chapters' alone. | That the page records each score, and that no tab's save loses or lowers another's. |
 | A column of the standings has the readings and the score that sending the same signs would give. If it lacks signs, it names just those. | That the table is given today's signs, and puts each figure in its cell. |
 | A margin is the lead over the highest other likeness. It's above 0 just when the reader chooses the sign's own original. | |
 | In the standings, a held shape stands in for its sign just when it's allowed. | |
@@ -180,7 +183,7 @@ calls that return, and most don't rule out a panic.
 | Reshaping moves, adds or removes one point, and then leaves out just the points that are no longer corners. The rest keep their places and their order. A point that's let go where it was taken changes nothing. | That the page saves just that shape, and only on letting go or removing. Putting a point back. |
 | A press finds the nearest point in reach, or else the nearest side in reach. Stepping along the line comes to each point and side in turn. | Which of several that are as near is taken, and what's chosen afterward. |
 | Taking a link's signs changes those signs and no others. | That a shared sign reads back the same, and that saved signs, scores and scribes come back. |
-| | Undo, and that no tab saves over another's work. Two saves within a few milliseconds can still lose one. |
+| | Undo, and that no tab saves over another's signs or scribes. Changing them in two tabs within a few milliseconds can still lose one change. |
 
 Two rules are checked as the page runs: that a score is in range when it's recorded, and that the
 workshop's scribes are within their dials.

@@ -18,6 +18,17 @@ pub fn Bests.best_in(self, chapter: Chapter) -> Int? {
   if 0 <= saved <= chapter.full_marks() { saved } else { none }
 }
 
+// The higher of the two bests, or none if neither has one.
+pub fn Bests.higher_in(self, chapter: Chapter, other: Bests) -> Int? {
+  claim result == @best_in(chapter) or result == other.best_in(chapter)
+  claim every bests in [self, other] {
+    if bests.best_in(chapter) is some(score) { result is some(best) and best >= score }
+  }
+
+  own = @best_in(chapter) else return other.best_in(chapter)
+  max(own, other.best_in(chapter) else own)
+}
+
 pub fn Bests.record(edit self, chapter: Chapter, score: Int) {
   require 0 <= score <= chapter.full_marks()
   claim @best_in(chapter) == max(score, (old self).best_in(chapter) else 0)

@@ -23,7 +23,7 @@ test "the reading follows the scribes as they're adjusted and dismissed" {
   for name in ["Ani", "Baruch", "Cassia", "Dudu"] { tab.click("Dismiss {name}") }
   expect tab.is_visible("With no scribes, the reader gets your originals.")
   expect tab.count(css(".chart .glyph")) == 3 and reading(tab) == "ox house water"
-  expect tab.stored(:local, "best-scores") is none
+  expect tab.stored_keys(:local) == ["alphabet", "workshop"]
 }
 
 test "the player's own scribes are still there after a reload" {

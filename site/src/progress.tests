@@ -1,8 +1,8 @@
 // Best scores, when several tabs are scored at once.
 import random
-import test_tabs { BrowserTab, css, open_blank_tab }
+import test_tabs { BrowserTab, css, open_blank_tab, open_tab }
 import ./chapters { chapters }
-import ./gestures { send, short_snake, visit_chapter }
+import ./gestures { open_with, send, short_snake, visit_chapter }
 import ./helpers { alphabet_of, sturdy_sign }
 import ./spelling { spell }
 
@@ -18,7 +18,8 @@ fn bests_on_show(tab: BrowserTab) -> List<Int?> {
 fn play(tab: BrowserTab, stage: Int, signs: Str) -> Int {
   tab.store(:local, "alphabet", "\"{signs}\"")
   visit_chapter(tab, chapters[stage].place)
-  send(tab)
+  tab.click("Send it to the reader")
+  tab.click("Hurry them")
   tab.texts(css(".score b"))[0].cut(' ').0.to_int() else panic("there's no score")
 }
 
@@ -69,4 +70,32 @@ test "a chapter's best is its highest score, in whatever order the tabs' saves l
     home.reload()
     expect bests_on_show(home) == highest
   }
+}
+
+test "a hidden tab's score counts, and a tab that was asleep lowers nothing" {
+  (hidden, asleep) = (open_with(short_snake), open_tab("/"))
+  expect play(hidden, 1, short_snake) == 4
+  hidden.hide()
+  asleep.store(:local, "alphabet", "\"{short_snake.replace("300.600", "300.800")}\"")
+  asleep.store(:local, "score/Rome/8", "earned", is_heard: false)
+  expect play(asleep, 4, short_snake) == 6
+  asleep.reload()
+  expect bests_on_show(asleep) == [none, some(6), none, none, some(8)]
+}
+
+test "a best that there's no room for still shows, with a warning, and is saved with the next" {
+  tab = open_with(short_snake)
+  tab.set_storage_full(true)
+  for place in ["Byblos", "Euboea"] {
+    visit_chapter(tab, place)
+    send(tab)
+  }
+
+  expect tab.texts(css("[data-kind=error]")).size == 1
+  expect tab.is_visible("Your best scores couldn't be saved on this device.")
+  expect bests_on_show(tab) == [none, some(4), none, some(5), none]
+  tab.set_storage_full(false)
+  expect play(tab, 4, short_snake) == 6
+  tab.reload()
+  expect bests_on_show(tab) == [none, some(4), none, some(5), some(6)]
 }
