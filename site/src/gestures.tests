@@ -66,6 +66,10 @@ pub const short_snake = "ox.500.860.170.140.830.140"
   + "_snake.300.200.130.270.870.730.500.520.600.400.300.600"
   + "_eye.500.290.900.500.500.900.100.500_hand.790.300.700.600.420.880.170.520"
 
+// A friend's three signs. The water is a level line.
+pub const blunt_signs = "ox.170.140.400.860.600.860.830.140"
+  + "_house.200.850.400.150.600.150.800.850_water.100.560.900.560"
+
 // Opens the page with an alphabet already saved.
 pub fn open_with(spelling: Str) -> BrowserTab {
   tab = open_blank_tab()
