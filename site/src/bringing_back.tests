@@ -1,7 +1,13 @@
 // The signs that a link replaces, and the button that brings them back.
+import random
 import test_tabs { BrowserTab, css, open_tab }
-import ./gestures { blunt_signs, choose_sign, draw, open_with, saved_signs, short_snake }
-import ./spelling { spell }
+import ./alphabet { Alphabet }
+import ./gestures {
+  blunt_signs, choose_sign, draw, open_with, press_keys, saved_signs, short_snake,
+}
+import ./helpers { alphabet_of }
+import ./spelling { read_alphabet, spell }
+import ./things { Thing }
 
 with test_tabs
 
@@ -43,4 +49,94 @@ test "a further link leaves the kept signs alone, and a reshaped sign stays" {
   tab.reload()
   tab.click(bring_back)
   expect signs(tab) == short_snake.replace("water.900.560.100.560", "water.100.560.900.540")
+}
+
+// What the player would say: what's on show, which signs are theirs, and which of those are away.
+data Memory { shown: Alphabet, mine: Alphabet, away: Set<Thing> }
+
+fn Memory.take_link(edit self, link: Alphabet) {
+  for thing, sign in link.signs {
+    if not @mine.signs.has(thing) { expect @mine.set(thing, sign) }
+    if @mine.signs.get(thing) != sign { @away.add(thing) }
+    expect @shown.set(thing, sign)
+  }
+}
+
+fn Memory.make_own(edit self, thing: Thing, from: Alphabet) {
+  @away.swap_remove(thing)
+  if from.signs.get(thing) is some(sign) {
+    expect @shown.set(thing, sign) and @mine.set(thing, sign)
+  } else {
+    @shown.erase(thing)
+    @mine.erase(thing)
+  }
+}
+
+type Step = link | redraw | reshape | erase | bring_back
+
+// Links come up most, and often carry a sign that the player already has, or once had.
+const steps: List<Step> = [:link, :link, :link, :redraw, :reshape, :erase, :bring_back]
+
+test "whatever is done in whichever tab, the button gives back just the player's own signs" {
+  set_time_limit(2m)
+  var rng = random.new(each(0..8))
+  sources = [
+    read_alphabet(short_snake),
+    read_alphabet(blunt_signs),
+    alphabet_of(it => it.picture()),
+  ]
+  things = [Thing.ox, :house, :water]
+  tabs = [open_with(short_snake), open_tab("/")]
+  var memory = Memory { shown: sources[0], mine: sources[0], away: Set() }
+  for _ in 0..12 {
+    (tab, thing, before) = (tabs[rng.below(2)], things[rng.below(3)], copy memory)
+    choose_sign(tab, thing.title)
+    match steps[rng.below(steps.size)] {
+      :link => {
+        var link = copy sources[rng.below(3)]
+        link.erase(thing)
+        take_link(tab, spell(link))
+        memory.take_link(link)
+      }
+      :redraw => {
+        tab.click("Use the old picture")
+        memory.make_own(thing, sources[2])
+      }
+      :reshape if tab.is_enabled("Reshape") => {
+        tab.click("Reshape")
+        press_keys(tab, "space shift+up enter")
+        tab.click("Done")
+        if saved_signs(tab) != memory.shown { memory.make_own(thing, saved_signs(tab)) }
+      }
+      :erase if tab.is_enabled("Erase") => {
+        tab.click("Erase")
+        memory.make_own(thing, Alphabet())
+      }
+      :bring_back if not memory.away.is_empty() => {
+        tab.click(bring_back)
+        memory = Memory { shown: memory.mine, mine: memory.mine, away: Set() }
+      }
+      else => tab.reload()
+    }
+
+    if memory != before {
+      tab.click("Undo")
+      expect_as_remembered(tabs, before)
+      tab.click("Redo")
+    }
+
+    expect_as_remembered(tabs, memory)
+  }
+
+  for tab in tabs { tab.close() }
+  last = open_tab("/")
+  if not memory.away.is_empty() { last.click(bring_back) }
+  expect saved_signs(last) == memory.mine
+}
+
+fn expect_as_remembered(tabs: [BrowserTab], memory: Memory) {
+  for tab in tabs {
+    expect saved_signs(tab) == memory.shown
+    expect tab.is_visible(bring_back) == not memory.away.is_empty()
+  }
 }
