@@ -40,6 +40,18 @@ pub fn Alphabet.adopt(edit self, offered: Alphabet) {
   for thing, stroke in offered.signs { @signs[thing] = stroke }
 }
 
+// The signs for which the other alphabet has a different one.
+pub fn Alphabet.unlike(self, other: Alphabet) -> Alphabet {
+  claim every thing: Thing {
+    differs = other.signs.has(thing) and other.signs.get(thing) != @signs.get(thing)
+    result.signs.get(thing) == if differs { @signs.get(thing) } else { none }
+  }
+
+  var signs = copy @signs
+  signs.retain((thing, stroke) => other.signs.has(thing) and other.signs.get(thing) != stroke)
+  Alphabet { signs }
+}
+
 pub fn Alphabet.missing(self, things: [Thing]) -> List<Thing> {
   things.filter(thing => not @signs.has(thing))
 }

@@ -1,4 +1,4 @@
-import ./helpers { alphabet_of, busiest_sign, sign_with_flourish }
+import ./helpers { alphabet_of, busiest_sign, sign_with_flourish, sturdy_sign }
 
 expect spell(Alphabet()) == ""
 expect spell(read_alphabet("water.100.560.900.560")) == "water.100.560.900.560"
@@ -48,3 +48,16 @@ test "a sign that's garbled or breaks a rule is left out, and the others are kep
 }
 
 test "any text can be read" (text: Text) { expect read_alphabet("ox.{text}").signs.size <= 1 }
+
+test "kept signs read back, and aren't taken for part of the alphabet" (
+  undrawn: List<Thing>,
+  unkept: List<Thing>,
+) {
+  var letters = alphabet_of(thing => thing.picture())
+  var kept = alphabet_of(thing => sturdy_sign(thing))
+  for thing in undrawn { letters.erase(thing) }
+  for thing in unkept { kept.erase(thing) }
+  text = spell_folio(Folio(letters, kept))
+  expect read_folio(text) == Folio(letters, kept) and read_alphabet(text) == letters
+  expect read_folio(spell(letters)) == Folio(letters, Alphabet())
+}
