@@ -51,6 +51,26 @@ It lasts, across signs and chapters, until "Done" or until the chosen sign is un
 - **"Reshape" and "Remove point" put the focus on the sheet.** Once a point is removed, a side is chosen
   in its place, so a repeated press removes nothing more.
 
+## Bringing back your signs
+
+When a link replaces one of your signs with a different one, the browser keeps the old sign, through
+reloads and for every tab. "Bring back my signs" shows while any is kept. It puts them all back, as one
+step of Undo, and changes no other sign.
+
+- **The limit is one kept sign for each thing,** in this browser. It's the one from before the first link.
+  A further link leaves it alone, so an earlier link's sign isn't kept as well. Share leaves it out.
+- **It's kept until you redraw, reshape or erase** the sign in its place, which is then your own work.
+  After that, only Undo can offer the old sign again.
+
+The ticket left these open:
+
+- **A redrawn sign is yours even if it comes out the same,** and "Use the old picture" is redrawing. An
+  attempt that's refused or put back doesn't count, and nor does a reshaping that changes nothing.
+- **A link's sign for a thing that you hadn't drawn** stays when you press the button. A later link that
+  replaces it keeps it, like one of your own.
+- **A link that gives you your kept sign again** leaves it kept, so the button still shows.
+- **The button** drops an unfinished line or a held point, and puts the focus on the sheet.
+
 ## The standings
 
 The table by the sheet has a row for each sign and a column for each chapter.
@@ -182,7 +202,8 @@ calls that return, and most don't rule out a panic.
 | The pen can't overdraw its ink, and reaches any place that it has the ink for. | Where it stops when it runs dry, how it steadies a line, and that steadying never loses a dot. |
 | Reshaping moves, adds or removes one point, and then leaves out just the points that are no longer corners. The rest keep their places and their order. A point that's let go where it was taken changes nothing. | That the page saves just that shape, and only on letting go or removing. Putting a point back. |
 | A press finds the nearest point in reach, or else the nearest side in reach. Stepping along the line comes to each point and side in turn. | Which of several that are as near is taken, and what's chosen afterward. |
-| Taking a link's signs changes those signs and no others. | That a shared sign reads back the same, and that saved signs, scores and scribes come back. |
+| Taking a link's signs changes those signs and no others. | That a shared sign reads back the same, and that saved signs, kept signs, scores and scribes come back. |
+| No link changes the sign that you can get back to, and a sign is kept just when a link replaces it with a different one. Bringing back restores every kept sign, and changes no other. Setting or erasing a sign gives up its own kept sign, and no other. | Which gestures set a sign, and when the button shows. |
 | | Undo, and that no tab saves over another's signs or scribes. Changing them in two tabs within a few milliseconds can still lose one change. |
 
 Two rules are checked as the page runs: that a score is in range when it's recorded, and that the
@@ -200,9 +221,9 @@ It's all in site/src.
 
 | Part | Files |
 |-|-|
-| Rules, with no vars or views | point, stroke, pen, hold, things, alphabet, scribes, tilting, trimming, offset, shape, reader, trial, message, chapters, forecast, standing, bests, workshop, spelling |
+| Rules, with no vars or views | point, stroke, pen, hold, things, alphabet, folio, scribes, tilting, trimming, offset, shape, reader, trial, message, chapters, forecast, standing, bests, workshop, spelling |
 | Definitions and lemmas for the claims, which never run | wear, turning, cutting, covering, parabola |
-| State | portfolio (the alphabet), desk (drawing), reshaping, journey (the chapter), progress |
+| State | portfolio (the alphabet and kept signs), desk (drawing), reshaping, journey (the chapter), progress |
 | Views | app, masthead, ancestry, timeline, studio, board, glyph, standings, scriptorium, hiring, results, chart, letter, comparison, sharing |
 
 The page uses Stet's look, icons, tabs, dialog, toasts, shortcuts, undo, sortable and data_table. It

@@ -207,6 +207,9 @@ view Tools() {
       </button>
       <ShareButton/>
     }
+    if portfolio.can_bring_back {
+      <button class="small bring-back" on.click={desk.bring_back()}>"Bring back my signs"</button>
+    }
   </div>
 }
 

@@ -1,9 +1,9 @@
 // The signs that a link replaces, and the button that brings them back.
 import random
-import test_tabs { BrowserTab, css, open_tab }
+import test_tabs { BrowserTab, css, open_tab, role }
 import ./alphabet { Alphabet }
 import ./gestures {
-  blunt_signs, choose_sign, draw, open_with, press_keys, saved_signs, short_snake,
+  advice, blunt_signs, choose_sign, draw, on_sheet, open_with, press_keys, saved_signs, short_snake,
 }
 import ./helpers { alphabet_of }
 import ./spelling { read_alphabet, spell }
@@ -49,6 +49,68 @@ test "a further link leaves the kept signs alone, and a reshaped sign stays" {
   tab.reload()
   tab.click(bring_back)
   expect signs(tab) == short_snake.replace("water.900.560.100.560", "water.100.560.900.540")
+}
+
+test "the link's dialog says that the signs can be brought back, to a player who has some" {
+  tab = open_tab("/?signs={blunt_signs}")
+  expect not tab.has_text(role(:dialog), "brought back")
+  tab.click("Use these signs")
+  tab.visit("/?signs={other_ox}")
+  expect tab.has_text(role(:dialog), "Your own signs can be brought back")
+}
+
+test "a link's sign isn't made the player's own by an attempt that changes nothing" {
+  tab = open_with(short_snake)
+  take_link(tab, blunt_signs)
+  choose_sign(tab, "Water")
+  tab.press_in(css("#sheet"), "space")
+  press_keys(tab, "right space enter")
+  expect advice(tab).ends_with("Your earlier sign is kept.")
+  tab.click("Reshape")
+  press_keys(tab, "space delete up enter up escape space right enter")
+  expect advice(tab).contains("the side at")
+  tab.click(bring_back)
+  expect signs(tab) == short_snake
+}
+
+test "the button drops a held point or an unfinished line, and leaves the keys able to undo" {
+  tab = open_with(short_snake)
+  take_link(tab, other_ox)
+  choose_sign(tab, "Water")
+  if each(true, false) { tab.click("Reshape") } else { tab.focus(css("#sheet")) }
+  press_keys(tab, "space right")
+  tab.press_in(bring_back, "enter")
+  expect tab.is_focused(css("#sheet")) and on_sheet(tab) == "900,560 100,560"
+  tab.press("enter")
+  expect signs(tab) == short_snake
+  tab.press("ctrl+z")
+  expect signs(tab).starts_with(other_ox) and tab.is_visible(bring_back)
+}
+
+test "a tab that was asleep doesn't bring a sign back over newer work" {
+  tab = open_with(short_snake)
+  take_link(tab, blunt_signs)
+  newer = "{other_ox}_water.100.560.900.560_kept-water.900.560.100.560"
+  tab.store(:local, "alphabet", "\"{newer}\"", is_heard: false)
+  tab.click(bring_back)
+  expect signs(tab) == "{other_ox}_water.900.560.100.560"
+}
+
+test "a link that can't be saved loses nothing, before a reload or after" {
+  tab = open_with(short_snake)
+  tab.visit("/?signs={blunt_signs}")
+  tab.set_storage_full(true)
+  tab.click("Use these signs")
+  expect on_sheet(tab) == "170,140 400,860 600,860 830,140"
+  if each(true, false) { tab.click(bring_back) } else { tab.reload() }
+  expect on_sheet(tab) == "500,860 170,140 830,140" and signs(tab) == short_snake
+}
+
+test "Share leaves out the kept signs" {
+  tab = open_with(short_snake)
+  take_link(tab, blunt_signs)
+  tab.click("Share")
+  expect (tab.copied() else "").ends_with("?signs={mixed}")
 }
 
 // What the player would say: what's on show, which signs are theirs, and which of those are away.

@@ -137,6 +137,13 @@ pub fn erase() {
   portfolio.erase(@thing)
 }
 
+// The button goes with its own press, which would strand the focus.
+pub fn bring_back() {
+  abandon()
+  portfolio.bring_back()
+  Window.focus("sheet")
+}
+
 // Undo takes back an unfinished stroke or a held point first, and Redo waits for it. After that,
 // each turns to the sign that it has changed, if that's one of those on the rack, and names any
 // that aren't.

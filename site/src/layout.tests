@@ -53,6 +53,30 @@ test "at 360 by 740, the sheet and the last sign's row fit together" {
   }
 }
 
+test "Bring back my signs covers nothing, and pushes nothing off either screen" {
+  set_time_limit(2m)
+  (width, height) = each((1280, 800), (360, 740), (1024, 600), (740, 360))
+  tab = open_blank_tab()
+  if width < 1024 { tab.add_touch_screen() }
+  tab.store(:local, "alphabet", "\"{pictures()}\"")
+  tab.visit("/?signs={tied_house}")
+  tab.click("Use these signs")
+  visit_chapter(tab, "Rome")
+  tab.resize(width, height)
+  for label in ["Reshape", "Done"] {
+    tab.click(label)
+    button = tab.bounding_box("Bring back my signs")
+    others = tab.bounding_boxes(css("#sheet, .rack [role=tab], .tools button:not(.bring-back)"))
+    expect not others.any(it => it.overlaps(button))
+    expect not tab.overflows_horizontally(css(".bring-back"))
+    if height == 800 {
+      expect bottom_of(tab, ".bring-back") - tab.bounding_box(css("#top")).y <= 800.0
+    } else if height == 740 {
+      expect tab.bounding_box(css(".totals")).y - tab.bounding_box(css("#sheet")).y <= 740.0
+    }
+  }
+}
+
 test "the table shows whole at any width" {
   set_time_limit(2m)
   tab = open_all_sent(each(pictures(), tied_house))

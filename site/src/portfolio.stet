@@ -1,26 +1,32 @@
-// The player's alphabet, which the browser keeps, and its earlier versions.
+// The player's alphabet and kept signs, which the browser stores, and their earlier versions.
 import storage
 import extra/undo
 import ./alphabet { Alphabet }
-import ./spelling { read_alphabet, spell }
+import ./folio { Folio }
+import ./spelling { read_folio, spell_folio }
 import ./stroke { Stroke }
 import ./things { Thing }
 
-// Undo is forgotten when another tab changes the alphabet, or it would erase that tab's work.
+// Kept signs share the alphabet's slot, so that a link's signs can't be saved without them.
+// Undo is forgotten when another tab changes either, or it would erase that tab's work.
 live saved = storage.slot("alphabet", "", on.outside_change: forget_history())
-pub live alphabet = read_alphabet(@saved.value)
-pub var history = undo.History<Alphabet>.new()
+live current = read_folio(@saved.value)
+pub live alphabet = @current.alphabet
+pub live can_bring_back = not @current.kept.signs.is_empty()
+pub var history = undo.History<Folio>.new()
 
 fn forget_history() { @history.clear() }
 
 // Every change starts from this, since a tab that was asleep hasn't heard what the others saved.
-fn newest() -> Alphabet {
+fn newest() -> Folio {
   @saved.read_again()
-  @alphabet
+  @current
 }
 
 // Whether a sign is still as this tab last saw it.
-pub fn still_has(thing: Thing, stroke: Stroke) -> Bool { newest().signs.get(thing) == stroke }
+pub fn still_has(thing: Thing, stroke: Stroke) -> Bool {
+  newest().alphabet.signs.get(thing) == stroke
+}
 
 // Returns false if the stroke isn't allowed for that thing.
 pub fn set_sign(thing: Thing, stroke: Stroke) -> ignorable Bool {
@@ -42,10 +48,16 @@ pub fn adopt(offered: Alphabet) {
   save(changed)
 }
 
-fn save(changed: Alphabet) {
-  if changed == @alphabet { return }
-  @history.record(@alphabet)
-  @saved.set(spell(changed))
+pub fn bring_back() {
+  var changed = newest()
+  changed.bring_back()
+  save(changed)
+}
+
+fn save(changed: Folio) {
+  if changed == @current { return }
+  @history.record(@current)
+  @saved.set(spell_folio(changed))
 }
 
 pub type Direction = back | forward
@@ -58,7 +70,8 @@ pub fn retrace(direction: Direction) -> List<Thing> {
     :forward => @history.redo(edit restored)
   }
 
-  changed = Thing.all.filter(thing => restored.signs.get(thing) != @alphabet.signs.get(thing))
-  if not changed.is_empty() { @saved.set(spell(restored)) }
+  changed =
+    Thing.all.filter(thing => restored.alphabet.signs.get(thing) != @alphabet.signs.get(thing))
+  if restored != @current { @saved.set(spell_folio(restored)) }
   changed
 }

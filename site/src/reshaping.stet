@@ -122,6 +122,9 @@ pub fn remove() {
 // Returns false if the shape isn't allowed, or another tab has changed the sign that it came from.
 fn keep(shape: Stroke, made_from: Stroke) -> Bool {
   if not portfolio.still_has(desk.thing, made_from) { return false }
+
+  // A corner that's pulled along its own side changes nothing, so a link's sign stays the link's.
+  if shape == made_from { return true }
   is_kept = portfolio.set_sign(desk.thing, shape)
   if not is_kept { @refused = shape }
   is_kept

@@ -52,6 +52,9 @@ pub view Gift() {
       <Specimen letters={@offered}/>
       if not @at_stake.is_empty() {
         <p>"It would replace your {names_of(@at_stake)}."</p>
+        <p class="muted">
+          "Your own signs can be brought back with “Bring back my signs”. Each is kept until you redraw, reshape or erase the one in its place."
+        </p>
       }
       <footer>
         <button on.click={close()}>"No thanks"</button>

@@ -37,6 +37,14 @@
 .studio .easel { margin: 0; padding: 0 }
 
 @media (width >= 40rem) {
-  .studio { grid-template-columns: 4.4rem minmax(0, var(--sheet-size)); gap: 0.75rem }
+  .studio {
+    --rack-width: 4.4rem;
+    position: relative;
+    align-self: start;
+    grid-template-columns: var(--rack-width) minmax(0, var(--sheet-size));
+    gap: 0.75rem;
+  }
+
+  .studio:has(:global(.bring-back)) .rack { margin-bottom: 2.9rem }
   .studio .rack { grid-template-columns: minmax(0, 1fr); align-content: start }
 }
