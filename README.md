@@ -45,6 +45,9 @@ It lasts, across signs and chapters, until "Done" or until the chosen sign is un
   or 0.65 for a finger. Of several that are as near, it takes the first along the line.
 - **A handle moves as far as the pointer does,** and doesn't jump to it, so a press alone only chooses.
   A side gets no corner until it's pulled.
+- **A press that slips is still a press alone,** until the pointer has been at least 4 pixels from where it
+  was pressed, or 10 for a finger. From then on it's a drag, even if it comes back closer. The distance is
+  in a straight line, and a stylus counts as a mouse.
 - **A held point also goes back** on choosing another sign or chapter, on sending, on "Done", and when
   another tab or a link changes that sign. Redo and Space wait until it's let go. A pointer can take
   over the point that the keys are holding, and a press anywhere else on the sheet puts that back.
@@ -201,7 +204,7 @@ calls that return, and most don't rule out a panic.
 | A stroke becomes a sign just when it passes every dot and is within its ink. That goes for one that's reshaped, shared or saved, too. | Where each sign's dots are, and how much ink it has. |
 | The pen can't overdraw its ink, and reaches any place that it has the ink for. | Where it stops when it runs dry, how it steadies a line, and that steadying never loses a dot. |
 | Reshaping moves, adds or removes one point, and then leaves out just the points that are no longer corners. The rest keep their places and their order. A point that's let go where it was taken changes nothing. | That the page saves just that shape, and only on letting go or removing. Putting a point back. |
-| A press finds the nearest point in reach, or else the nearest side in reach. Stepping along the line comes to each point and side in turn. | Which of several that are as near is taken, and what's chosen afterward. |
+| A press finds the nearest point in reach, or else the nearest side in reach. Stepping along the line comes to each point and side in turn. | Which of several that are as near is taken, and what's chosen afterward. When a press becomes a drag. |
 | Taking a link's signs changes those signs and no others. | That a shared sign reads back the same, and that saved signs, kept signs, scores and scribes come back. |
 | No link changes the sign that you can get back to, and a sign is kept just when a link replaces it with a different one. Bringing back restores every kept sign, and changes no other. Setting or erasing a sign gives up its own kept sign, and no other. | Which gestures set a sign, and when the button shows. |
 | | Undo, and that no tab saves over another's signs or scribes. Changing them in two tabs within a few milliseconds can still lose one change. |

@@ -6,7 +6,7 @@ import ./journey
 import ./pen { farthest_toward }
 import ./point { Point, nearest_point, sheet_size, square_size }
 import ./portfolio
-import ./reshaping
+import ./reshaping { Leeway }
 import ./sharing { ShareButton }
 import ./stroke { Stroke, length, passes }
 import ./things { dot_radius }
@@ -40,6 +40,10 @@ pub view Board() {
 const pointer_reach = 40
 const finger_reach = 65
 
+// How many pixels a press has to go to become a drag.
+const pointer_leeway = 4.0
+const finger_leeway = 10.0
+
 fn spot_of(event: PointerEvent) -> (F64, F64) {
   scale = F64(sheet_size) / max(event.width, 1.0)
   (event.x * scale, event.y * scale)
@@ -48,7 +52,9 @@ fn spot_of(event: PointerEvent) -> (F64, F64) {
 fn press(event: PointerEvent) {
   (x, y) = spot_of(event)
   if reshaping.is_on {
-    reshaping.press(event.id, x, y, if event.touch { finger_reach } else { pointer_reach })
+    reach: u8 = if event.touch { finger_reach } else { pointer_reach }
+    radius = if event.touch { finger_leeway } else { pointer_leeway }
+    reshaping.press(event.id, x, y, reach, Leeway { x: event.client_x, y: event.client_y, radius })
   } else {
     desk.press(event.id, nearest_point(x, y))
   }
@@ -57,7 +63,7 @@ fn press(event: PointerEvent) {
 fn move(event: PointerEvent) {
   (x, y) = spot_of(event)
   if reshaping.is_on {
-    reshaping.move(event.id, x, y)
+    reshaping.move(event.id, x, y, (event.client_x, event.client_y))
   } else {
     desk.move(event.id, nearest_point(x, y))
   }
@@ -66,7 +72,7 @@ fn move(event: PointerEvent) {
 fn release(event: PointerEvent) {
   (x, y) = spot_of(event)
   if reshaping.is_on {
-    reshaping.release(event.id, x, y)
+    reshaping.release(event.id, x, y, (event.client_x, event.client_y))
   } else {
     desk.release(event.id, nearest_point(x, y))
   }

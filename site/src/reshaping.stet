@@ -10,8 +10,16 @@ pub var is_on = false
 // The chosen point or side. It stays chosen once it's been let go.
 pub var chosen: Hold? = none
 
-// A pointer keeps its distance from the point that it took, so that a press alone moves nothing.
-type Grip = free | keys | pointer(id: Int, across: F64, down: F64)
+// The circle in which a press may slip without becoming a drag, in the window's pixels.
+pub data Leeway { x: F64, y: F64, radius: F64 }
+
+fn Leeway.has(self, pixel: (F64, F64)) -> Bool { (pixel.0 - @x).hypot(pixel.1 - @y) < @radius }
+
+// A pointer keeps its distance from the point that it took, so that the point doesn't jump to it.
+// Its leeway is gone once it has left it.
+data Grasp { id: Int, across: F64, down: F64, leeway: Leeway? }
+
+type Grip = free | keys | pointer(Grasp)
 var grip = Grip.free
 
 pub live held = if @grip == :free { none } else { @chosen }
@@ -41,13 +49,13 @@ pub fn toggle() {
 fn choose(take hold: Hold?) { (@chosen, @grip, @refused) = (hold, :free, none) }
 
 // x and y are in the sheet's units, and may be off its edge.
-pub fn press(id: Int, x: F64, y: F64, reach: u8) {
-  if @grip is :pointer(_, _, _) { return }
+pub fn press(id: Int, x: F64, y: F64, reach: u8, leeway: Leeway) {
+  if @grip is :pointer(_) { return }
   sign = desk.sign else return
   place = nearest_point(x, y)
   hold = hold_near(sign, place, reach) else return choose(none)
   choose(hold)
-  @grip = :pointer(id, F64(hold.place.x) - x, F64(hold.place.y) - y)
+  @grip = :pointer(Grasp { id, across: F64(hold.place.x) - x, down: F64(hold.place.y) - y, leeway })
 }
 
 // A pointer can take over the point that the keys are holding. Any other press puts that back.
@@ -61,14 +69,16 @@ fn hold_near(sign: Stroke, place: Point, reach: u8) -> Hold? {
   Hold(sign, try part_near(sign.points, place, reach), pressed: place)
 }
 
-pub fn move(id: Int, x: F64, y: F64) {
-  if @grip is :pointer(holder, across, down) and holder == id and edit @chosen is some(hold) {
-    hold.move_to(nearest_point(x + across, y + down))
+pub fn move(id: Int, x: F64, y: F64, pixel: (F64, F64)) {
+  if edit @grip is :pointer(grasp) and grasp.id == id and edit @chosen is some(hold) {
+    if grasp.leeway?.has(pixel) == true { return }
+    grasp.leeway = none
+    hold.move_to(nearest_point(x + grasp.across, y + grasp.down))
   }
 }
 
-pub fn release(id: Int, x: F64, y: F64) {
-  move(id, x, y)
+pub fn release(id: Int, x: F64, y: F64, pixel: (F64, F64)) {
+  move(id, x, y, pixel)
   if is_held_by(id) { let_go() }
 }
 
@@ -76,7 +86,7 @@ pub fn cancel(id: Int) {
   if is_held_by(id) { put_back() }
 }
 
-fn is_held_by(id: Int) -> Bool { @grip is :pointer(holder, _, _) and holder == id }
+fn is_held_by(id: Int) -> Bool { @grip is :pointer(grasp) and grasp.id == id }
 
 // With nothing chosen yet, this starts from one end or the other.
 pub fn choose_next(is_backward: Bool) {
@@ -87,7 +97,7 @@ pub fn choose_next(is_backward: Bool) {
 }
 
 pub fn nudge(across: Int, down: Int) {
-  if @grip is :pointer(_, _, _) { return }
+  if @grip is :pointer(_) { return }
   var hold = @chosen else return choose_next(false)
   hold.move_to(nearest_point(F64(hold.place.x + across), F64(hold.place.y + down)))
   choose(hold)

@@ -16,7 +16,7 @@ test "a corner is kept as far as its dot allows, as one step of Undo" {
   expect advice(tab) == "That missed 1 dot, so it went back."
   draw(tab, [500, 860, 600, 700, 500, 815])
   expect on_sheet(tab) == "170,140 500,815 830,140"
-  draw(tab, [500, 815, 500, 814])
+  draw(tab, [500, 815, 600, 700, 500, 814])
   expect spell(saved_signs(tab)) == tied_house.replace("500.860", "500.815")
   tab.click("Undo")
   expect spell(saved_signs(tab)) == tied_house and tab.is_disabled("Undo")
@@ -27,7 +27,7 @@ test "an end is kept as far as the ink allows" {
   draw(tab, [1000, 100, 1000, 20])
   expect on_sheet(tab) == "100,0 100,560 1000,560 1000,20"
   expect ink_left(tab) == "0.0 of 20 squares left"
-  sweep(tab, [1000, 20, 1000, 19])
+  sweep(tab, [1000, 20, 1000, 60, 1000, 19])
   expect ink_left(tab) == "0.1 squares too long"
   point(tab, 1000, 10)
   expect ink_left(tab) == "0.1 squares too long"
@@ -43,10 +43,10 @@ test "an end is kept as far as the ink allows" {
 
 test "a side gives a new corner, which isn't steadied, and goes once it's in line" {
   tab = open_to_reshape(tied_house, "Water")
-  draw(tab, [each(700, 400), 560, 700, 565])
+  draw(tab, [each(700, 400), 560, 700, 600, 700, 565])
   expect on_sheet(tab) == "100,560 700,565 900,560" and tab.count(css(".handle")) == 3
   expect advice(tab).starts_with("Your water has 1 corner.")
-  draw(tab, [700, 565, 700, 560])
+  draw(tab, [700, 565, 700, 600, 700, 560])
   expect spell(saved_signs(tab)) == tied_house and tab.count(css(".handle")) == 2
   expect advice(tab).starts_with("Your water has 0 corners.")
 }
