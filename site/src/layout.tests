@@ -1,7 +1,10 @@
 // Where the sheet and the standings are, as Chromium lays them out.
-import test_tabs { BrowserTab, css, open_blank_tab }
+import test_tabs { BrowserTab, css, open_blank_tab, open_tab, wait }
 import ./chapters { chapters }
-import ./gestures { advice, choose_sign, open_all_sent, point, sweep, tied_house, visit_chapter }
+import ./gestures {
+  advice, choose_sign, open_all_sent, point, saved_signs, slide, sweep, tied_house, touch,
+  visit_chapter,
+}
 import ./helpers { alphabet_of }
 import ./spelling { spell }
 
@@ -104,4 +107,45 @@ test "neither the sheet nor the page's height changes under a held point" {
     expect advice(tab).starts_with("Held at") or advice(tab).starts_with("This has")
     expect (tab.bounding_box(css("#sheet")), tab.bounding_box(css("#top"))) == before
   }
+}
+
+fn scroll_to_sheet(tab: BrowserTab) {
+  tab.scroll_by(css("h1"), 0.0, tab.bounding_box(css("#sheet")).y - 4.0)
+  wait(1s)
+}
+
+test "a phone on its side shows the whole sheet, and a finger draws the ox with no more scrolling" {
+  set_time_limit(2m)
+  (width, height) = each((740, 360), (844, 390), (568, 320))
+  tab = open_blank_tab()
+  tab.add_touch_screen()
+  tab.visit("/")
+  tab.resize(width, height)
+  scroll_to_sheet(tab)
+  sheet = tab.bounding_box(css("#sheet"))
+  expect sheet.y >= 0.0 and sheet.y + sheet.height <= F64(height)
+  touch(tab, 170, 140, 1)
+  for (x, y) in [(500, 860), (830, 140)] {
+    slide(tab, x, y, 1)
+    expect tab.bounding_box(css("#sheet")) == sheet
+  }
+
+  tab.finger_up()
+  expect saved_signs(tab).signs.has(:ox)
+}
+
+fn expect_labels_apart(tab: BrowserTab) {
+  labels = tab.bounding_boxes(css(".totals small"))
+  expect labels.size == 5 and not tab.overflows_horizontally(css(".totals small"))
+  for i in 1..5 {
+    expect labels[i].x - (labels[i - 1].x + labels[i - 1].width) >= 6.0
+  }
+}
+
+test "the sheet has its full size on an upright phone, where a new player's labels stand apart" {
+  tab = open_tab("/")
+  expect tab.bounding_box(css("#sheet")).width == 500.0
+  tab.resize(360, 740)
+  expect tab.bounding_box(css("#sheet")).width == 336.0
+  expect_labels_apart(tab)
 }
