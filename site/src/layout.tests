@@ -93,7 +93,7 @@ test "the table shows whole at any width" {
 // If the page's height changed while it was scrolled to its end, the sheet would shift too.
 test "neither the sheet nor the page's height changes under a held point" {
   set_time_limit(2m)
-  (width, height) = each((360, 740), (800, 900), (1024, 768), (1200, 600), (1280, 800))
+  (width, height) = each((360, 740), (568, 320), (800, 900), (1024, 768), (1200, 600), (1280, 800))
   tab = open_all_sent(pictures())
   visit_chapter(tab, "Rome")
   tab.resize(width, height)
@@ -148,4 +148,18 @@ test "the sheet has its full size on an upright phone, where a new player's labe
   tab.resize(360, 740)
   expect tab.bounding_box(css("#sheet")).width == 336.0
   expect_labels_apart(tab)
+}
+
+// The widths lie on both sides of each one at which the layout changes.
+test "in any window, the sheet is a square that fits and is large enough, and the labels are apart" {
+  set_time_limit(2m)
+  height = each(320, 410, 499, 580, 900)
+  tab = open_tab("/")
+  for width in [360, 375, 414, 568, 639, 640, 1023, 1024, 1200, 2560] {
+    tab.resize(width, height)
+    sheet = tab.bounding_box(css("#sheet"))
+    expect sheet.width == sheet.height and 300.0 <= sheet.height <= F64(height)
+    expect not tab.overflows_horizontally(css("html"))
+    expect_labels_apart(tab)
+  }
 }
