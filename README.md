@@ -159,6 +159,8 @@ The ticket left these open:
   It takes back an unfinished line whole, and doesn't cover the workshop's scribes.
 - **"Redraw the ox" and "Draw the house next"** choose that sign and put the focus on the sheet, with
   the pen up. Like any choice of a sign that's drawn, "Redraw" doesn't end reshaping.
+- **The whole sheet can show at once** in any window from 568 by 320 up. In a short one it shrinks to fit,
+  and its gauge and buttons are then a scroll away.
 - **The whole chart shows** at any width from 360 pixels up, with no scrolling sideways, and from 1024 up
   it's beside the message. As its columns narrow, the captions are left out, and then the scribes' names
   stand on end. A phone never has the captions.

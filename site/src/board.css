@@ -1,8 +1,10 @@
 .board { display: grid; gap: 0.6rem }
 
+/* It's never taller than the window. svh doesn't change as a phone's bars slide away, and dvh would. */
 .sheet {
   display: block;
-  width: 100%;
+  justify-self: center;
+  width: min(100%, 100svh - 1rem);
   height: auto;
   aspect-ratio: 1;
   border-radius: 10px;

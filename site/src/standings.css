@@ -42,7 +42,7 @@ header { display: flex; align-items: baseline; justify-content: space-between; g
 
 b { font-size: 0.875rem; font-variant-numeric: tabular-nums }
 small { color: inherit; font-size: 0.66rem; line-height: 1 }
-.totals small { display: block; color: var(--muted-foreground); line-height: 1.1 }
+.totals small { display: block; margin-inline: 0.25rem; color: var(--muted-foreground); line-height: 1.1 }
 
 .margin {
   display: flex;
