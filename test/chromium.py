@@ -88,8 +88,7 @@ class Window:
         self.browser = browser
         self.target = browser.call("Target.createTarget", url="about:blank", newWindow=True)
         self.session = browser.call("Target.attachToTarget", flatten=True, **self.target)["sessionId"]
-        self.call("Emulation.setDeviceMetricsOverride",
-                  width=1280, height=800, deviceScaleFactor=1, mobile=False)
+        self.resize(1280, 800)
         features = {"prefers-reduced-motion": "reduce", **media}
         self.call("Emulation.setEmulatedMedia",
                   features=[{"name": name, "value": value} for name, value in features.items()])
@@ -97,6 +96,10 @@ class Window:
 
     def call(self, method, **params):
         return self.browser.call(method, self.session, **params)
+
+    def resize(self, width, height):
+        self.call("Emulation.setDeviceMetricsOverride",
+                  width=width, height=height, deviceScaleFactor=1, mobile=False)
 
     def close(self):
         self.browser.call("Target.closeTarget", **self.target)
