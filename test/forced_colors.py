@@ -4,6 +4,9 @@ import json
 
 from chromium import SHORT_SNAKE, Window, open_browser
 
+SIGNS = ".ink:has(.line:not([points=''])), .worn, .ancestry :is(path, text)"
+NAMES = ".tile-title, .stop b, .word b, .standings [scope=row], .comparison [role=tab]"
+
 # For each box, the highest contrast between a pixel of one picture and the same pixel of the other.
 COMPARE = """async (pictures, boxes) => {
   const [shown, hidden] = await Promise.all(pictures.map(async picture => {
@@ -28,6 +31,7 @@ COMPARE = """async (pictures, boxes) => {
 def faint_parts(window, selector, least):
     """Compares pictures with and without each match, so it goes by what's really behind it."""
     matches = f"[...document.querySelectorAll({json.dumps(selector)})]"
+    window.evaluate("scrollTo(0, 0)")
     boxes = window.evaluate(f"{matches}.map(it => it.getBoundingClientRect().toJSON())")
     assert boxes, f"nothing matches {selector}"
     pictures = [window.call("Page.captureScreenshot")["data"]]
@@ -35,16 +39,28 @@ def faint_parts(window, selector, least):
     pictures.append(window.call("Page.captureScreenshot")["data"])
     window.evaluate(f"{matches}.forEach(it => it.style.opacity = '')")
     contrasts = window.evaluate(f"({COMPARE})({json.dumps(pictures)}, {json.dumps(boxes)})")
-    return [f"{selector}, number {i + 1}, has {it:.1f}" for i, it in enumerate(contrasts) if it < least]
+    faint = [round(it, 1) for it in contrasts if it < least]
+    if faint:
+        yield f"{faint} in {selector}"
 
 
 def check(window):
+    window.start_afresh("")
+    yield from faint_parts(window, f"{SIGNS}, .guide", 3)
+
     window.start_afresh(SHORT_SNAKE)
     window.send("Rome")
     assert len(window.texts(".word .ink")) == 8
-    yield from faint_parts(window, ".word .ink", 3)
+    yield from faint_parts(window, SIGNS, 3)
+    yield from faint_parts(window, ".original", 3)
     yield from faint_parts(window, ".gauge div", 3)
-    yield from faint_parts(window, "[aria-selected=true] .tile-title", 4.5)
+    yield from faint_parts(window, NAMES, 4.5)
+
+    window.send("Workshop")
+    yield from faint_parts(window, SIGNS, 3)
+
+    window.visit(f"?signs={SHORT_SNAKE}")
+    yield from faint_parts(window, "dialog .ink", 3)
 
 
 with open_browser() as browser:
