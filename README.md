@@ -161,6 +161,9 @@ The ticket left these open:
   the pen up. Like any choice of a sign that's drawn, "Redraw" doesn't end reshaping.
 - **The whole sheet can show at once** in any window from 568 by 320 up. In a short one it shrinks to fit,
   and its gauge and buttons are then a scroll away.
+- **In forced colors,** the message's signs and the ink gauge take the theme's color for text, and the
+  chosen sign takes its highlight. The other signs keep their papyrus, and those that are usually pale
+  are darker. Only a copy's ghost of the one before, and an attempt that was refused, stay faint.
 - **The whole chart shows** at any width from 360 pixels up, with no scrolling sideways, and from 1024 up
   it's beside the message. As its columns narrow, the captions are left out, and then the scribes' names
   stand on end. A phone never has the captions.

@@ -19,6 +19,7 @@
   /* Papyrus and its inks are the same by day and by night. */
   --papyrus: #f0dfb4;
   --soot: #2b1d12;
+  --sepia: #8a6220;
   --ochre: #b5401c;
   --lapis: #27509b;
 }

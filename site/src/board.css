@@ -83,3 +83,9 @@
   .tools :global(button svg) { display: none }
   .tools.crowded :global(button) { padding-inline: 0.3rem }
 }
+
+@media (forced-colors: active) {
+  .guide { stroke: var(--sepia) }
+  .gauge { border: 1px solid CanvasText }
+  .gauge div { forced-color-adjust: none; background: CanvasText }
+}

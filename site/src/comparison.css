@@ -28,3 +28,7 @@ polyline { fill: none; stroke-linecap: round; stroke-linejoin: round; vector-eff
 .finding { display: grid; flex: 1 1 16rem; justify-items: start; gap: 0.5rem }
 .finding p { margin: 0; font-size: 0.875rem }
 .finding .reason { font: 1.15rem/1.3 var(--font-heading) }
+
+@media (forced-colors: active) {
+  .original { opacity: 0.75 }
+}

@@ -17,3 +17,8 @@
 .unreadable b { color: #664800 }
 
 @keyframes read-out { from { opacity: 0; translate: 0 -0.4rem } }
+
+/* Forced colors take away the letter's papyrus, which its signs were relying on. */
+@media (forced-colors: active) {
+  .word :global(.glyph) { color: CanvasText }
+}

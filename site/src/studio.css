@@ -48,3 +48,9 @@
   .studio:has(:global(.bring-back)) .rack { margin-bottom: 2.9rem }
   .studio .rack { grid-template-columns: minmax(0, 1fr); align-content: start }
 }
+
+/* A chosen tab's colors aren't forced, so its text and its background have to be given as a pair. */
+@media (forced-colors: active) {
+  .rack :global([role=tab][aria-selected=true]) { border-color: Highlight; background: Highlight; color: HighlightText }
+  .studio .undrawn { color: var(--sepia) }
+}
