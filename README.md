@@ -221,7 +221,9 @@ The page tests draw with a mouse, fingers and keys, and read back the chart, the
 the figures, the dials and a trimmer's lines. One works out each chapter's score from the percentages on
 show, and another does so for every cell of the standings. Others measure each chart at fifteen widths
 and the standings at eleven, in the fonts that are installed. The reader and the trimmer are each compared
-with a slow, plain model. Tests also check that every chapter can be won, and that the old pictures win none.
+with a slow, plain model, and so are random runs of links and edits in two tabs. Others let several tabs'
+scores land in any order, and measure the sheet in fifty windows. The scripts in test/ race real windows
+for best scores, and measure contrast in emulated forced colors. Tests also check that every chapter can be won, and that the old pictures win none.
 
 ## The code
 

@@ -5,7 +5,7 @@ import ./alphabet { Alphabet }
 import ./gestures {
   advice, blunt_signs, choose_sign, draw, on_sheet, open_with, press_keys, saved_signs, short_snake,
 }
-import ./helpers { alphabet_of }
+import ./helpers { alphabet_of, busiest_sign }
 import ./spelling { read_alphabet, spell }
 import ./things { Thing }
 
@@ -111,6 +111,16 @@ test "Share leaves out the kept signs" {
   take_link(tab, blunt_signs)
   tab.click("Share")
   expect (tab.copied() else "").ends_with("?signs={mixed}")
+}
+
+test "signs with the most corners that their ink allows come back" {
+  set_time_limit(2m)
+  own = spell(alphabet_of(thing => busiest_sign(thing)))
+  tab = open_with(own)
+  take_link(tab, short_snake)
+  tab.reload()
+  tab.click(bring_back)
+  expect signs(tab) == own
 }
 
 // What the player would say: what's on show, which signs are theirs, and which of those are away.
