@@ -197,7 +197,7 @@ calls that return, and most don't rule out a panic.
 | A likeness is from 0 to 100, and is the same both ways. It's 100 just when both signs ink the same cells. | Which cells a sign inks, and every figure below 100. So it's only tested that a closer shape gets a higher figure. |
 | Two signs that leave the same ink look the same to the reader, whatever route the pen took. So do two that differ by a move or a whole-number enlargement. | That flipping both signs leaves their likeness alone. |
 | The score is the number of signs in the message that were read as what was meant. A chapter asks for just the signs in its message. | How a message is made from its text, and that the page scores the chapter that it shows. |
-| A best score is never below zero or above full marks. A new score raises it or leaves it, and leaves the other chapters' alone. | That the page records each score, and that no tab's save loses or lowers another's. |
+| A best score is never below zero or above full marks. A new score raises it or leaves it, and leaves the other chapters' alone. | That the page records each score, and that no tab's save loses or lowers another's, however close together they come. |
 | A column of the standings has the readings and the score that sending the same signs would give. If it lacks signs, it names just those. | That the table is given today's signs, and puts each figure in its cell. |
 | A margin is the lead over the highest other likeness. It's above 0 just when the reader chooses the sign's own original. | |
 | In the standings, a held shape stands in for its sign just when it's allowed. | |
@@ -211,7 +211,7 @@ calls that return, and most don't rule out a panic.
 | Reshaping moves, adds or removes one point, and then leaves out just the points that are no longer corners. The rest keep their places and their order. A point that's let go where it was taken changes nothing. | That the page saves just that shape, and only on letting go or removing. Putting a point back. |
 | A press finds the nearest point in reach, or else the nearest side in reach. Stepping along the line comes to each point and side in turn. | Which of several that are as near is taken, and what's chosen afterward. When a press becomes a drag. |
 | Taking a link's signs changes those signs and no others. | That a shared sign reads back the same, and that saved signs, kept signs, scores and scribes come back. |
-| No link changes the sign that you can get back to, and a sign is kept just when a link replaces it with a different one. Bringing back restores every kept sign, and changes no other. Setting or erasing a sign gives up its own kept sign, and no other. | Which gestures set a sign, and when the button shows. |
+| No link changes the sign that you can get back to, and a sign is kept just when a link replaces it with a different one. Bringing back restores every kept sign, and changes no other. Making or erasing a sign gives up its own kept sign, and no other. | Which gestures count as making a sign, and that the button shows when it should and brings signs back. |
 | | Undo, and that no tab saves over another's signs or scribes. Changing them in two tabs within a few milliseconds can still lose one change. |
 
 Two rules are checked as the page runs: that a score is in range when it's recorded, and that the
@@ -223,7 +223,8 @@ show, and another does so for every cell of the standings. Others measure each c
 and the standings at eleven, in the fonts that are installed. The reader and the trimmer are each compared
 with a slow, plain model, and so are random runs of links and edits in two tabs. Others let several tabs'
 scores land in any order, and measure the sheet in fifty windows. The scripts in test/ race real windows
-for best scores, and measure contrast in emulated forced colors. Tests also check that every chapter can be won, and that the old pictures win none.
+for best scores, and measure contrast in emulated forced colors. Tests also check that every chapter can be
+won, and that the old pictures win none.
 
 ## The code
 
