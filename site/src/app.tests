@@ -1,13 +1,13 @@
 import test_tabs { css }
-import ./gestures { open_with, send, simple_signs, visit_chapter }
-import ./helpers { alphabet_of }
+import ./helpers/alphabets { old_pictures, simple_signs }
+import ./helpers/gestures { open_with, send, visit_chapter }
 import ./spelling { spell }
 
 with test_tabs
 
 test "the longest chapter fits a phone, with its last copies in view" {
   set_time_limit(2m)
-  tab = open_with(spell(alphabet_of(thing => thing.picture())))
+  tab = open_with(spell(old_pictures()))
   visit_chapter(tab, "Rome")
   tab.resize(390, 800)
   send(tab)

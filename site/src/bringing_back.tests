@@ -2,17 +2,16 @@
 import random
 import test_tabs { BrowserTab, css, open_tab, role }
 import ./alphabet { Alphabet }
-import ./gestures {
-  advice, blunt_signs, choose_sign, draw, on_sheet, open_with, press_keys, saved_signs, short_snake,
+import ./helpers/alphabets { blunt_signs, busiest_alphabet, old_pictures, other_ox, short_snake }
+import ./helpers/gestures {
+  advice, choose_sign, draw, on_sheet, open_with, press_keys, saved_signs,
 }
-import ./helpers { alphabet_of, busiest_sign }
 import ./spelling { read_alphabet, spell }
 import ./things { Thing }
 
 with test_tabs
 
 const bring_back = "Bring back my signs"
-const other_ox = "ox.170.140.830.140.500.860"
 const mixed = "{blunt_signs}_snake{short_snake.cut_text("_snake").1 else ""}"
 
 fn signs(tab: BrowserTab) -> Text { spell(saved_signs(tab)) }
@@ -115,7 +114,7 @@ test "Share leaves out the kept signs" {
 
 test "signs with the most corners that their ink allows come back" {
   set_time_limit(2m)
-  own = spell(alphabet_of(thing => busiest_sign(thing)))
+  own = spell(busiest_alphabet())
   tab = open_with(own)
   take_link(tab, short_snake)
   tab.reload()
@@ -152,11 +151,7 @@ const steps: List<Step> = [:link, :link, :link, :redraw, :reshape, :erase, :brin
 test "whatever is done in whichever tab, the button gives back just the player's own signs" {
   set_time_limit(2m)
   var rng = random.new(each(0..8))
-  sources = [
-    read_alphabet(short_snake),
-    read_alphabet(blunt_signs),
-    alphabet_of(it => it.picture()),
-  ]
+  sources = [read_alphabet(short_snake), read_alphabet(blunt_signs), old_pictures()]
   things = [Thing.ox, :house, :water]
   tabs = [open_with(short_snake), open_tab("/")]
   var memory = Memory { shown: sources[0], mine: sources[0], away: Set() }

@@ -1,15 +1,13 @@
-import ./helpers { alphabet_of, sign_with_flourish, sturdy_sign }
+import ./helpers/alphabets { alphabet_of, old_pictures, sign_with_flourish, sturdy_alphabet }
 import ./point { at }
 import ./scribes { descend }
 import ./stroke { Stroke, stroke_of }
 
-test "one alphabet can win every chapter" {
-  expect each(chapters).is_won_by(alphabet_of(thing => sturdy_sign(thing)))
-}
+test "one alphabet can win every chapter" { expect each(chapters).is_won_by(sturdy_alphabet()) }
 
 test "no chapter is won by the old pictures, or by joining the dots in order" {
   chapter = each(chapters)
-  expect not chapter.is_won_by(alphabet_of(thing => thing.picture()))
+  expect not chapter.is_won_by(old_pictures())
   expect not chapter.is_won_by(alphabet_of(thing => Stroke.through(thing.dots())))
 }
 
@@ -40,7 +38,7 @@ test "turning signs end for end changes no reading in any chapter" (
 
 test "no chapter is won while one of its signs is missing" {
   chapter = each(chapters)
-  var signs = alphabet_of(thing => sturdy_sign(thing))
+  var signs = sturdy_alphabet()
   signs.erase(each(chapter.things()))
   expect not chapter.is_won_by(signs)
 }

@@ -1,13 +1,13 @@
 import test_tabs { BrowserTab, css }
 import ./chapters { chapters }
-import ./gestures { open_with, send, visit_chapter }
-import ./helpers { alphabet_of }
+import ./helpers/alphabets { old_pictures }
+import ./helpers/gestures { open_with, send, visit_chapter }
 import ./spelling { spell }
 
 with test_tabs
 
 fn open_chart(place: Str) -> BrowserTab {
-  tab = open_with(spell(alphabet_of(thing => thing.picture())))
+  tab = open_with(spell(old_pictures()))
   visit_chapter(tab, place)
   send(tab)
   tab

@@ -1,6 +1,6 @@
 import random
 import test_tabs { BrowserTab, css, open_tab }
-import ./gestures {
+import ./helpers/gestures {
   advice, draw, ink_in, ink_left, on_sheet, open_desk, point, send, slide, sweep, tap_out, touch,
   visit_chapter,
 }

@@ -1,8 +1,8 @@
 // The buttons that lead back to the sheet.
 import test_tabs { BrowserTab, css, wait }
 import ./alphabet { Alphabet }
-import ./gestures { on_sheet, open_with, saved_signs, send, visit_chapter, weak_ox }
-import ./helpers { alphabet_of }
+import ./helpers/alphabets { old_pictures, vee_ox, weak_ox }
+import ./helpers/gestures { on_sheet, open_with, saved_signs, send, visit_chapter }
 import ./spelling { spell }
 import ./things { Thing }
 
@@ -23,7 +23,7 @@ test "Enter on Redraw leaves a keyboard player on the sheet, with the pen up" {
 }
 
 test "Space on Draw next leaves a keyboard player on the sheet, with the pen up" {
-  tab = open_with("ox.170.140.500.860.830.140")
+  tab = open_with(vee_ox)
   tab.press_in("Draw the house next", "space")
   expect tab.is_focused(css("#sheet")) and chosen(tab) == ["House"]
   expect on_sheet(tab) == "" and not tab.is_visible("Lift the pen")
@@ -50,7 +50,7 @@ fn expect_ready_to_draw(tab: BrowserTab, thing: Thing, signs: Alphabet) {
 
 test "however Redraw is worked, for any sign, the keys then draw that sign" {
   (thing, way) = (each(Thing.all), each("enter", "space", "click"))
-  signs = alphabet_of(it => it.picture())
+  signs = old_pictures()
   tab = open_with(spell(signs))
   visit_chapter(tab, "Rome")
   send(tab)
@@ -61,7 +61,7 @@ test "however Redraw is worked, for any sign, the keys then draw that sign" {
 
 test "however Draw next is worked, for any sign, the keys then draw that sign" {
   (thing, way) = (each(Thing.all), each("enter", "space", "click"))
-  var signs = alphabet_of(it => it.picture())
+  var signs = old_pictures()
   signs.erase(thing)
   tab = open_with(spell(signs))
   visit_chapter(tab, "Rome")
@@ -72,8 +72,7 @@ test "however Draw next is worked, for any sign, the keys then draw that sign" {
 
 test "on a phone, both buttons bring the whole sheet into view, and a tap doesn't draw" {
   set_time_limit(2m)
-  (signs, label) =
-    each((weak_ox, "Redraw the ox"), ("ox.170.140.500.860.830.140", "Draw the house next"))
+  (signs, label) = each((weak_ox, "Redraw the ox"), (vee_ox, "Draw the house next"))
   tab = open_with(signs)
   tab.resize(360, 640)
   if signs == weak_ox { send(tab) }

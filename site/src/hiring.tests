@@ -1,6 +1,7 @@
 import test_tabs { BrowserTab, css }
-import ./gestures {
-  ghost_in, ink_in, on_sheet, open_all_sent, open_with, send, simple_signs, visit_chapter,
+import ./helpers/alphabets { simple_signs }
+import ./helpers/gestures {
+  ghost_in, ink_in, on_sheet, open_all_sent, open_with, send, visit_chapter,
 }
 
 with test_tabs

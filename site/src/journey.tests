@@ -1,5 +1,6 @@
 import test_tabs { css, open_tab, wait }
-import ./gestures { ghost_in, ink_in, open_with, send, simple_signs, visit_chapter }
+import ./helpers/alphabets { simple_signs }
+import ./helpers/gestures { ghost_in, ink_in, open_with, send, visit_chapter }
 
 with test_tabs
 

@@ -1,16 +1,13 @@
 // Where the sheet and the standings are, as Chromium lays them out.
 import test_tabs { BrowserTab, css, open_blank_tab, open_tab, wait }
 import ./chapters { chapters }
-import ./gestures {
-  advice, choose_sign, open_all_sent, point, saved_signs, slide, sweep, tied_house, touch,
-  visit_chapter,
+import ./helpers/alphabets { old_pictures, tied_house }
+import ./helpers/gestures {
+  advice, choose_sign, open_all_sent, point, saved_signs, slide, touch, visit_chapter,
 }
-import ./helpers { alphabet_of }
 import ./spelling { spell }
 
 with test_tabs
-
-fn pictures() -> Text { spell(alphabet_of(thing => thing.picture())) }
 
 fn bottom_of(tab: BrowserTab, selector: Str) -> F64 {
   box = tab.bounding_box(css(selector))
@@ -26,7 +23,7 @@ fn expect_nothing_sideways(tab: BrowserTab) {
 
 test "at 1280 by 800, the first screen has the sheet, the table and the chapter's copies" {
   set_time_limit(2m)
-  tab = open_all_sent(each(pictures(), tied_house))
+  tab = open_all_sent(each(spell(old_pictures()), tied_house))
   tab.resize(1280, 800)
   for place in chapters.map(it => it.place) + ["Workshop"] {
     visit_chapter(tab, place)
@@ -43,7 +40,7 @@ test "at 360 by 740, the sheet and the last sign's row fit together" {
   set_time_limit(2m)
   tab = open_blank_tab()
   if each(true, false) { tab.add_touch_screen() }
-  tab.store(:local, "alphabet", "\"{pictures()}\"")
+  tab.store(:local, "alphabet", "\"{spell(old_pictures())}\"")
   tab.store(:local, "best-scores", `{"by_place":{"Sinai":0,"Euboea":0,"Rome":0}}`)
   tab.visit("/")
   visit_chapter(tab, "Rome")
@@ -61,7 +58,7 @@ test "Bring back my signs covers nothing, and pushes nothing off either screen" 
   (width, height) = each((1280, 800), (360, 740), (1024, 600), (740, 360))
   tab = open_blank_tab()
   if width < 1024 { tab.add_touch_screen() }
-  tab.store(:local, "alphabet", "\"{pictures()}\"")
+  tab.store(:local, "alphabet", "\"{spell(old_pictures())}\"")
   tab.visit("/?signs={tied_house}")
   tab.click("Use these signs")
   visit_chapter(tab, "Rome")
@@ -82,7 +79,7 @@ test "Bring back my signs covers nothing, and pushes nothing off either screen" 
 
 test "the table shows whole at any width" {
   set_time_limit(2m)
-  tab = open_all_sent(each(pictures(), tied_house))
+  tab = open_all_sent(each(spell(old_pictures()), tied_house))
   visit_chapter(tab, "Rome")
   for width in [360, 414, 480, 560, 640, 1023, 1024, 1199, 1200, 1920] {
     tab.resize(width, 800)
@@ -94,7 +91,7 @@ test "the table shows whole at any width" {
 test "neither the sheet nor the page's height changes under a held point" {
   set_time_limit(2m)
   (width, height) = each((360, 740), (568, 320), (800, 900), (1024, 768), (1200, 600), (1280, 800))
-  tab = open_all_sent(pictures())
+  tab = open_all_sent(spell(old_pictures()))
   visit_chapter(tab, "Rome")
   tab.resize(width, height)
   choose_sign(tab, "Eye")

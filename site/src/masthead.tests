@@ -1,5 +1,6 @@
 import test_tabs { css, open_tab }
-import ./gestures { open_with, send, simple_signs }
+import ./helpers/alphabets { simple_signs }
+import ./helpers/gestures { open_with, send }
 
 with test_tabs
 

@@ -2,8 +2,8 @@
 import random
 import test_tabs { BrowserTab, css, open_blank_tab, open_tab }
 import ./chapters { chapters }
-import ./gestures { open_with, send, short_snake, visit_chapter }
-import ./helpers { alphabet_of, sturdy_sign }
+import ./helpers/alphabets { old_pictures, short_snake, sturdy_signs }
+import ./helpers/gestures { open_with, send, visit_chapter }
 import ./spelling { spell }
 
 with test_tabs
@@ -42,11 +42,7 @@ fn writes_of(tab: BrowserTab, since: BrowserTab) -> List<(Text, Text?)> {
 test "a chapter's best is its highest score, in whatever order the tabs' saves land" {
   set_time_limit(2m)
   var rng = random.new(each(0..8))
-  alphabets: List<Text> = [
-    spell(alphabet_of(thing => thing.picture())),
-    short_snake,
-    spell(alphabet_of(thing => sturdy_sign(thing))),
-  ]
+  alphabets: List<Text> = [spell(old_pictures()), short_snake, sturdy_signs]
   home = open_blank_tab()
   home.store(:local, "best-scores", `{"by_place":{"Sinai":4,"Rome":6}}`)
   home.visit("/")
@@ -76,7 +72,7 @@ test "a hidden tab's score counts, and a tab that was asleep lowers nothing" {
   (hidden, asleep) = (open_with(short_snake), open_tab("/"))
   expect play(hidden, 1, short_snake) == 4
   hidden.hide()
-  asleep.store(:local, "alphabet", "\"{short_snake.replace("300.600", "300.800")}\"")
+  asleep.store(:local, "alphabet", "\"{sturdy_signs}\"")
   asleep.store(:local, "score/Rome/8", "earned", is_heard: false)
   expect play(asleep, 4, short_snake) == 6
   asleep.reload()

@@ -1,7 +1,8 @@
 // All that can come between taking a point and letting it go.
 import test_tabs { BrowserTab, css, open_tab }
-import ./gestures {
-  choose_sign, on_sheet, open_to_reshape, point, press_keys, saved_signs, send, sweep, tied_house,
+import ./helpers/alphabets { tied_house, vee_ox }
+import ./helpers/gestures {
+  choose_sign, on_sheet, open_to_reshape, point, press_keys, saved_signs, send, sweep,
   visit_chapter,
 }
 import ./spelling { spell }
@@ -63,7 +64,7 @@ test "Undo can put a point back with no step to undo, and Redo waits for it" {
 
 test "another tab's change to the sign puts the point back, even if this tab was asleep" {
   tab = open_holding()
-  theirs = each(tied_house + ".900.100", "ox.170.140.500.860.830.140")
+  theirs = each(tied_house + ".900.100", vee_ox)
   is_heard = each(true, false)
   tab.store(:local, "alphabet", "\"{theirs}\"", is_heard: is_heard)
   if is_heard { expect not on_sheet(tab).contains("950") }

@@ -1,7 +1,8 @@
 import test_tabs { css, open_tab }
-import ./gestures {
+import ./helpers/alphabets { tied_house }
+import ./helpers/gestures {
   advice, choose_sign, draw, ghost_in, ink_left, on_sheet, open_to_reshape, open_with, point,
-  press_keys, saved_signs, slide, sweep, tied_house, touch, visit_chapter,
+  press_keys, saved_signs, slide, sweep, touch, visit_chapter,
 }
 import ./spelling { spell }
 

@@ -2,8 +2,8 @@
 import random
 import test_tabs { BrowserTab, css, wait }
 import ./chapters { chapters }
-import ./gestures { draw, ink_in, open_with, send, simple_signs, visit_chapter, weak_ox }
-import ./helpers { alphabet_of, sign_with_flourish }
+import ./helpers/alphabets { alphabet_of, sign_with_flourish, simple_signs, vee_ox, weak_ox }
+import ./helpers/gestures { draw, ink_in, open_with, send, visit_chapter }
 import ./point { at }
 import ./spelling { spell }
 import ./things { Thing }
@@ -84,7 +84,7 @@ test "a house scores the same from either end, and an old best that was higher s
     ("200.850.800.700.800.850.500.150", "200,850 800,850 500,150"),
     ("500.150.800.850.800.700.200.850", "500,150 800,850 200,850"),
   )
-  tab = open_with("ox.170.140.500.860.830.140_house.{house}_water.100.560.900.560")
+  tab = open_with("{vee_ox}_house.{house}_water.100.560.900.560")
   tab.store(:local, "best-scores", `{"by_place":{"Sinai":5}}`)
   send(tab)
   expect ink_in(tab, "#copy-house-1") == first_copy

@@ -1,11 +1,12 @@
 import random
 import test_tabs { BrowserTab, css, open_tab }
 import ./alphabet { Alphabet }
-import ./gestures {
-  advice, draw, on_sheet, open_desk, open_with, saved_signs, simple_signs, tap_out, visit_chapter,
+import ./helpers/alphabets { simple_signs, vee_ox }
+import ./helpers/gestures {
+  advice, draw, on_sheet, open_desk, open_with, saved_signs, tap_out, visit_chapter,
 }
-import ./helpers { sturdy_sign }
 import ./spelling { spell }
+import ./stroke { stroke_of }
 
 with test_tabs
 
@@ -103,7 +104,7 @@ fn try_edit(tab: BrowserTab, change: Edit) {
 }
 
 test "nothing that's done to the ox costs another tab its water" {
-  tab = open_with("ox.170.140.500.860.830.140")
+  tab = open_with(vee_ox)
 
   // Either order leaves a step to undo and one to redo. One leaves an ox, and the other doesn't.
   for earlier in each([Edit.trace, :erase, :undo], [Edit.erase, :trace, :undo]) {
@@ -111,13 +112,14 @@ test "nothing that's done to the ox costs another tab its water" {
   }
 
   var theirs = saved_signs(tab)
-  expect theirs.set(:water, sturdy_sign(:water))
+  water = stroke_of([900, 560, 100, 560])
+  expect theirs.set(:water, water)
   tab.store(:local, "alphabet", "\"{spell(theirs)}\"", is_heard: each(true, false))
 
   // The Undo that follows mustn't go back to an alphabet from before the water, either.
   for later in [each(Edit.all), Edit.undo, Edit.undo] {
     try_edit(tab, later)
-    expect saved_signs(tab).signs.get(:water) == sturdy_sign(:water)
+    expect saved_signs(tab).signs.get(:water) == water
   }
 }
 

@@ -1,15 +1,13 @@
 import random
 import test_tabs { css, open_tab }
-import ./gestures {
-  advice, ink_in, on_sheet, open_with, saved_signs, send, simple_signs, visit_chapter,
+import ./helpers/alphabets {
+  busiest_alphabet, old_pictures, other_ox, simple_signs, sturdy_alphabet,
 }
-import ./helpers { alphabet_of, busiest_sign, sturdy_sign }
+import ./helpers/gestures { ink_in, on_sheet, open_with, saved_signs, send, visit_chapter }
 import ./spelling { spell }
 import ./things { Thing }
 
 with test_tabs
-
-const other_ox = "/?signs=ox.170.140.830.140.500.860"
 
 test "a friend who opens the link gets the same signs" {
   tab = open_with(simple_signs)
@@ -27,11 +25,11 @@ test "a friend who opens the link gets the same signs" {
 
 test "a link leaves the player's signs alone unless it's accepted, and that can be undone" {
   tab = open_with(simple_signs)
-  tab.visit(other_ox)
+  tab.visit("/?signs={other_ox}")
   expect tab.is_visible("It would replace your ox.")
   tab.click("No thanks")
   expect on_sheet(tab) == "170,140 500,860 830,140"
-  tab.visit(other_ox)
+  tab.visit("/?signs={other_ox}")
   tab.click("Use these signs")
   expect on_sheet(tab) == "170,140 830,140 500,860"
   tab.click("Undo")
@@ -40,7 +38,7 @@ test "a link leaves the player's signs alone unless it's accepted, and that can 
 
 test "a link that's been cut short doesn't erase the signs that it has lost" {
   tab = open_with(simple_signs)
-  tab.visit("{other_ox}_house.200.850.5")
+  tab.visit("/?signs={other_ox}_house.200.850.5")
   tab.click("Use these signs")
   tab.reload()
   tab.click("Water")
@@ -57,8 +55,8 @@ test "a link that's cut inside its last sign shows the shorter sign, and asks fi
 
 test "a link that's accepted changes the signs that it carries, and no others" {
   var rng = random.new(each(0..6))
-  var own = alphabet_of(thing => sturdy_sign(thing))
-  var offered = alphabet_of(thing => thing.picture())
+  var own = sturdy_alphabet()
+  var offered = old_pictures()
   for thing in Thing.all {
     if rng.below(3) == 0 { own.erase(thing) }
     if rng.below(2) == 0 and offered.signs.size > 1 { offered.erase(thing) }
@@ -91,7 +89,7 @@ test "undoing a link doesn't turn to a sign that the chapter lacks" {
 
 test "a link with the most corners that its ink allows can be played" {
   set_time_limit(2m)
-  tab = open_tab("/?signs={spell(alphabet_of(thing => busiest_sign(thing)))}")
+  tab = open_tab("/?signs={spell(busiest_alphabet())}")
   tab.click("Use these signs")
   visit_chapter(tab, "Rome")
   send(tab)

@@ -1,9 +1,8 @@
 // A press that slips while reshaping. At 1280 by 800, a pixel is 2 units.
 import random
 import test_tabs { css }
-import ./gestures {
-  advice, blunt_signs, draw, on_sheet, open_to_reshape, saved_signs, slide, touch,
-}
+import ./helpers/alphabets { blunt_signs }
+import ./helpers/gestures { advice, draw, on_sheet, open_to_reshape, saved_signs, slide, touch }
 import ./spelling { spell }
 
 with test_tabs

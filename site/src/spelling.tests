@@ -1,10 +1,10 @@
-import ./helpers { alphabet_of, busiest_sign, sign_with_flourish, sturdy_sign }
+import ./helpers/alphabets { busiest_alphabet, old_pictures, sign_with_flourish, sturdy_alphabet }
 
 expect spell(Alphabet()) == ""
 expect spell(read_alphabet("water.100.560.900.560")) == "water.100.560.900.560"
 
 test "an alphabet reads back as it was written" (erased: List<Thing>) {
-  var letters = alphabet_of(thing => thing.picture())
+  var letters = old_pictures()
   for thing in erased { letters.erase(thing) }
   expect read_alphabet(spell(letters)) == letters
 }
@@ -17,7 +17,7 @@ test "any sign that can be drawn reads back" (thing: Thing, flourish: List<Point
 }
 
 test "signs with thousands of corners read back" {
-  letters = alphabet_of(thing => busiest_sign(thing))
+  letters = busiest_alphabet()
   expect read_alphabet(spell(letters)) == letters
 }
 
@@ -53,8 +53,8 @@ test "kept signs read back, and aren't taken for part of the alphabet" (
   undrawn: List<Thing>,
   unkept: List<Thing>,
 ) {
-  var letters = alphabet_of(thing => thing.picture())
-  var kept = alphabet_of(thing => sturdy_sign(thing))
+  var letters = old_pictures()
+  var kept = sturdy_alphabet()
   for thing in undrawn { letters.erase(thing) }
   for thing in unkept { kept.erase(thing) }
   text = spell_folio(Folio(letters, kept))

@@ -1,10 +1,9 @@
 import ./chapters { chapters }
-import ./helpers { alphabet_of, sturdy_sign }
+import ./helpers/alphabets { short_snake, sturdy_alphabet }
+import ./spelling { read_alphabet }
 import ./stroke { stroke_of }
 
-fn sturdy() -> Forecast {
-  Forecast(chapters).updated(alphabet_of(thing => sturdy_sign(thing)))
-}
+fn sturdy() -> Forecast { Forecast(chapters).updated(sturdy_alphabet()) }
 
 test "the alphabet that survives has these margins" {
   (stage, full_marks, margins) = each(
@@ -19,7 +18,7 @@ test "the alphabet that survives has these margins" {
 }
 
 test "a sign that's behind two others which tie is unreadable" {
-  snake = stroke_of([300, 200, 130, 270, 870, 730, 500, 520, 600, 400, 300, 600])
+  snake = read_alphabet(short_snake).signs[:snake]
   expect standing_in(sturdy().with_sign(:snake, snake), 3).verdict_for(:snake)
     == Verdict { thing: :snake, margin: -2, outcome: :unreadable, read_as: none }
 }

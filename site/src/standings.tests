@@ -1,16 +1,16 @@
 import random
 import test_tabs { BrowserTab, css, open_tab, wait }
-import ./gestures {
-  choose_sign, draw, on_sheet, open_all_sent, open_with, point, press_keys, saved_signs, send,
-  sweep, tied_house, visit_chapter,
+import ./helpers/alphabets {
+  alphabet_of, busiest_alphabet, sign_with_flourish, sturdy_signs, tied_house,
 }
-import ./helpers { alphabet_of, busiest_sign, sign_with_flourish, sturdy_sign }
+import ./helpers/gestures {
+  choose_sign, draw, on_sheet, open_all_sent, open_with, point, press_keys, saved_signs, send,
+  sweep, visit_chapter,
+}
 import ./point as geometry { at }
 import ./spelling { spell }
 
 with test_tabs
-
-fn sturdy() -> Text { spell(alphabet_of(thing => sturdy_sign(thing))) }
 
 // A chapter's column from the top, with a bar between its cells.
 fn column(tab: BrowserTab, place: Str) -> Text {
@@ -76,7 +76,7 @@ test "a held shape that isn't allowed leaves the kept sign's figures, marked as 
 }
 
 test "one alphabet that's sent in all five chapters is said to survive them" {
-  tab = open_with(sturdy())
+  tab = open_with(sturdy_signs)
   for chapter in chapters {
     expect not remark_in(tab).contains("survives")
     visit_chapter(tab, chapter.place)
@@ -97,7 +97,7 @@ test "one alphabet that's sent in all five chapters is said to survive them" {
 }
 
 fn open_in_rome(title: Str) -> BrowserTab {
-  tab = open_all_sent(sturdy())
+  tab = open_all_sent(sturdy_signs)
   visit_chapter(tab, "Rome")
   choose_sign(tab, title)
   tab.click("Reshape")
@@ -205,7 +205,7 @@ fn as_compared(tab: BrowserTab, thing: Thing) -> Text {
 
 test "signs with the most corners that their ink allows can be reshaped" {
   set_time_limit(2m)
-  tab = open_all_sent(spell(alphabet_of(thing => busiest_sign(thing))))
+  tab = open_all_sent(spell(busiest_alphabet()))
   visit_chapter(tab, "Rome")
   choose_sign(tab, "Hand")
   tab.click("Reshape")

@@ -1,12 +1,11 @@
 import test_tabs { BrowserTab, css, open_tab, wait }
-import ./gestures { advice, open_with, send, simple_signs, visit_chapter, weak_ox }
-import ./helpers { alphabet_of, sturdy_sign }
+import ./helpers/alphabets { simple_signs, sturdy_alphabet, sturdy_signs, weak_ox }
+import ./helpers/gestures { advice, open_with, send, visit_chapter }
 import ./spelling { spell }
 import ./stroke { stroke_of }
 
 with test_tabs
 
-fn open_sturdy() -> BrowserTab { open_with(spell(alphabet_of(thing => sturdy_sign(thing)))) }
 fn go_on(tab: BrowserTab) { tab.click(css(".results button.primary")) }
 
 test "a win leads to the next chapter, which asks for its new sign" {
@@ -46,7 +45,7 @@ test "a better score replaces the best, and one short of full marks wins nothing
 }
 
 test "two tabs that are scored at the same time each keep their chapter's best" {
-  (first, second) = (open_sturdy(), open_tab("/"))
+  (first, second) = (open_with(sturdy_signs), open_tab("/"))
   visit_chapter(second, "Byblos")
   first.click("Send it to the reader")
   send(second)
@@ -71,7 +70,7 @@ test "a saved best that no game could give is ignored, and the next score replac
 }
 
 test "leaving a chapter while its scribes are copying scores nothing in either" {
-  tab = open_sturdy()
+  tab = open_with(sturdy_signs)
   tab.click("Send it to the reader")
   wait(1s)
   visit_chapter(tab, "Tyre")
@@ -95,7 +94,7 @@ test "going back a chapter puts away a sign that it doesn't use" {
 }
 
 test "winning in Rome names the chapters that the same signs would fail" {
-  var signs = alphabet_of(thing => sturdy_sign(thing))
+  var signs = sturdy_alphabet()
   expect signs.set(:snake, stroke_of([130, 270, 870, 730, 500, 520, 400, 900]))
   tab = open_with(spell(signs))
   visit_chapter(tab, "Rome")
@@ -104,7 +103,7 @@ test "winning in Rome names the chapters that the same signs would fail" {
 }
 
 test "one alphabet can be played through to the end" {
-  tab = open_sturdy()
+  tab = open_with(sturdy_signs)
   for _ in 0..4 {
     send(tab)
     go_on(tab)

@@ -1,13 +1,10 @@
 // The trimmer, as a player meets one in the workshop.
 import test_tabs { BrowserTab, css, open_tab }
-import ./gestures { ink_in, open_with, send, sweep, visit_chapter }
-import ./helpers { alphabet_of, busiest_sign }
+import ./helpers/alphabets { blunt_signs, busiest_alphabet }
+import ./helpers/gestures { ink_in, open_with, send, sweep, visit_chapter }
 import ./spelling { spell }
 
 with test_tabs
-
-const flat_signs = "ox.170.140.400.860.600.860.830.140_house.200.850.400.150.600.150.800.850"
-  + "_water.100.560.900.560"
 
 // Opens the workshop with just these scribes, who are Ani, Baruch and so on.
 fn open_with_hires(spelling: Str, labels: [Str]) -> BrowserTab {
@@ -19,7 +16,7 @@ fn open_with_hires(spelling: Str, labels: [Str]) -> BrowserTab {
 }
 
 test "the copies and the reading follow a trimmer's dial" {
-  tab = open_with_hires(flat_signs, ["Trimmer"])
+  tab = open_with_hires(blunt_signs, ["Trimmer"])
   expect tab.texts(css(".habit")) == ["Trims the sign to lines 6 squares apart"]
   expect ink_in(tab, ".hire") == "189,200 381,800 619,800 811,200"
   send(tab)
@@ -45,14 +42,14 @@ test "a trimmer works on the copy that the scribe before made" {
     ("Straightener", "150", "170,140 830,140", "170,200 830,200"),
     ("Tilter", "90", "860,170 140,400 140,600 860,830", "766,200 140,400 140,600 766,800"),
   )
-  tab = open_with_hires(flat_signs, [label, "Trimmer"])
+  tab = open_with_hires(blunt_signs, [label, "Trimmer"])
   tab.type("Ani's habit", dial)
   expect ink_in(tab, ".hires li:nth-child(1)") == given
   expect ink_in(tab, ".hires li:nth-child(2)") == made
 }
 
 test "the dial goes from 2 to 9 squares, by halves" {
-  tab = open_with_hires(flat_signs, ["Trimmer"])
+  tab = open_with_hires(blunt_signs, ["Trimmer"])
   dial = "Ani's habit"
   expect ["min", "max", "step"].map(it => tab.attribute(dial, it) else "") == ["200", "900", "50"]
   for halves in 4..=18 {
@@ -74,7 +71,7 @@ fn lines_in(tab: BrowserTab, selector: Str) -> Text {
 }
 
 test "in the chart, each trimmer's copies have that trimmer's lines, and no others have any" {
-  tab = open_with_hires(flat_signs, ["Trimmer", "Flipper", "Trimmer"])
+  tab = open_with_hires(blunt_signs, ["Trimmer", "Flipper", "Trimmer"])
   send(tab)
   tab.type("Cassia's habit", "450")
   for thing in ["ox", "house", "water"] {
@@ -103,7 +100,7 @@ test "a new player's trimmer outlasts a reload, and is the only one with lines" 
 }
 
 test "a trimmer can be moved along the line, and dismissed" {
-  tab = open_with_hires(flat_signs, ["Flipper", "Trimmer"])
+  tab = open_with_hires(blunt_signs, ["Flipper", "Trimmer"])
   tab.focus("Move Baruch")
   for key in ["space", "up", "space"] { tab.press(key) }
   expect ink_in(tab, ".hires li:nth-child(1)") == "189,200 381,800 619,800 811,200"
@@ -112,7 +109,7 @@ test "a trimmer can be moved along the line, and dismissed" {
 }
 
 test "a saved spacing that the dial couldn't have given isn't read" {
-  tab = open_with_hires(flat_signs, ["Trimmer"])
+  tab = open_with_hires(blunt_signs, ["Trimmer"])
   text = tab.stored(:local, "workshop") else panic("the line wasn't saved")
   tab.store(:local, "workshop", text.replace("600", each("150", "950", "601", "-600")))
   tab.reload()
@@ -121,7 +118,7 @@ test "a saved spacing that the dial couldn't have given isn't read" {
 }
 
 test "a trimmer's copy follows a held point" {
-  tab = open_with_hires(flat_signs, ["Trimmer"])
+  tab = open_with_hires(blunt_signs, ["Trimmer"])
   tab.click("Reshape")
   sweep(tab, [600, 860, 600, 700])
   expect ink_in(tab, ".hire") == "189,200 400,800 600,700 805,200"
@@ -130,7 +127,7 @@ test "a trimmer's copy follows a held point" {
 // The hand's corners are all between the lines, so every scribe is given all of them.
 test "eight trimmers can copy the signs with the most corners that their ink allows" {
   set_time_limit(2m)
-  tab = open_with_hires(spell(alphabet_of(thing => busiest_sign(thing))), ["Trimmer"; 8])
+  tab = open_with_hires(spell(busiest_alphabet()), ["Trimmer"; 8])
   send(tab)
   expect tab.count(css(".chart .ruled-line")) == 2 * 8 * 6
   expect ink_in(tab, "#copy-ox-8") == "803,200 528,800"

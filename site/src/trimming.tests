@@ -1,4 +1,4 @@
-import ./helpers { busiest_sign }
+import ./helpers/alphabets { busiest_sign }
 import ./stroke { stroke_of }
 import ./things { Thing }
 

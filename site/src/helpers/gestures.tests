@@ -1,7 +1,7 @@
 // What page tests do with the drawing sheet. Places are x, y, x, y and so on, in the sheet's units.
 import test_tabs { BrowserTab, css, open_blank_tab, open_tab, wait }
-import ./alphabet { Alphabet }
-import ./spelling { read_alphabet }
+import ../alphabet { Alphabet }
+import ../spelling { read_alphabet }
 
 pub fn point(tab: BrowserTab, x: Int, y: Int) { tab.point_at(css("#sheet"), F64(x), F64(y)) }
 
@@ -48,27 +48,6 @@ pub fn ghost_in(tab: BrowserTab, selector: Str) -> Text {
 pub fn on_sheet(tab: BrowserTab) -> Text { ink_in(tab, "#sheet .stroke") }
 pub fn advice(tab: BrowserTab) -> Text { tab.texts(css(".advice")).join("") }
 pub fn ink_left(tab: BrowserTab) -> Text { tab.texts(css(".ink-well span")).join("") }
-
-// The ox is a V and water is a line. The house is a roof with one small corner and one gentle one.
-pub const simple_signs =
-  "ox.170.140.500.860.830.140_house.200.850.250.450.500.150.560.330.800.850_water.100.560.900.560"
-
-// The ox is shaped like a 7, which looks like the house's roof once it's tilted.
-pub const weak_ox = "ox.170.140.830.140.500.860_house.200.850.500.150.800.850_water.100.560.900.560"
-
-// The house ties with the ox in Sinai, and moving one corner mends it.
-pub const tied_house =
-  "ox.170.140.500.860.830.140_house.200.850.800.700.800.850.500.150_water.100.560.900.560"
-
-// All six signs. They'd win every chapter if the snake ended at 300,800.
-pub const short_snake = "ox.500.860.170.140.830.140"
-  + "_house.200.500.500.150.800.600.800.850.200.850_water.900.560.100.560"
-  + "_snake.300.200.130.270.870.730.500.520.600.400.300.600"
-  + "_eye.500.290.900.500.500.900.100.500_hand.790.300.700.600.420.880.170.520"
-
-// A friend's three signs. The water is a level line.
-pub const blunt_signs = "ox.170.140.400.860.600.860.830.140"
-  + "_house.200.850.400.150.600.150.800.850_water.100.560.900.560"
 
 // Opens the page with an alphabet already saved.
 pub fn open_with(spelling: Str) -> BrowserTab {
