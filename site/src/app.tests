@@ -1,6 +1,7 @@
 import test_tabs { css }
 import ./helpers/alphabets { old_pictures, simple_signs }
-import ./helpers/gestures { open_with, send, visit_chapter }
+import ./helpers/gestures { send, visit_chapter }
+import ./helpers/saves { open_with }
 import ./spelling { spell }
 
 with test_tabs

@@ -3,9 +3,8 @@ import random
 import test_tabs { BrowserTab, css, open_tab, role }
 import ./alphabet { Alphabet }
 import ./helpers/alphabets { blunt_signs, busiest_alphabet, old_pictures, other_ox, short_snake }
-import ./helpers/gestures {
-  advice, choose_sign, draw, on_sheet, open_with, press_keys, saved_signs,
-}
+import ./helpers/gestures { advice, choose_sign, draw, on_sheet, press_keys }
+import ./helpers/saves { open_with, saved_signs, store_signs }
 import ./spelling { read_alphabet, spell }
 import ./things { Thing }
 
@@ -90,7 +89,7 @@ test "a tab that was asleep doesn't bring a sign back over newer work" {
   tab = open_with(short_snake)
   take_link(tab, blunt_signs)
   newer = "{other_ox}_water.100.560.900.560_kept-water.900.560.100.560"
-  tab.store(:local, "alphabet", "\"{newer}\"", is_heard: false)
+  store_signs(tab, newer, is_heard: false)
   tab.click(bring_back)
   expect signs(tab) == "{other_ox}_water.900.560.100.560"
 }

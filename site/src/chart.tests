@@ -1,7 +1,8 @@
 import test_tabs { BrowserTab, css }
 import ./chapters { chapters }
 import ./helpers/alphabets { old_pictures }
-import ./helpers/gestures { open_with, send, visit_chapter }
+import ./helpers/gestures { send, visit_chapter }
+import ./helpers/saves { open_with }
 import ./spelling { spell }
 
 with test_tabs

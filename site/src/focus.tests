@@ -2,7 +2,8 @@
 import test_tabs { BrowserTab, css, wait }
 import ./alphabet { Alphabet }
 import ./helpers/alphabets { old_pictures, vee_ox, weak_ox }
-import ./helpers/gestures { on_sheet, open_with, saved_signs, send, visit_chapter }
+import ./helpers/gestures { on_sheet, send, visit_chapter }
+import ./helpers/saves { open_with, saved_signs }
 import ./spelling { spell }
 import ./things { Thing }
 

@@ -1,8 +1,7 @@
 import test_tabs { BrowserTab, css }
 import ./helpers/alphabets { simple_signs }
-import ./helpers/gestures {
-  ghost_in, ink_in, on_sheet, open_all_sent, open_with, send, visit_chapter,
-}
+import ./helpers/gestures { ghost_in, ink_in, on_sheet, send, visit_chapter }
+import ./helpers/saves { open_with, store_old_bests }
 
 with test_tabs
 
@@ -82,7 +81,8 @@ test "a saved line that the workshop couldn't have made gives way to the first h
 }
 
 test "signs, scores and scribes that were saved before there were trimmers come back" {
-  tab = open_all_sent(simple_signs)
+  tab = open_with(simple_signs)
+  store_old_bests(tab, `"Sinai":5,"Byblos":6,"Tyre":7,"Euboea":7,"Rome":8`)
   crew = `{"scribes":[{"name":"Huy","habit":{"drops_corners":70}},`
     + `{"name":"Baruch","habit":{"straightens":60}},{"name":"Dudu","habit":{"tilts":-45}},`
     + `{"name":"Ezra","habit":"mirrors"}]}`

@@ -1,6 +1,7 @@
 import test_tabs { css, open_tab, wait }
 import ./helpers/alphabets { simple_signs }
-import ./helpers/gestures { ghost_in, ink_in, open_with, send, visit_chapter }
+import ./helpers/gestures { ghost_in, ink_in, send, visit_chapter }
+import ./helpers/saves { open_with }
 
 with test_tabs
 

@@ -2,9 +2,8 @@
 import test_tabs { BrowserTab, css, open_blank_tab, open_tab, wait }
 import ./chapters { chapters }
 import ./helpers/alphabets { old_pictures, tied_house }
-import ./helpers/gestures {
-  advice, choose_sign, open_all_sent, point, saved_signs, slide, touch, visit_chapter,
-}
+import ./helpers/gestures { advice, choose_sign, point, slide, touch, visit_chapter }
+import ./helpers/saves { open_all_sent, saved_signs, store_best, store_signs }
 import ./spelling { spell }
 
 with test_tabs
@@ -40,8 +39,8 @@ test "at 360 by 740, the sheet and the last sign's row fit together" {
   set_time_limit(2m)
   tab = open_blank_tab()
   if each(true, false) { tab.add_touch_screen() }
-  tab.store(:local, "alphabet", "\"{spell(old_pictures())}\"")
-  tab.store(:local, "best-scores", `{"by_place":{"Sinai":0,"Euboea":0,"Rome":0}}`)
+  store_signs(tab, spell(old_pictures()))
+  for place in ["Sinai", "Euboea", "Rome"] { store_best(tab, place, 0) }
   tab.visit("/")
   visit_chapter(tab, "Rome")
   tab.resize(360, 740)
@@ -58,7 +57,7 @@ test "Bring back my signs covers nothing, and pushes nothing off either screen" 
   (width, height) = each((1280, 800), (360, 740), (1024, 600), (740, 360))
   tab = open_blank_tab()
   if width < 1024 { tab.add_touch_screen() }
-  tab.store(:local, "alphabet", "\"{spell(old_pictures())}\"")
+  store_signs(tab, spell(old_pictures()))
   tab.visit("/?signs={tied_house}")
   tab.click("Use these signs")
   visit_chapter(tab, "Rome")

@@ -1,6 +1,7 @@
 import test_tabs { css, open_tab }
 import ./helpers/alphabets { simple_signs }
-import ./helpers/gestures { open_with, send }
+import ./helpers/gestures { send }
+import ./helpers/saves { open_with }
 
 with test_tabs
 

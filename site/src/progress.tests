@@ -2,8 +2,9 @@
 import random
 import test_tabs { BrowserTab, css, open_blank_tab, open_tab }
 import ./chapters { chapters }
-import ./helpers/alphabets { old_pictures, short_snake, sturdy_signs }
-import ./helpers/gestures { open_with, send, visit_chapter }
+import ./helpers/alphabets { old_pictures, short_snake, sturdy_signs, weak_ox }
+import ./helpers/gestures { send, visit_chapter }
+import ./helpers/saves { open_with, store_best, store_old_bests, store_signs }
 import ./spelling { spell }
 
 with test_tabs
@@ -16,7 +17,7 @@ fn bests_on_show(tab: BrowserTab) -> List<Int?> {
 
 // Sends an alphabet in a chapter, and returns the score that the reader gives.
 fn play(tab: BrowserTab, stage: Int, signs: Str) -> Int {
-  tab.store(:local, "alphabet", "\"{signs}\"")
+  store_signs(tab, signs)
   visit_chapter(tab, chapters[stage].place)
   tab.click("Send it to the reader")
   tab.click("Hurry them")
@@ -38,13 +39,14 @@ fn writes_of(tab: BrowserTab, since: BrowserTab) -> List<(Text, Text?)> {
 }
 
 // Tabs that are scored at the same moment all save before any has heard of the others, and their
-// writes then land in any order. This knows nothing of how scores are stored.
+// writes then land in any order. This starts from an old save, and knows nothing of how new scores
+// are stored.
 test "a chapter's best is its highest score, in whatever order the tabs' saves land" {
   set_time_limit(2m)
   var rng = random.new(each(0..8))
   alphabets: List<Text> = [spell(old_pictures()), short_snake, sturdy_signs]
   home = open_blank_tab()
-  home.store(:local, "best-scores", `{"by_place":{"Sinai":4,"Rome":6}}`)
+  store_old_bests(home, `"Sinai":4,"Rome":6`)
   home.visit("/")
   var highest = [some(4), none, none, none, some(6)]
   for round in 0..2 {
@@ -72,8 +74,8 @@ test "a hidden tab's score counts, and a tab that was asleep lowers nothing" {
   (hidden, asleep) = (open_with(short_snake), open_tab("/"))
   expect play(hidden, 1, short_snake) == 4
   hidden.hide()
-  asleep.store(:local, "alphabet", "\"{sturdy_signs}\"")
-  asleep.store(:local, "score/Rome/8", "earned", is_heard: false)
+  store_signs(asleep, sturdy_signs)
+  store_best(asleep, "Rome", 8, is_heard: false)
   expect play(asleep, 4, short_snake) == 6
   asleep.reload()
   expect bests_on_show(asleep) == [none, some(6), none, none, some(8)]
@@ -94,4 +96,17 @@ test "a best that there's no room for still shows, with a warning, and is saved 
   expect play(tab, 4, short_snake) == 6
   tab.reload()
   expect bests_on_show(tab) == [none, some(4), none, some(5), some(6)]
+}
+
+test "an old version's save shows at once, and a lower score is saved beside it" {
+  tab = open_with(weak_ox)
+  store_old_bests(tab, `"Sinai":5,"Rome":3`)
+  expect bests_on_show(tab) == [some(5), none, none, none, some(3)]
+  expect tab.texts(css(".totals td"))[..2] == ["4 of 5", "Not sent yet"]
+  old_save = tab.stored(:local, "best-scores")
+  expect play(tab, 0, weak_ox) == 4
+  tab.reload()
+  expect bests_on_show(tab) == [some(5), none, none, none, some(3)]
+  expect tab.stored_keys(:local) == ["alphabet", "best-scores", "score/Sinai/4"]
+  expect tab.stored(:local, "best-scores") == old_save
 }

@@ -2,9 +2,9 @@
 import test_tabs { BrowserTab, css, open_tab }
 import ./helpers/alphabets { tied_house, vee_ox }
 import ./helpers/gestures {
-  choose_sign, on_sheet, open_to_reshape, point, press_keys, saved_signs, send, sweep,
-  visit_chapter,
+  choose_sign, on_sheet, open_to_reshape, point, press_keys, send, sweep, visit_chapter,
 }
+import ./helpers/saves { saved_signs, store_signs }
 import ./spelling { spell }
 
 with test_tabs
@@ -66,7 +66,7 @@ test "another tab's change to the sign puts the point back, even if this tab was
   tab = open_holding()
   theirs = each(tied_house + ".900.100", vee_ox)
   is_heard = each(true, false)
-  tab.store(:local, "alphabet", "\"{theirs}\"", is_heard: is_heard)
+  store_signs(tab, theirs, is_heard: is_heard)
   if is_heard { expect not on_sheet(tab).contains("950") }
   tab.press(each("enter", "delete"))
   expect spell(saved_signs(tab)) == theirs

@@ -3,7 +3,8 @@ import random
 import test_tabs { BrowserTab, css, wait }
 import ./chapters { chapters }
 import ./helpers/alphabets { alphabet_of, sign_with_flourish, simple_signs, vee_ox, weak_ox }
-import ./helpers/gestures { draw, ink_in, open_with, send, visit_chapter }
+import ./helpers/gestures { draw, ink_in, send, visit_chapter }
+import ./helpers/saves { open_with, store_best }
 import ./point { at }
 import ./spelling { spell }
 import ./things { Thing }
@@ -85,7 +86,7 @@ test "a house scores the same from either end, and an old best that was higher s
     ("500.150.800.850.800.700.200.850", "500,150 800,850 200,850"),
   )
   tab = open_with("{vee_ox}_house.{house}_water.100.560.900.560")
-  tab.store(:local, "best-scores", `{"by_place":{"Sinai":5}}`)
+  store_best(tab, "Sinai", 5)
   send(tab)
   expect ink_in(tab, "#copy-house-1") == first_copy
   tab.click("Worn house")

@@ -2,9 +2,8 @@ import random
 import test_tabs { BrowserTab, css, open_tab }
 import ./alphabet { Alphabet }
 import ./helpers/alphabets { simple_signs, vee_ox }
-import ./helpers/gestures {
-  advice, draw, on_sheet, open_desk, open_with, saved_signs, tap_out, visit_chapter,
-}
+import ./helpers/gestures { advice, draw, on_sheet, open_desk, tap_out, visit_chapter }
+import ./helpers/saves { open_with, saved_signs, store_signs }
 import ./spelling { spell }
 import ./stroke { stroke_of }
 
@@ -84,7 +83,7 @@ test "two tabs build one alphabet, and neither can undo the other's work" {
 
 test "a tab that was asleep keeps the sign that another tab drew meanwhile" {
   tab = open_tab("/")
-  tab.store(:local, "alphabet", "\"water.100.560.900.560\"", is_heard: false)
+  store_signs(tab, "water.100.560.900.560", is_heard: false)
   tab.click("Use the old picture")
   tab.reload()
   expect advice(tab) == ox_advice
@@ -114,7 +113,7 @@ test "nothing that's done to the ox costs another tab its water" {
   var theirs = saved_signs(tab)
   water = stroke_of([900, 560, 100, 560])
   expect theirs.set(:water, water)
-  tab.store(:local, "alphabet", "\"{spell(theirs)}\"", is_heard: each(true, false))
+  store_signs(tab, spell(theirs), is_heard: each(true, false))
 
   // The Undo that follows mustn't go back to an alphabet from before the water, either.
   for later in [each(Edit.all), Edit.undo, Edit.undo] {

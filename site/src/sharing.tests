@@ -3,7 +3,8 @@ import test_tabs { css, open_tab }
 import ./helpers/alphabets {
   busiest_alphabet, old_pictures, other_ox, simple_signs, sturdy_alphabet,
 }
-import ./helpers/gestures { ink_in, on_sheet, open_with, saved_signs, send, visit_chapter }
+import ./helpers/gestures { ink_in, on_sheet, send, visit_chapter }
+import ./helpers/saves { open_with, saved_signs }
 import ./spelling { spell }
 import ./things { Thing }
 

@@ -2,7 +2,8 @@
 import random
 import test_tabs { css }
 import ./helpers/alphabets { blunt_signs }
-import ./helpers/gestures { advice, draw, on_sheet, open_to_reshape, saved_signs, slide, touch }
+import ./helpers/gestures { advice, draw, on_sheet, open_to_reshape, slide, touch }
+import ./helpers/saves { saved_signs }
 import ./spelling { spell }
 
 with test_tabs

@@ -4,9 +4,9 @@ import ./helpers/alphabets {
   alphabet_of, busiest_alphabet, sign_with_flourish, sturdy_signs, tied_house,
 }
 import ./helpers/gestures {
-  choose_sign, draw, on_sheet, open_all_sent, open_with, point, press_keys, saved_signs, send,
-  sweep, visit_chapter,
+  choose_sign, draw, on_sheet, point, press_keys, send, sweep, visit_chapter,
 }
+import ./helpers/saves { open_all_sent, open_with, saved_signs }
 import ./point as geometry { at }
 import ./spelling { spell }
 

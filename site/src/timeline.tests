@@ -1,6 +1,7 @@
 import test_tabs { BrowserTab, css, open_tab, wait }
 import ./helpers/alphabets { simple_signs, sturdy_alphabet, sturdy_signs, weak_ox }
-import ./helpers/gestures { advice, open_with, send, visit_chapter }
+import ./helpers/gestures { advice, send, visit_chapter }
+import ./helpers/saves { open_with, store_old_bests, store_signs }
 import ./spelling { spell }
 import ./stroke { stroke_of }
 
@@ -39,7 +40,7 @@ test "a better score replaces the best, and one short of full marks wins nothing
   expect tab.count(css(".results button.primary")) == 0
   tab.reload()
   expect tab.texts(css(".scriptorium h2")) == ["Sinai, 1850 BC"]
-  tab.store(:local, "alphabet", "\"{simple_signs}\"")
+  store_signs(tab, simple_signs)
   send(tab)
   expect tab.texts(css(".stop small"))[0] == "Best 5 of 5" and tab.count(css(".seal.won")) == 1
 }
@@ -56,11 +57,7 @@ test "two tabs that are scored at the same time each keep their chapter's best" 
 
 test "a saved best that no game could give is ignored, and the next score replaces it" {
   tab = open_with(simple_signs)
-  tab.store(
-    :local,
-    "best-scores",
-    "\{\"by_place\":\{\"Sinai\":{each(99, 6, -1, -4)},\"Byblos\":6}}",
-  )
+  store_old_bests(tab, `"Sinai":` + each("99", "6", "-1", "-4") + `,"Byblos":6`)
   tab.reload()
   expect tab.texts(css(".stop small"))[..2] == ["1850 BC", "Best 6 of 6"]
   expect tab.texts(css(".scriptorium h2")) == ["Sinai, 1850 BC"]

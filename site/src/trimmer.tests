@@ -1,7 +1,8 @@
 // The trimmer, as a player meets one in the workshop.
 import test_tabs { BrowserTab, css, open_tab }
 import ./helpers/alphabets { blunt_signs, busiest_alphabet }
-import ./helpers/gestures { ink_in, open_with, send, sweep, visit_chapter }
+import ./helpers/gestures { ink_in, send, sweep, visit_chapter }
+import ./helpers/saves { open_with }
 import ./spelling { spell }
 
 with test_tabs

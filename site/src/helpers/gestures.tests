@@ -1,7 +1,6 @@
 // What page tests do with the drawing sheet. Places are x, y, x, y and so on, in the sheet's units.
-import test_tabs { BrowserTab, css, open_blank_tab, open_tab, wait }
-import ../alphabet { Alphabet }
-import ../spelling { read_alphabet }
+import test_tabs { BrowserTab, css, open_tab, wait }
+import ./saves { open_with }
 
 pub fn point(tab: BrowserTab, x: Int, y: Int) { tab.point_at(css("#sheet"), F64(x), F64(y)) }
 
@@ -49,19 +48,6 @@ pub fn on_sheet(tab: BrowserTab) -> Text { ink_in(tab, "#sheet .stroke") }
 pub fn advice(tab: BrowserTab) -> Text { tab.texts(css(".advice")).join("") }
 pub fn ink_left(tab: BrowserTab) -> Text { tab.texts(css(".ink-well span")).join("") }
 
-// Opens the page with an alphabet already saved.
-pub fn open_with(spelling: Str) -> BrowserTab {
-  tab = open_blank_tab()
-  tab.store(:local, "alphabet", "\"{spelling}\"")
-  tab.visit("/")
-  tab
-}
-
-// The alphabet that a reload would bring back.
-pub fn saved_signs(tab: BrowserTab) -> Alphabet {
-  read_alphabet((tab.stored(:local, "alphabet") else "").replace("\"", ""))
-}
-
 pub fn choose_sign(tab: BrowserTab, title: Str) { tab.click(css(".tile-title", text: title)) }
 
 // Opens the page with an alphabet, and begins to reshape one of its signs.
@@ -82,16 +68,5 @@ pub fn send(tab: BrowserTab) {
 pub fn open_desk() -> BrowserTab {
   tab = open_tab("/")
   tab.resize(1280, 1000)
-  tab
-}
-
-// Opens the page as if the alphabet had won every chapter.
-pub fn open_all_sent(spelling: Str) -> BrowserTab {
-  tab = open_with(spelling)
-  tab.store(
-    :local,
-    "best-scores",
-    `{"by_place":{"Sinai":5,"Byblos":6,"Tyre":7,"Euboea":7,"Rome":8}}`,
-  )
   tab
 }
