@@ -3,8 +3,9 @@ import random
 import test_tabs { BrowserTab, css, open_tab, role }
 import ./alphabet { Alphabet }
 import ./helpers/alphabets { blunt_signs, busiest_alphabet, old_pictures, other_ox, short_snake }
-import ./helpers/gestures { advice, choose_sign, draw, on_sheet, press_keys }
+import ./helpers/gestures { choose_sign, draw, press_keys }
 import ./helpers/saves { open_with, saved_signs, store_signs }
+import ./helpers/screen { advice, on_sheet }
 import ./spelling { read_alphabet, spell }
 import ./things { Thing }
 

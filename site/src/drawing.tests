@@ -1,9 +1,9 @@
 import random
 import test_tabs { BrowserTab, css, open_tab }
 import ./helpers/gestures {
-  advice, draw, ink_in, ink_left, on_sheet, open_desk, point, send, slide, sweep, tap_out, touch,
-  visit_chapter,
+  draw, open_desk, point, send, slide, sweep, tap_out, touch, visit_chapter,
 }
+import ./helpers/screen { advice, ink_in, ink_left, on_sheet }
 
 with test_tabs
 

@@ -2,22 +2,19 @@
 import test_tabs { BrowserTab, css, wait }
 import ./alphabet { Alphabet }
 import ./helpers/alphabets { old_pictures, vee_ox, weak_ox }
-import ./helpers/gestures { on_sheet, send, visit_chapter }
+import ./helpers/gestures { send, visit_chapter }
 import ./helpers/saves { open_with, saved_signs }
+import ./helpers/screen { chosen_sign, on_sheet }
 import ./spelling { spell }
 import ./things { Thing }
 
 with test_tabs
 
-fn chosen(tab: BrowserTab) -> List<Text> {
-  tab.texts(css(".rack [aria-selected=true] .tile-title"))
-}
-
 test "Enter on Redraw leaves a keyboard player on the sheet, with the pen up" {
   tab = open_with(weak_ox)
   send(tab)
   tab.press_in("Redraw the ox", "enter")
-  expect tab.is_focused(css("#sheet")) and chosen(tab) == ["Ox"]
+  expect tab.is_focused(css("#sheet")) and chosen_sign(tab) == "Ox"
   expect on_sheet(tab) == "170,140 830,140 500,860" and not tab.is_visible("Lift the pen")
   tab.press("space")
   expect on_sheet(tab) == "170,140 170,140" and tab.is_visible("Lift the pen")
@@ -26,7 +23,7 @@ test "Enter on Redraw leaves a keyboard player on the sheet, with the pen up" {
 test "Space on Draw next leaves a keyboard player on the sheet, with the pen up" {
   tab = open_with(vee_ox)
   tab.press_in("Draw the house next", "space")
-  expect tab.is_focused(css("#sheet")) and chosen(tab) == ["House"]
+  expect tab.is_focused(css("#sheet")) and chosen_sign(tab) == "House"
   expect on_sheet(tab) == "" and not tab.is_visible("Lift the pen")
 }
 
@@ -40,7 +37,7 @@ fn work_button(tab: BrowserTab, label: Str, way: Str) {
 }
 
 fn expect_ready_to_draw(tab: BrowserTab, thing: Thing, signs: Alphabet) {
-  expect tab.is_focused(css("#sheet")) and chosen(tab) == [thing.title]
+  expect tab.is_focused(css("#sheet")) and chosen_sign(tab) == thing.title
   expect not tab.is_visible("Lift the pen") and saved_signs(tab) == signs
 
   // The keys draw at once, starting from the first dot.

@@ -1,7 +1,8 @@
 import test_tabs { BrowserTab, css }
 import ./helpers/alphabets { simple_signs }
-import ./helpers/gestures { ghost_in, ink_in, on_sheet, send, visit_chapter }
+import ./helpers/gestures { send, visit_chapter }
 import ./helpers/saves { open_with, store_old_bests }
+import ./helpers/screen { chapter_labels, ghost_in, ink_in, on_sheet }
 
 with test_tabs
 
@@ -90,7 +91,7 @@ test "signs, scores and scribes that were saved before there were trimmers come 
   tab.reload()
   visit_chapter(tab, "Workshop")
   expect on_sheet(tab) == "170,140 500,860 830,140"
-  expect tab.texts(css(".stop small"))[..5] == [5, 6, 7, 7, 8].map(it => "Best {it} of {it}")
+  expect chapter_labels(tab)[..5] == [5, 6, 7, 7, 8].map(it => "Best {it} of {it}")
   expect terms(tab) == [
     "Huy Drops any corner with a side under 0.7 squares",
     "Baruch Straightens any bend gentler than 60°",

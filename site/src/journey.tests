@@ -1,7 +1,8 @@
 import test_tabs { css, open_tab, wait }
 import ./helpers/alphabets { simple_signs }
-import ./helpers/gestures { ghost_in, ink_in, send, visit_chapter }
+import ./helpers/gestures { send, visit_chapter }
 import ./helpers/saves { open_with }
+import ./helpers/screen { ghost_in, ink_in }
 
 with test_tabs
 

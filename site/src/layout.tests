@@ -2,8 +2,9 @@
 import test_tabs { BrowserTab, css, open_blank_tab, open_tab, wait }
 import ./chapters { chapters }
 import ./helpers/alphabets { old_pictures, tied_house }
-import ./helpers/gestures { advice, choose_sign, point, slide, touch, visit_chapter }
+import ./helpers/gestures { choose_sign, point, slide, touch, visit_chapter }
 import ./helpers/saves { open_all_sent, saved_signs, store_best, store_signs }
+import ./helpers/screen { advice }
 import ./spelling { spell }
 
 with test_tabs

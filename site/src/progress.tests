@@ -5,13 +5,14 @@ import ./chapters { chapters }
 import ./helpers/alphabets { old_pictures, short_snake, sturdy_signs, weak_ox }
 import ./helpers/gestures { send, visit_chapter }
 import ./helpers/saves { open_with, store_best, store_old_bests, store_signs }
+import ./helpers/screen { chapter_labels }
 import ./spelling { spell }
 
 with test_tabs
 
 // The figure in "Best 4 of 6", for each chapter.
 fn bests_on_show(tab: BrowserTab) -> List<Int?> {
-  tab.texts(css(".stop small"))[..chapters.size]
+  chapter_labels(tab)[..chapters.size]
     .map(label => { (try label.strip_prefix("Best ")).cut(' ').0.to_int() })
 }
 

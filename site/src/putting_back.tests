@@ -2,9 +2,10 @@
 import test_tabs { BrowserTab, css, open_tab }
 import ./helpers/alphabets { tied_house, vee_ox }
 import ./helpers/gestures {
-  choose_sign, on_sheet, open_to_reshape, point, press_keys, send, sweep, visit_chapter,
+  choose_sign, open_to_reshape, point, press_keys, send, sweep, visit_chapter,
 }
 import ./helpers/saves { saved_signs, store_signs }
+import ./helpers/screen { on_sheet }
 import ./spelling { spell }
 
 with test_tabs

@@ -1,10 +1,10 @@
 import test_tabs { css, open_tab }
 import ./helpers/alphabets { tied_house }
 import ./helpers/gestures {
-  advice, choose_sign, draw, ghost_in, ink_left, on_sheet, open_to_reshape, point, press_keys,
-  slide, sweep, touch, visit_chapter,
+  choose_sign, draw, open_to_reshape, point, press_keys, slide, sweep, touch, visit_chapter,
 }
 import ./helpers/saves { open_with, saved_signs }
+import ./helpers/screen { advice, ghost_in, ink_left, on_sheet }
 import ./spelling { spell }
 
 with test_tabs

@@ -3,8 +3,9 @@ import random
 import test_tabs { BrowserTab, css, wait }
 import ./chapters { chapters }
 import ./helpers/alphabets { alphabet_of, sign_with_flourish, simple_signs, vee_ox, weak_ox }
-import ./helpers/gestures { draw, ink_in, send, visit_chapter }
+import ./helpers/gestures { draw, send, visit_chapter }
 import ./helpers/saves { open_with, store_best }
+import ./helpers/screen { chapter_labels, figures_on_show, ink_in }
 import ./point { at }
 import ./spelling { spell }
 import ./things { Thing }
@@ -94,7 +95,7 @@ test "a house scores the same from either end, and an old best that was higher s
   expect tab.texts(css(".word b")) == ["ox", "unreadable", "water", "water", "unreadable"]
   expect tab.texts(css(".score")) == ["3 of 5 signs read correctly"]
   tab.reload()
-  expect tab.texts(css(".stop small"))[0] == "Best 5 of 5"
+  expect chapter_labels(tab)[0] == "Best 5 of 5"
 }
 
 test "the reader waits for the last scribe, unless they're hurried" {
@@ -149,19 +150,11 @@ test "in every chapter, the score follows from the percentages on show" {
 
   expect tab.texts(css(".word b")) == readings
   expect tab.texts(css(".score b")) == ["{correct} of {readings.size}"]
-  expect tab.texts(css(".stop small")).has("Best {correct} of {readings.size}")
+  expect chapter_labels(tab).has("Best {correct} of {readings.size}")
 }
 
 // The name beside the highest percentage, or none if two share it.
 fn closest_on_show(tab: BrowserTab) -> Text? {
-  var figures = tab.texts(css(".evidence li")).map(line => {
-    [title, figure] = line.words().list() else panic("“{line}” isn't a name and a figure")
-    (
-      figure.replace("%", "").to_int() else panic("“{figure}” isn't a percentage"),
-      title.lower_ascii(),
-    )
-  })
-
-  figures.sort_by(((percent, _)) => -percent)
-  if figures[0].0 == figures[1].0 { none } else { figures[0].1 }
+  figures = figures_on_show(tab).sorted_by(it => -it.percent)
+  if figures[0].percent == figures[1].percent { none } else { figures[0].name }
 }

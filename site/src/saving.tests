@@ -2,8 +2,9 @@ import random
 import test_tabs { BrowserTab, css, open_tab }
 import ./alphabet { Alphabet }
 import ./helpers/alphabets { simple_signs, vee_ox }
-import ./helpers/gestures { advice, draw, on_sheet, open_desk, tap_out, visit_chapter }
+import ./helpers/gestures { draw, open_desk, tap_out, visit_chapter }
 import ./helpers/saves { open_with, saved_signs, store_signs }
+import ./helpers/screen { advice, on_sheet }
 import ./spelling { spell }
 import ./stroke { stroke_of }
 

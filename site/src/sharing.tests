@@ -3,8 +3,9 @@ import test_tabs { css, open_tab }
 import ./helpers/alphabets {
   busiest_alphabet, old_pictures, other_ox, simple_signs, sturdy_alphabet,
 }
-import ./helpers/gestures { ink_in, on_sheet, send, visit_chapter }
+import ./helpers/gestures { send, visit_chapter }
 import ./helpers/saves { open_with, saved_signs }
+import ./helpers/screen { ink_in, on_sheet }
 import ./spelling { spell }
 import ./things { Thing }
 

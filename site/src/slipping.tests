@@ -2,8 +2,9 @@
 import random
 import test_tabs { css }
 import ./helpers/alphabets { blunt_signs }
-import ./helpers/gestures { advice, draw, on_sheet, open_to_reshape, slide, touch }
+import ./helpers/gestures { draw, open_to_reshape, slide, touch }
 import ./helpers/saves { saved_signs }
+import ./helpers/screen { advice, on_sheet }
 import ./spelling { spell }
 
 with test_tabs

@@ -3,10 +3,9 @@ import test_tabs { BrowserTab, css, open_tab, wait }
 import ./helpers/alphabets {
   alphabet_of, busiest_alphabet, sign_with_flourish, sturdy_signs, tied_house,
 }
-import ./helpers/gestures {
-  choose_sign, draw, on_sheet, point, press_keys, send, sweep, visit_chapter,
-}
+import ./helpers/gestures { choose_sign, draw, point, press_keys, send, sweep, visit_chapter }
 import ./helpers/saves { open_all_sent, open_with, saved_signs }
+import ./helpers/screen { chapter_labels, chosen_sign, compared_sign, figures_on_show, on_sheet }
 import ./point as geometry { at }
 import ./spelling { spell }
 
@@ -19,7 +18,6 @@ fn column(tab: BrowserTab, place: Str) -> Text {
 }
 
 fn remark_in(tab: BrowserTab) -> Text { tab.texts(css(".remark")).join("") }
-fn best_in_sinai(tab: BrowserTab) -> Text { tab.texts(css(".stop small"))[0] }
 
 const tied_column = "+14 correct|0 unreadable|+16 correct||||3 of 5"
 
@@ -44,12 +42,12 @@ test "the table follows a held point, and the results and the best wait until it
   expect column(tab, "Sinai").contains("|−7 as ox|")
   point(tab, 800, 600)
   expect column(tab, "Sinai").contains("|+3 correct|") and column(tab, "Sinai").ends_with("|5 of 5")
-  expect tab.texts(css(".score b")) == ["3 of 5"] and best_in_sinai(tab) == "Best 3 of 5"
+  expect tab.texts(css(".score b")) == ["3 of 5"] and chapter_labels(tab)[0] == "Best 3 of 5"
   tab.press("escape")
   tab.pointer_up()
-  expect column(tab, "Sinai") == tied_column and best_in_sinai(tab) == "Best 3 of 5"
+  expect column(tab, "Sinai") == tied_column and chapter_labels(tab)[0] == "Best 3 of 5"
   draw(tab, [800, 700, 800, 600])
-  expect tab.texts(css(".score b")) == ["5 of 5"] and best_in_sinai(tab) == "Best 5 of 5"
+  expect tab.texts(css(".score b")) == ["5 of 5"] and chapter_labels(tab)[0] == "Best 5 of 5"
   tab.click("Undo")
   expect spell(saved_signs(tab)) == tied_house and column(tab, "Sinai") == tied_column
   expect tab.count(css(".seal.won")) == 1
@@ -62,7 +60,7 @@ test "full marks in the table set no best score" {
   choose_sign(tab, "House")
   tab.click("Reshape")
   press_keys(tab, "space space space up up enter")
-  expect column(tab, "Sinai").ends_with("|5 of 5") and best_in_sinai(tab) == "Best 3 of 5"
+  expect column(tab, "Sinai").ends_with("|5 of 5") and chapter_labels(tab)[0] == "Best 3 of 5"
 }
 
 test "a held shape that isn't allowed leaves the kept sign's figures, marked as such" {
@@ -108,11 +106,6 @@ fn cell(tab: BrowserTab, place: Str, thing: Thing) -> Text {
   column(tab, place).split('|').list()[Int(thing)]
 }
 
-// The chosen sign on the rack, and then in the reader's comparison.
-fn selected(tab: BrowserTab) -> List<Text> {
-  tab.texts(css(":is(.rack, .comparison) [aria-selected=true]"))
-}
-
 fn scores(tab: BrowserTab) -> List<Text> { tab.texts(css(".totals td")) }
 
 test "a change that keeps Rome can be seen to lose Euboea, which keeps its tick" {
@@ -124,7 +117,7 @@ test "a change that keeps Rome can be seen to lose Euboea, which keeps its tick"
   tab.click("Snake in Euboea: −2, misread as eye")
   expect tab.texts(css(".scriptorium h2")) == ["Euboea, 750 BC"]
   expect tab.texts(css(".score b")) == ["5 of 7"] and tab.count(css(".seal.won")) == 5
-  expect selected(tab) == ["Snake", "Worn snake"]
+  expect chosen_sign(tab) == "Snake" and compared_sign(tab) == "Worn snake"
   comparison = tab.bounding_box(css("#comparison"))
   expect 0.0 <= comparison.y and comparison.y + comparison.height <= 800.0
 }
@@ -146,16 +139,17 @@ test "a margin in the open chapter cuts a trip short, and turns an open comparis
   tab = open_all_sent(tied_house)
   tab.click("Send it to the reader")
   tab.press_in("Water in Sinai: +16, read correctly", "enter")
-  expect tab.texts(css(".score b")) == ["3 of 5"] and selected(tab) == ["Water", "Worn water"]
+  expect tab.texts(css(".score b")) == ["3 of 5"]
+  expect chosen_sign(tab) == "Water" and compared_sign(tab) == "Worn water"
   expect tab.is_focused(css("#comparison"))
   tab.click("Worn house")
   tab.click("Water in Sinai: +16, read correctly")
   wait(10s)
-  expect selected(tab) == ["Water", "Worn water"]
+  expect chosen_sign(tab) == "Water" and compared_sign(tab) == "Worn water"
 
   // The next trip starts from the first sign that went wrong, as it always has.
   send(tab)
-  expect selected(tab) == ["Water", "Worn house"]
+  expect chosen_sign(tab) == "Water" and compared_sign(tab) == "Worn house"
 }
 
 test "choosing a margin puts a held point back, and sends the kept signs" {
@@ -166,7 +160,7 @@ test "choosing a margin puts a held point back, and sends the kept signs" {
   press_keys(tab, "space space space up up")
   tab.click("House in Sinai: +3, read correctly")
   expect on_sheet(tab) == "200,850 800,700 800,850 500,150" and column(tab, "Sinai") == tied_column
-  expect best_in_sinai(tab) == "Best 3 of 5"
+  expect chapter_labels(tab)[0] == "Best 3 of 5"
 }
 
 // This takes the table's word while a point is held, and then asks the reader.
@@ -192,7 +186,7 @@ test "every cell says what the reader then shows" {
 // A cell as it follows from the percentages in the reader's comparison.
 fn as_compared(tab: BrowserTab, thing: Thing) -> Text {
   tab.click("Worn {thing.name}")
-  figures = tab.texts(css(".evidence b")).map(it => it.replace("%", "").to_int() else panic("{it}"))
+  figures = figures_on_show(tab).map(it => it.percent)
   own = figures[Int(thing)]
   rivals = Thing.all[..figures.size].filter(it => it != thing)
   highest = rivals.map(it => figures[Int(it)]).max() else panic("there's no rival")

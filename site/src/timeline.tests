@@ -1,7 +1,8 @@
 import test_tabs { BrowserTab, css, open_tab, wait }
 import ./helpers/alphabets { simple_signs, sturdy_alphabet, sturdy_signs, weak_ox }
-import ./helpers/gestures { advice, send, visit_chapter }
+import ./helpers/gestures { send, visit_chapter }
 import ./helpers/saves { open_with, store_old_bests, store_signs }
+import ./helpers/screen { advice, chapter_labels }
 import ./spelling { spell }
 import ./stroke { stroke_of }
 
@@ -15,7 +16,7 @@ test "a win leads to the next chapter, which asks for its new sign" {
   go_on(tab)
   expect tab.texts(css(".tile-title")) == ["Ox", "House", "Water", "Snake"]
   expect advice(tab).starts_with("Draw a sign for “snake”") and tab.count(css(".score")) == 0
-  expect tab.texts(css(".stop small"))
+  expect chapter_labels(tab)
     == ["Best 5 of 5", "1000 BC", "900 BC", "750 BC", "AD 100", "Your own scribes"]
   tab.reload()
   expect tab.texts(css(".scriptorium h2")) == ["Byblos, 1000 BC"]
@@ -30,19 +31,19 @@ test "a worse score doesn't replace the best" {
   }
 
   expect tab.texts(css(".so-far")) == ["3 of 5 read correctly"]
-  expect tab.texts(css(".stop small"))[0] == "Best 5 of 5" and tab.count(css(".seal.won")) == 1
+  expect chapter_labels(tab)[0] == "Best 5 of 5" and tab.count(css(".seal.won")) == 1
 }
 
 test "a better score replaces the best, and one short of full marks wins nothing" {
   tab = open_with(weak_ox)
   send(tab)
-  expect tab.texts(css(".stop small"))[0] == "Best 4 of 5" and tab.count(css(".seal.won")) == 0
+  expect chapter_labels(tab)[0] == "Best 4 of 5" and tab.count(css(".seal.won")) == 0
   expect tab.count(css(".results button.primary")) == 0
   tab.reload()
   expect tab.texts(css(".scriptorium h2")) == ["Sinai, 1850 BC"]
   store_signs(tab, simple_signs)
   send(tab)
-  expect tab.texts(css(".stop small"))[0] == "Best 5 of 5" and tab.count(css(".seal.won")) == 1
+  expect chapter_labels(tab)[0] == "Best 5 of 5" and tab.count(css(".seal.won")) == 1
 }
 
 test "two tabs that are scored at the same time each keep their chapter's best" {
@@ -51,7 +52,7 @@ test "two tabs that are scored at the same time each keep their chapter's best" 
   first.click("Send it to the reader")
   send(second)
   for tab in [first, second] {
-    expect tab.texts(css(".stop small"))[..3] == ["Best 5 of 5", "Best 6 of 6", "900 BC"]
+    expect chapter_labels(tab)[..3] == ["Best 5 of 5", "Best 6 of 6", "900 BC"]
   }
 }
 
@@ -59,11 +60,11 @@ test "a saved best that no game could give is ignored, and the next score replac
   tab = open_with(simple_signs)
   store_old_bests(tab, `"Sinai":` + each("99", "6", "-1", "-4") + `,"Byblos":6`)
   tab.reload()
-  expect tab.texts(css(".stop small"))[..2] == ["1850 BC", "Best 6 of 6"]
+  expect chapter_labels(tab)[..2] == ["1850 BC", "Best 6 of 6"]
   expect tab.texts(css(".scriptorium h2")) == ["Sinai, 1850 BC"]
   send(tab)
   tab.reload()
-  expect tab.texts(css(".stop small"))[..2] == ["Best 5 of 5", "Best 6 of 6"]
+  expect chapter_labels(tab)[..2] == ["Best 5 of 5", "Best 6 of 6"]
 }
 
 test "leaving a chapter while its scribes are copying scores nothing in either" {
@@ -73,7 +74,7 @@ test "leaving a chapter while its scribes are copying scores nothing in either" 
   visit_chapter(tab, "Tyre")
   wait(10s)
   expect tab.count(css(".chart")) == 0
-  expect tab.texts(css(".stop small"))
+  expect chapter_labels(tab)
     == ["1850 BC", "1000 BC", "900 BC", "750 BC", "AD 100", "Your own scribes"]
 }
 
@@ -107,7 +108,7 @@ test "one alphabet can be played through to the end" {
   }
 
   send(tab)
-  expect tab.texts(css(".stop small")) == [
+  expect chapter_labels(tab) == [
     "Best 5 of 5", "Best 6 of 6", "Best 7 of 7", "Best 7 of 7", "Best 8 of 8", "Your own scribes",
   ]
   expect tab.texts(css(".finale b")) == ["This one alphabet survives all five chapters."]

@@ -1,8 +1,9 @@
 // The trimmer, as a player meets one in the workshop.
 import test_tabs { BrowserTab, css, open_tab }
 import ./helpers/alphabets { blunt_signs, busiest_alphabet }
-import ./helpers/gestures { ink_in, send, sweep, visit_chapter }
+import ./helpers/gestures { send, sweep, visit_chapter }
 import ./helpers/saves { open_with }
+import ./helpers/screen { ink_in }
 import ./spelling { spell }
 
 with test_tabs

@@ -33,21 +33,6 @@ pub fn tap_out(tab: BrowserTab, places: [Int]) {
   for place in places.chunks(2) { draw(tab, place) }
 }
 
-// The points of the first line of ink inside an element.
-pub fn ink_in(tab: BrowserTab, selector: Str) -> Text {
-  tab.attribute(css("{selector} .line"), "points") else panic("there's no ink in {selector}")
-}
-
-// The points of the faint line behind it, which is the copy that the scribe was given.
-pub fn ghost_in(tab: BrowserTab, selector: Str) -> Text {
-  tab.attribute(css("{selector} .ghost-line"), "points")
-    else panic("there's no ghost in {selector}")
-}
-
-pub fn on_sheet(tab: BrowserTab) -> Text { ink_in(tab, "#sheet .stroke") }
-pub fn advice(tab: BrowserTab) -> Text { tab.texts(css(".advice")).join("") }
-pub fn ink_left(tab: BrowserTab) -> Text { tab.texts(css(".ink-well span")).join("") }
-
 pub fn choose_sign(tab: BrowserTab, title: Str) { tab.click(css(".tile-title", text: title)) }
 
 // Opens the page with an alphabet, and begins to reshape one of its signs.
