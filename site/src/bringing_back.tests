@@ -3,7 +3,7 @@ import random
 import test_tabs { BrowserTab, css, open_tab, role }
 import ./alphabet { Alphabet }
 import ./helpers/alphabets { blunt_signs, busiest_alphabet, old_pictures, other_ox, short_snake }
-import ./helpers/gestures { choose_sign, draw, press_keys }
+import ./helpers/gestures { choose_sign, draw, press_keys, take_link }
 import ./helpers/saves { open_with, saved_signs, store_signs }
 import ./helpers/screen { advice, on_sheet }
 import ./spelling { read_alphabet, spell }
@@ -15,11 +15,6 @@ const bring_back = "Bring back my signs"
 const mixed = "{blunt_signs}_snake{short_snake.cut_text("_snake").1 else ""}"
 
 fn signs(tab: BrowserTab) -> Text { spell(saved_signs(tab)) }
-
-fn take_link(tab: BrowserTab, spelling: Str) {
-  tab.visit("/?signs={spelling}")
-  tab.click("Use these signs")
-}
 
 test "signs that a link replaced in a tab that's gone come back, as one step of Undo" {
   (tab, other) = (open_with(short_snake), open_tab("/"))

@@ -1,7 +1,7 @@
 import test_tabs { BrowserTab, css }
 import ./chapters { chapters }
 import ./helpers/alphabets { old_pictures }
-import ./helpers/gestures { send, visit_chapter }
+import ./helpers/gestures { dismiss_first_hires, send, visit_chapter }
 import ./helpers/saves { open_with }
 import ./spelling { spell }
 
@@ -85,7 +85,7 @@ test "every chapter's chart shows whole at any width, and has all its captions a
 test "the workshop's chart shows whole at any width, with any number of scribes" {
   set_time_limit(2m)
   tab = open_chart("Workshop")
-  for name in ["Ani", "Baruch", "Cassia", "Dudu"] { tab.click("Dismiss {name}") }
+  dismiss_first_hires(tab)
 
   // These two have the longest captions.
   for i in 0..each(0..=8) {

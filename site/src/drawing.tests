@@ -1,7 +1,8 @@
 import random
 import test_tabs { BrowserTab, css, open_tab }
 import ./helpers/gestures {
-  draw, open_desk, point, send, slide, sweep, tap_out, touch, visit_chapter,
+  choose_sign, draw, open_desk, point, press_keys, send, slide, sweep, tap_out, touch,
+  visit_chapter,
 }
 import ./helpers/screen { advice, ink_in, ink_left, on_sheet }
 
@@ -9,7 +10,7 @@ with test_tabs
 
 test "a stroke through the dots becomes the sign, and uses up its length in ink" {
   tab = open_desk()
-  tab.click("Water")
+  choose_sign(tab, "Water")
   expect ink_left(tab) == "20.0 of 20 squares left"
   sweep(tab, [100, 560, 300, 565, 600, 560])
   expect tab.count(css(".dot.reached")) == 2
@@ -37,7 +38,8 @@ test "each sign's sheet shows its own dots and ink" {
     ("Eye", "100,500 500,290 900,500", 30),
     ("Hand", "170,520 790,300 420,880", 38),
   ] {
-    tab.click(css(".tile-title", text: title))
+    // This goes by the name that a screen reader would give the tab.
+    tab.click(title)
     expect List.filled_by(tab.count(css(".dot")), i => dot_at(tab, i + 1)).join(" ") == dots
     expect ink_left(tab) == "{ink}.0 of {ink} squares left"
   }
@@ -56,14 +58,14 @@ test "a stroke that misses dots is refused, and the earlier sign is kept" {
   draw(tab, [170, 140, 500, 860, 830, 140])
   draw(tab, [170, 140, 830, 140])
   expect advice(tab) == "That missed 1 dot. Your earlier sign is kept."
-  tab.click("House")
-  tab.click("Ox")
+  choose_sign(tab, "House")
+  choose_sign(tab, "Ox")
   expect on_sheet(tab) == "170,140 500,860 830,140"
 }
 
 test "the line stops where the ink runs out" {
   tab = open_desk()
-  tab.click("Water")
+  choose_sign(tab, "Water")
   sweep(tab, [100, 560, 100, 60, 900, 60, 900, 360, 100, 360, 900, 560])
   expect on_sheet(tab) == "100,560 100,60 900,60 900,360 500,360"
   expect advice(tab) == "The pen is dry." and ink_left(tab) == "0.0 of 20 squares left"
@@ -109,7 +111,7 @@ test "taps rule straight lines, and a second tap on the tip lifts the pen" {
 // Both of the middle taps are 15 from the straight line, and steadying needs only one of them.
 test "the same taps make the same sign from either end" {
   tab = open_desk()
-  tab.click("Water")
+  choose_sign(tab, "Water")
   tap_out(tab, [100, 560, 300, 575, 700, 575, 900, 560, 900, 560])
   expect on_sheet(tab) == "100,560 300,575 900,560"
   tap_out(tab, [900, 560, 700, 575, 300, 575, 100, 560, 100, 560])
@@ -124,7 +126,7 @@ test "a ruled line can be finished or canceled by its buttons, and doesn't follo
   tab.click("Cancel")
   expect on_sheet(tab) == "170,140 500,860 830,140"
   tap_out(tab, [200, 850, 500, 150])
-  tab.click("House")
+  choose_sign(tab, "House")
   expect on_sheet(tab) == "" and not tab.is_visible("Lift the pen")
 }
 
@@ -137,28 +139,26 @@ test "a stray tap doesn't become the start of the next freehand stroke" {
 
 test "a sign can be drawn with the keyboard alone" {
   tab = open_desk()
-  tab.click("Water")
+  choose_sign(tab, "Water")
   tab.focus(css("#sheet"))
   tab.press("space")
-  for _ in 0..16 { tab.press("right") }
-  tab.press("shift+up")
-  tab.press("space")
-  tab.press("enter")
+  press_keys(tab, "right ".repeat(16))
+  press_keys(tab, "shift+up space enter")
   expect on_sheet(tab) == "100,560 900,550"
 
-  for key in ["down", "space", "down", "space", "escape"] { tab.press(key) }
+  press_keys(tab, "down space down space escape")
   expect on_sheet(tab) == "100,560 900,550"
 }
 
 test "Space makes a corner one fine step from the last, and doesn't lift the pen" {
   tab = open_tab("/")
-  tab.click("Water")
+  choose_sign(tab, "Water")
   tab.focus(css("#sheet"))
   tab.press("space")
 
   // This corner stops just short of the last dot.
-  for _ in 0..15 { tab.press("right") }
-  for key in ["space", "shift+right", "space", "enter"] { tab.press(key) }
+  press_keys(tab, "right ".repeat(15))
+  press_keys(tab, "space shift+right space enter")
   expect advice(tab) == "Your water has 0 corners. Draw again to replace it."
   expect on_sheet(tab) == "100,560 860,560"
 }
@@ -171,16 +171,16 @@ const aiming_keys: List<(Text, Int, Int)> = [
 test "a line that's made by keys has a corner wherever Space was pressed, until it's ended" {
   var rng = random.new(each(0..4))
   tab = open_tab("/")
-  tab.click("Water")
+  choose_sign(tab, "Water")
   tab.focus(css("#sheet"))
-  for key in ["right", "right", "right", "right", "right", "right", "space"] { tab.press(key) }
+  press_keys(tab, "right right right right right right space")
   var x = 400, y = 560, line = "400,560"
   for _ in 0..6 {
     (key, across, down) = aiming_keys[rng.below(aiming_keys.size)]
     (x, y) = (x + across, y + down)
     line.add(" {x},{y}")
     idle_key = ["ctrl+shift+z", "ctrl+right", "a"][rng.below(3)]
-    for pressed in [key[..], idle_key, "space"] { tab.press(pressed) }
+    press_keys(tab, "{key} {idle_key} space")
     expect on_sheet(tab) == line and tab.is_visible("Lift the pen")
   }
 
@@ -201,15 +201,15 @@ test "Redo leaves an unfinished stroke alone" {
 test "a ruled line that has reached its dots is kept when the player moves on" {
   tab = open_desk()
   tap_out(tab, [170, 140, 500, 860, 830, 140])
-  tab.click("House")
-  tab.click("Ox")
+  choose_sign(tab, "House")
+  choose_sign(tab, "Ox")
   expect on_sheet(tab) == "170,140 500,860 830,140"
 }
 
 test "a ruled line that has reached its dots is what gets sent" {
   tab = open_desk()
   for title in ["Ox", "House", "Water"] {
-    tab.click(css(".tile-title", text: title))
+    choose_sign(tab, title)
     tab.click("Use the old picture")
   }
 
@@ -220,7 +220,7 @@ test "a ruled line that has reached its dots is what gets sent" {
 
 test "neither the ink that's left nor the next line promises too much" {
   tab = open_desk()
-  tab.click("Water")
+  choose_sign(tab, "Water")
   tap_out(tab, [100, 560, 900, 560, 900, 100, 306, 100])
 
   // That took 800, 460 and 594, which leaves 146.
@@ -231,7 +231,7 @@ test "neither the ink that's left nor the next line promises too much" {
 
 test "the guide is the old picture, until there's a sign to replace" {
   tab = open_desk()
-  tab.click("Water")
+  choose_sign(tab, "Water")
   expect (tab.attribute(css(".guide"), "points") else "").starts_with("100,560 200,420 300,560")
   draw(tab, [100, 560, 900, 560])
   expect tab.attribute(css(".guide"), "points") == "100,560 900,560"

@@ -2,7 +2,7 @@
 import test_tabs { BrowserTab, css, wait }
 import ./alphabet { Alphabet }
 import ./helpers/alphabets { old_pictures, vee_ox, weak_ox }
-import ./helpers/gestures { send, visit_chapter }
+import ./helpers/gestures { choose_sign, press_keys, send, visit_chapter }
 import ./helpers/saves { open_with, saved_signs }
 import ./helpers/screen { chosen_sign, on_sheet }
 import ./spelling { spell }
@@ -41,7 +41,7 @@ fn expect_ready_to_draw(tab: BrowserTab, thing: Thing, signs: Alphabet) {
   expect not tab.is_visible("Lift the pen") and saved_signs(tab) == signs
 
   // The keys draw at once, starting from the first dot.
-  for key in ["space", "right", "space"] { tab.press(key) }
+  press_keys(tab, "space right space")
   dot = thing.dots()[0]
   expect on_sheet(tab) == "{dot.x},{dot.y} {dot.x + 50},{dot.y}"
 }
@@ -63,7 +63,7 @@ test "however Draw next is worked, for any sign, the keys then draw that sign" {
   signs.erase(thing)
   tab = open_with(spell(signs))
   visit_chapter(tab, "Rome")
-  tab.click(css(".tile-title", text: if thing == :ox { "House" } else { "Ox" }))
+  choose_sign(tab, if thing == :ox { "House" } else { "Ox" })
   work_button(tab, "Draw the {thing.name} next", way)
   expect_ready_to_draw(tab, thing, signs)
 }

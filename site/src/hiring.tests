@@ -1,6 +1,6 @@
 import test_tabs { BrowserTab, css }
 import ./helpers/alphabets { simple_signs }
-import ./helpers/gestures { send, visit_chapter }
+import ./helpers/gestures { choose_sign, dismiss_first_hires, press_keys, send, visit_chapter }
 import ./helpers/saves { open_with, store_old_bests }
 import ./helpers/screen { chapter_labels, ghost_in, ink_in, on_sheet }
 
@@ -21,7 +21,7 @@ test "the reading follows the scribes as they're adjusted and dismissed" {
   tab.type("Dudu's habit", "-90")
   expect tab.texts(css(".habit"))[3] == "Tilts the sign 90° to the left"
   expect reading(tab) == "ox house water"
-  for name in ["Ani", "Baruch", "Cassia", "Dudu"] { tab.click("Dismiss {name}") }
+  dismiss_first_hires(tab)
   expect tab.is_visible("With no scribes, the reader gets your originals.")
   expect tab.count(css(".chart .glyph")) == 3 and reading(tab) == "ox house water"
   expect tab.stored_keys(:local) == ["alphabet", "workshop"]
@@ -47,13 +47,13 @@ test "whatever is done in the workshop shows in another tab, and outlasts a relo
       tab.click(label)
     }
     "dismiss" => tab.click("Dismiss Baruch")
-    "dismiss all" => for name in ["Ani", "Baruch", "Cassia", "Dudu"] { tab.click("Dismiss {name}") }
+    "dismiss all" => dismiss_first_hires(tab)
     "adjust" => for (name, value) in [("Ani", "50"), ("Baruch", "150"), ("Cassia", "-90")] {
       tab.type("{name}'s habit", value)
     }
     else => {
       tab.focus(css(".hires li:nth-child(1) button:first-of-type:not(.ghost)"))
-      for key in ["space", "down", "space"] { tab.press(key) }
+      press_keys(tab, "space down space")
     }
   }
 
@@ -139,23 +139,23 @@ test "the line holds eight scribes" {
 test "the message takes in each further sign that's drawn" {
   tab = open_workshop()
   expect tab.texts(css("blockquote")) == ["For sale: the ox, the house and the water."]
-  tab.click("Hand")
+  choose_sign(tab, "Hand")
   tab.click("Use the old picture")
   expect tab.texts(css("blockquote")) == ["For sale: the ox, the house, the water and the hand."]
 }
 
 test "a scribe can be moved along the line, which changes the copies" {
   tab = open_workshop()
-  tab.click("House")
+  choose_sign(tab, "House")
   tab.focus(css(".hires li:nth-child(1) button:first-of-type:not(.ghost)"))
-  for key in ["space", "down", "down", "space"] { tab.press(key) }
+  press_keys(tab, "space down down space")
   expect tab.texts(css(".terms strong")) == ["Baruch", "Cassia", "Ani", "Dudu"]
   expect ink_in(tab, ".hires li:nth-child(2)") == "150,200 850,500 150,800"
 }
 
 test "each hired scribe's copy is shown over the one that they were given" {
   tab = open_workshop()
-  tab.click("House")
+  choose_sign(tab, "House")
   expect ghost_in(tab, ".hires li:nth-child(2)") == "200,850 250,450 500,150 800,850"
   expect ink_in(tab, ".hires li:nth-child(2)") == "200,850 500,150 800,850"
 }

@@ -1,6 +1,6 @@
 import test_tabs { css, open_tab, wait }
 import ./helpers/alphabets { simple_signs }
-import ./helpers/gestures { send, visit_chapter }
+import ./helpers/gestures { choose_sign, send, visit_chapter }
 import ./helpers/saves { open_with }
 import ./helpers/screen { ghost_in, ink_in }
 
@@ -21,7 +21,7 @@ test "nothing can be sent until every sign is drawn" {
 
 test "each scribe states a habit, beside their copy of the sign on the sheet" {
   tab = open_with(simple_signs)
-  tab.click("House")
+  choose_sign(tab, "House")
   expect tab.texts(css(".habit")) == [
     "Drops any corner with a side under 2 squares",
     "Straightens any bend gentler than 60°",

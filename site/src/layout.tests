@@ -2,7 +2,7 @@
 import test_tabs { BrowserTab, css, open_blank_tab, open_tab, wait }
 import ./chapters { chapters }
 import ./helpers/alphabets { old_pictures, tied_house }
-import ./helpers/gestures { choose_sign, point, slide, touch, visit_chapter }
+import ./helpers/gestures { choose_sign, point, slide, take_link, touch, visit_chapter }
 import ./helpers/saves { open_all_sent, saved_signs, store_best, store_signs }
 import ./helpers/screen { advice }
 import ./spelling { spell }
@@ -59,8 +59,7 @@ test "Bring back my signs covers nothing, and pushes nothing off either screen" 
   tab = open_blank_tab()
   if width < 1024 { tab.add_touch_screen() }
   store_signs(tab, spell(old_pictures()))
-  tab.visit("/?signs={tied_house}")
-  tab.click("Use these signs")
+  take_link(tab, tied_house)
   visit_chapter(tab, "Rome")
   tab.resize(width, height)
   for label in ["Reshape", "Done"] {

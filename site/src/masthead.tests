@@ -1,6 +1,6 @@
 import test_tabs { css, open_tab }
 import ./helpers/alphabets { simple_signs }
-import ./helpers/gestures { send }
+import ./helpers/gestures { choose_sign, send }
 import ./helpers/saves { open_with }
 
 with test_tabs
@@ -20,7 +20,7 @@ test "the rules open and close" {
 
 test "the real history follows the sign on the sheet, and a win shows it for every sign" {
   tab = open_with(simple_signs)
-  tab.click("Water")
+  choose_sign(tab, "Water")
   expect tab.texts(css("figcaption")) == ["Water, then Phoenician mem, then M"]
   send(tab)
   expect tab.texts(css(".history figcaption")) == [

@@ -3,7 +3,7 @@ import random
 import test_tabs { BrowserTab, css, wait }
 import ./chapters { chapters }
 import ./helpers/alphabets { alphabet_of, sign_with_flourish, simple_signs, vee_ox, weak_ox }
-import ./helpers/gestures { draw, send, visit_chapter }
+import ./helpers/gestures { choose_sign, draw, send, visit_chapter }
 import ./helpers/saves { open_with, store_best }
 import ./helpers/screen { chapter_labels, figures_on_show, ink_in }
 import ./point { at }
@@ -116,7 +116,7 @@ test "someone who asks for less motion gets the result at once" {
 
 test "the results follow a sign that's redrawn or erased" {
   tab = open_with(weak_ox)
-  tab.click("Water")
+  choose_sign(tab, "Water")
   send(tab)
   tab.click("Redraw the ox")
   draw(tab, [170, 140, 500, 860, 830, 140])

@@ -2,7 +2,7 @@ import random
 import test_tabs { BrowserTab, css, open_tab }
 import ./alphabet { Alphabet }
 import ./helpers/alphabets { simple_signs, vee_ox }
-import ./helpers/gestures { draw, open_desk, tap_out, visit_chapter }
+import ./helpers/gestures { choose_sign, draw, open_desk, tap_out, visit_chapter }
 import ./helpers/saves { open_with, saved_signs, store_signs }
 import ./helpers/screen { advice, on_sheet }
 import ./spelling { spell }
@@ -34,7 +34,7 @@ test "Undo and Redo turn to the sign that they change" {
   tab.click("Use the old picture")
   tab.click("Erase")
   expect on_sheet(tab) == ""
-  tab.click("Water")
+  choose_sign(tab, "Water")
   tab.click("Undo")
   expect advice(tab) == ox_advice
   tab.press("ctrl+shift+z")
@@ -66,18 +66,18 @@ test "a sign that's replaced on the way to another chapter can be brought back" 
   tap_out(tab, [170, 140, 830, 140, 500, 860])
   visit_chapter(tab, "Byblos")
   tab.press("ctrl+z")
-  tab.click("Ox")
+  choose_sign(tab, "Ox")
   expect on_sheet(tab) == "170,140 500,860 830,140"
 }
 
 test "two tabs build one alphabet, and neither can undo the other's work" {
   (first, second) = (open_tab("/"), open_tab("/"))
   first.click("Use the old picture")
-  second.click("Water")
+  choose_sign(second, "Water")
   second.click("Use the old picture")
   expect first.is_disabled("Undo")
-  first.click("Water")
-  second.click("Ox")
+  choose_sign(first, "Water")
+  choose_sign(second, "Ox")
   expect advice(first) == "Your water has 7 corners. Draw again to replace it."
   expect advice(second) == ox_advice
 }
@@ -88,7 +88,7 @@ test "a tab that was asleep keeps the sign that another tab drew meanwhile" {
   tab.click("Use the old picture")
   tab.reload()
   expect advice(tab) == ox_advice
-  tab.click("Water")
+  choose_sign(tab, "Water")
   expect on_sheet(tab) == "100,560 900,560"
 }
 
@@ -132,7 +132,7 @@ test "Undo and Redo pass through every version of the alphabet, wherever the pla
   for _ in 0..6 {
     visit_chapter(tab, stops[rng.below(stops.size)])
     titles = tab.texts(css(".tile-title"))
-    tab.click(css(".tile-title", text: titles[rng.below(titles.size)]))
+    choose_sign(tab, titles[rng.below(titles.size)])
     try_edit(tab, if rng.below(2) == 0 { :erase } else { :trace })
     if versions.last() != saved_signs(tab) { versions.push(saved_signs(tab)) }
   }
@@ -157,9 +157,9 @@ test "a sign can be made even if the browser can't save it" {
   expect advice(tab) == ox_advice
 
   // Making another doesn't go back to what was saved.
-  tab.click("Water")
+  choose_sign(tab, "Water")
   tab.click("Use the old picture")
-  tab.click("Ox")
+  choose_sign(tab, "Ox")
   expect advice(tab) == ox_advice
   tab.click("Undo")
   expect advice(tab).starts_with("Draw a sign for “water”")
@@ -168,6 +168,6 @@ test "a sign can be made even if the browser can't save it" {
 test "a saved sign that breaks a rule is left out, and the others are kept" {
   tab = open_with("ox.170.140.830.140_water.100.560.900.560")
   expect on_sheet(tab) == "" and advice(tab).starts_with("Draw a sign for “ox”")
-  tab.click("Water")
+  choose_sign(tab, "Water")
   expect on_sheet(tab) == "100,560 900,560"
 }

@@ -3,7 +3,7 @@ import test_tabs { css, open_tab }
 import ./helpers/alphabets {
   busiest_alphabet, old_pictures, other_ox, simple_signs, sturdy_alphabet,
 }
-import ./helpers/gestures { send, visit_chapter }
+import ./helpers/gestures { choose_sign, send, take_link, visit_chapter }
 import ./helpers/saves { open_with, saved_signs }
 import ./helpers/screen { ink_in, on_sheet }
 import ./spelling { spell }
@@ -31,8 +31,7 @@ test "a link leaves the player's signs alone unless it's accepted, and that can 
   expect tab.is_visible("It would replace your ox.")
   tab.click("No thanks")
   expect on_sheet(tab) == "170,140 500,860 830,140"
-  tab.visit("/?signs={other_ox}")
-  tab.click("Use these signs")
+  take_link(tab, other_ox)
   expect on_sheet(tab) == "170,140 830,140 500,860"
   tab.click("Undo")
   expect on_sheet(tab) == "170,140 500,860 830,140" and tab.is_enabled("Send it to the reader")
@@ -40,10 +39,9 @@ test "a link leaves the player's signs alone unless it's accepted, and that can 
 
 test "a link that's been cut short doesn't erase the signs that it has lost" {
   tab = open_with(simple_signs)
-  tab.visit("/?signs={other_ox}_house.200.850.5")
-  tab.click("Use these signs")
+  take_link(tab, "{other_ox}_house.200.850.5")
   tab.reload()
-  tab.click("Water")
+  choose_sign(tab, "Water")
   expect on_sheet(tab) == "100,560 900,560"
 }
 
@@ -65,8 +63,7 @@ test "a link that's accepted changes the signs that it carries, and no others" {
   }
 
   tab = open_with(spell(own))
-  tab.visit("/?signs={spell(offered)}")
-  tab.click("Use these signs")
+  take_link(tab, spell(offered))
   for thing in Thing.all {
     source = if offered.signs.has(thing) { offered } else { own }
     expect saved_signs(tab).signs.get(thing) == source.signs.get(thing)

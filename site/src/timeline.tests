@@ -1,6 +1,6 @@
 import test_tabs { BrowserTab, css, open_tab, wait }
 import ./helpers/alphabets { simple_signs, sturdy_alphabet, sturdy_signs, weak_ox }
-import ./helpers/gestures { send, visit_chapter }
+import ./helpers/gestures { choose_sign, send, visit_chapter }
 import ./helpers/saves { open_with, store_old_bests, store_signs }
 import ./helpers/screen { advice, chapter_labels }
 import ./spelling { spell }
@@ -26,7 +26,7 @@ test "a worse score doesn't replace the best" {
   tab = open_with(simple_signs)
   send(tab)
   for title in ["Ox", "House", "Water"] {
-    tab.click(css(".tile-title", text: title))
+    choose_sign(tab, title)
     tab.click("Use the old picture")
   }
 

@@ -1,7 +1,7 @@
 // The trimmer, as a player meets one in the workshop.
 import test_tabs { BrowserTab, css, open_tab }
 import ./helpers/alphabets { blunt_signs, busiest_alphabet }
-import ./helpers/gestures { send, sweep, visit_chapter }
+import ./helpers/gestures { dismiss_first_hires, press_keys, send, sweep, visit_chapter }
 import ./helpers/saves { open_with }
 import ./helpers/screen { ink_in }
 import ./spelling { spell }
@@ -12,7 +12,7 @@ with test_tabs
 fn open_with_hires(spelling: Str, labels: [Str]) -> BrowserTab {
   tab = open_with(spelling)
   visit_chapter(tab, "Workshop")
-  for name in ["Ani", "Baruch", "Cassia", "Dudu"] { tab.click("Dismiss {name}") }
+  dismiss_first_hires(tab)
   for label in labels { tab.click(label) }
   tab
 }
@@ -104,7 +104,7 @@ test "a new player's trimmer outlasts a reload, and is the only one with lines" 
 test "a trimmer can be moved along the line, and dismissed" {
   tab = open_with_hires(blunt_signs, ["Flipper", "Trimmer"])
   tab.focus("Move Baruch")
-  for key in ["space", "up", "space"] { tab.press(key) }
+  press_keys(tab, "space up space")
   expect ink_in(tab, ".hires li:nth-child(1)") == "189,200 381,800 619,800 811,200"
   tab.click("Dismiss Baruch")
   expect ink_in(tab, ".hire") == "830,140 600,860 400,860 170,140"

@@ -1,4 +1,4 @@
-// What page tests do with the drawing sheet. Places are x, y, x, y and so on, in the sheet's units.
+// What page tests do as a player would. Places are x, y, x, y and so on, in the sheet's units.
 import test_tabs { BrowserTab, css, open_tab, wait }
 import ./saves { open_with }
 
@@ -54,4 +54,13 @@ pub fn open_desk() -> BrowserTab {
   tab = open_tab("/")
   tab.resize(1280, 1000)
   tab
+}
+
+pub fn take_link(tab: BrowserTab, spelling: Str) {
+  tab.visit("/?signs={spelling}")
+  tab.click("Use these signs")
+}
+
+pub fn dismiss_first_hires(tab: BrowserTab) {
+  for name in ["Ani", "Baruch", "Cassia", "Dudu"] { tab.click("Dismiss {name}") }
 }
