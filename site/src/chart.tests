@@ -1,11 +1,42 @@
-import test_tabs { BrowserTab, css }
+// The chart of descent: what it shows, and that it fits any width.
+import test_tabs { BrowserTab, css, wait }
 import ./chapters { chapters }
-import ./helpers/alphabets { old_pictures }
+import ./helpers/alphabets { old_pictures, simple_signs }
 import ./helpers/gestures { dismiss_first_hires, send, visit_chapter }
 import ./helpers/saves { open_with }
+import ./helpers/screen { ink_in }
 import ./spelling { spell }
 
 with test_tabs
+
+test "the chart shows what each scribe made of the copy before" {
+  tab = open_with(simple_signs)
+  send(tab)
+  expect tab.texts(css(".chart th")).map(it => it.replace(" ", "")).join("|")
+    == "Sign|Youdraw|Khebdeddropscorners|Shemastraightens|Abitilts30°"
+  expect ink_in(tab, "#copy-house-0") == "200,850 250,450 500,150 560,330 800,850"
+  expect ink_in(tab, "#copy-house-1") == "200,850 250,450 500,150 800,850"
+  expect ink_in(tab, "#copy-house-2") == "200,850 500,150 800,850"
+  expect tab.attribute(css("#copy-house-2 .ghost-line"), "points")
+    == "200,850 250,450 500,150 800,850"
+
+  // Half of the line's 800 is 400, and 400 cos 30° is 346.
+  expect ink_in(tab, "#copy-water-3") == "154,300 846,700"
+  expect tab.texts(css("[id^=copy-house] small"))
+    == ["3 corners", "2 corners", "1 corner", "1 corner"]
+}
+
+test "the copies appear a scribe at a time, and sending again starts over" {
+  tab = open_with(simple_signs)
+  tab.click("Send it to the reader")
+  expect tab.count(css(".chart .glyph")) == 3
+  wait(1700ms)
+  expect tab.count(css(".chart .glyph")) == 9
+  tab.click("Send it to the reader")
+  expect tab.count(css(".chart .glyph")) == 3
+  wait(4s)
+  expect tab.count(css(".chart .glyph")) == 12
+}
 
 fn open_chart(place: Str) -> BrowserTab {
   tab = open_with(spell(old_pictures()))
@@ -29,6 +60,18 @@ fn expect_whole_chart(tab: BrowserTab, copies: Int) {
 // The first word of each column's heading.
 fn names(tab: BrowserTab) -> Text {
   tab.texts(css(".chart th"))[1..].map(it => Text(it.words().list()[0])).join(" ")
+}
+
+test "the longest chapter fits a phone, with its last copies in view" {
+  set_time_limit(2m)
+  tab = open_with(spell(old_pictures()))
+  visit_chapter(tab, "Rome")
+  tab.resize(390, 800)
+  send(tab)
+  expect not tab.overflows_horizontally(css("html"))
+  expect not tab.overflows_horizontally(css(".timeline"))
+  last_copy = tab.bounding_box(css("#copy-hand-6"))
+  expect last_copy.x + last_copy.width <= 390.0
 }
 
 test "Rome's seven columns show whole, under whole names" {

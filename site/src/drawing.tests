@@ -1,3 +1,4 @@
+// Drawing a sign on the sheet, by dragging, by tapping and with the keys.
 import random
 import test_tabs { BrowserTab, css, open_tab }
 import ./helpers/gestures {

@@ -1,3 +1,4 @@
+// The workshop's scribes: hiring, adjusting, moving, dismissing and saving them.
 import test_tabs { BrowserTab, css }
 import ./helpers/alphabets { simple_signs }
 import ./helpers/gestures { choose_sign, dismiss_first_hires, press_keys, send, visit_chapter }

@@ -1,6 +1,7 @@
-import test_tabs { css, open_tab, wait }
+// What a chapter shows beside the sheet, before anything is sent.
+import test_tabs { css, open_tab }
 import ./helpers/alphabets { simple_signs }
-import ./helpers/gestures { choose_sign, send, visit_chapter }
+import ./helpers/gestures { choose_sign, visit_chapter }
 import ./helpers/saves { open_with }
 import ./helpers/screen { ghost_in, ink_in }
 
@@ -90,33 +91,4 @@ test "each chapter states its own scribes, their habits and its message" {
     scribes = List.filled_by(names.size, i => "{names[i]}: {habits[i]}")
     expect (scribes, tab.texts(css("blockquote b")).join(" ")) == stated_terms(place)
   }
-}
-
-test "the chart shows what each scribe made of the copy before" {
-  tab = open_with(simple_signs)
-  send(tab)
-  expect tab.texts(css(".chart th")).map(it => it.replace(" ", "")).join("|")
-    == "Sign|Youdraw|Khebdeddropscorners|Shemastraightens|Abitilts30°"
-  expect ink_in(tab, "#copy-house-0") == "200,850 250,450 500,150 560,330 800,850"
-  expect ink_in(tab, "#copy-house-1") == "200,850 250,450 500,150 800,850"
-  expect ink_in(tab, "#copy-house-2") == "200,850 500,150 800,850"
-  expect tab.attribute(css("#copy-house-2 .ghost-line"), "points")
-    == "200,850 250,450 500,150 800,850"
-
-  // Half of the line's 800 is 400, and 400 cos 30° is 346.
-  expect ink_in(tab, "#copy-water-3") == "154,300 846,700"
-  expect tab.texts(css("[id^=copy-house] small"))
-    == ["3 corners", "2 corners", "1 corner", "1 corner"]
-}
-
-test "the copies appear a scribe at a time, and sending again starts over" {
-  tab = open_with(simple_signs)
-  tab.click("Send it to the reader")
-  expect tab.count(css(".chart .glyph")) == 3
-  wait(1700ms)
-  expect tab.count(css(".chart .glyph")) == 9
-  tab.click("Send it to the reader")
-  expect tab.count(css(".chart .glyph")) == 3
-  wait(4s)
-  expect tab.count(css(".chart .glyph")) == 12
 }

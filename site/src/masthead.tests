@@ -1,3 +1,4 @@
+// How it works, and what really became of each picture.
 import test_tabs { css, open_tab }
 import ./helpers/alphabets { simple_signs }
 import ./helpers/gestures { choose_sign, send }

@@ -1,3 +1,4 @@
+// Reshaping a sign. slipping.tests and putting_back.tests have the gestures that change nothing.
 import test_tabs { css, open_tab }
 import ./helpers/alphabets { tied_house }
 import ./helpers/gestures {

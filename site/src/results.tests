@@ -1,4 +1,5 @@
-// The percentages here come from a separate calculation in exact fractions.
+// What the reader makes of the message. The percentages here come from a separate calculation in
+// exact fractions.
 import random
 import test_tabs { BrowserTab, css, wait }
 import ./chapters { chapters }

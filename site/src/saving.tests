@@ -1,3 +1,4 @@
+// The saved alphabet: reloads, Undo and Redo, and other tabs.
 import random
 import test_tabs { BrowserTab, css, open_tab }
 import ./alphabet { Alphabet }

@@ -1,3 +1,4 @@
+// Links: copying one, and opening one. bringing_back.tests has the signs that they replace.
 import random
 import test_tabs { css, open_tab }
 import ./helpers/alphabets {

@@ -1,3 +1,4 @@
+// The table of standings, and the margins in it.
 import random
 import test_tabs { BrowserTab, css, open_tab, wait }
 import ./helpers/alphabets {

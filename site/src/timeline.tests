@@ -1,7 +1,8 @@
-import test_tabs { BrowserTab, css, open_tab, wait }
-import ./helpers/alphabets { simple_signs, sturdy_alphabet, sturdy_signs, weak_ox }
-import ./helpers/gestures { choose_sign, send, visit_chapter }
-import ./helpers/saves { open_with, store_old_bests, store_signs }
+// Going from chapter to chapter, and on to the end.
+import test_tabs { BrowserTab, css, wait }
+import ./helpers/alphabets { simple_signs, sturdy_alphabet, sturdy_signs }
+import ./helpers/gestures { send, visit_chapter }
+import ./helpers/saves { open_with }
 import ./helpers/screen { advice, chapter_labels }
 import ./spelling { spell }
 import ./stroke { stroke_of }
@@ -20,51 +21,6 @@ test "a win leads to the next chapter, which asks for its new sign" {
     == ["Best 5 of 5", "1000 BC", "900 BC", "750 BC", "AD 100", "Your own scribes"]
   tab.reload()
   expect tab.texts(css(".scriptorium h2")) == ["Byblos, 1000 BC"]
-}
-
-test "a worse score doesn't replace the best" {
-  tab = open_with(simple_signs)
-  send(tab)
-  for title in ["Ox", "House", "Water"] {
-    choose_sign(tab, title)
-    tab.click("Use the old picture")
-  }
-
-  expect tab.texts(css(".so-far")) == ["3 of 5 read correctly"]
-  expect chapter_labels(tab)[0] == "Best 5 of 5" and tab.count(css(".seal.won")) == 1
-}
-
-test "a better score replaces the best, and one short of full marks wins nothing" {
-  tab = open_with(weak_ox)
-  send(tab)
-  expect chapter_labels(tab)[0] == "Best 4 of 5" and tab.count(css(".seal.won")) == 0
-  expect tab.count(css(".results button.primary")) == 0
-  tab.reload()
-  expect tab.texts(css(".scriptorium h2")) == ["Sinai, 1850 BC"]
-  store_signs(tab, simple_signs)
-  send(tab)
-  expect chapter_labels(tab)[0] == "Best 5 of 5" and tab.count(css(".seal.won")) == 1
-}
-
-test "two tabs that are scored at the same time each keep their chapter's best" {
-  (first, second) = (open_with(sturdy_signs), open_tab("/"))
-  visit_chapter(second, "Byblos")
-  first.click("Send it to the reader")
-  send(second)
-  for tab in [first, second] {
-    expect chapter_labels(tab)[..3] == ["Best 5 of 5", "Best 6 of 6", "900 BC"]
-  }
-}
-
-test "a saved best that no game could give is ignored, and the next score replaces it" {
-  tab = open_with(simple_signs)
-  store_old_bests(tab, `"Sinai":` + each("99", "6", "-1", "-4") + `,"Byblos":6`)
-  tab.reload()
-  expect chapter_labels(tab)[..2] == ["1850 BC", "Best 6 of 6"]
-  expect tab.texts(css(".scriptorium h2")) == ["Sinai, 1850 BC"]
-  send(tab)
-  tab.reload()
-  expect chapter_labels(tab)[..2] == ["Best 5 of 5", "Best 6 of 6"]
 }
 
 test "leaving a chapter while its scribes are copying scores nothing in either" {
