@@ -2,10 +2,12 @@
 import random
 import test_tabs { BrowserTab, css, open_tab, role }
 import ./alphabet { Alphabet }
-import ./helpers/alphabets { blunt_signs, busiest_alphabet, old_pictures, other_ox, short_snake }
-import ./helpers/gestures { choose_sign, draw, press_keys, take_link }
+import ./helpers/alphabets {
+  blunt_signs, busiest_alphabet, old_pictures, other_ox, short_snake, sturdy_signs,
+}
+import ./helpers/gestures { choose_sign, draw, press_keys, send, take_link, visit_chapter }
 import ./helpers/saves { open_with, saved_signs, store_signs }
-import ./helpers/screen { advice, on_sheet }
+import ./helpers/screen { advice, chapter_labels, on_sheet }
 import ./spelling { read_alphabet, spell }
 import ./things { Thing }
 
@@ -98,6 +100,36 @@ test "a link that can't be saved loses nothing, before a reload or after" {
   expect on_sheet(tab) == "170,140 400,860 600,860 830,140"
   if each(true, false) { tab.click(bring_back) } else { tab.reload() }
   expect on_sheet(tab) == "500,860 170,140 830,140" and signs(tab) == short_snake
+}
+
+test "a kept sign that misses a dot isn't offered, and doesn't spoil another" {
+  bad_save = "{blunt_signs}_kept-ox.170.140.830.140"
+  tab = open_with(bad_save)
+  expect not tab.is_visible(bring_back)
+  store_signs(tab, "{bad_save}_kept-water.900.560.100.560")
+  tab.reload()
+  tab.click(bring_back)
+  expect signs(tab) == blunt_signs.replace("water.100.560.900.560", "water.900.560.100.560")
+}
+
+test "a link can't carry a kept sign" {
+  tab = open_tab("/?signs=kept-water.900.560.100.560")
+  expect tab.is_visible("But none of its signs can be read. The link may have been cut short.")
+}
+
+test "the results and the best follow a sign that's brought back, and Undo names it from afar" {
+  tab = open_with(sturdy_signs)
+  take_link(tab, "snake.300.200.130.270.870.730.500.520.600.400.300.600")
+  visit_chapter(tab, "Rome")
+  send(tab)
+  expect tab.texts(css(".score b")) == ["6 of 8"]
+  tab.click(bring_back)
+  expect tab.texts(css(".score b")) == ["8 of 8"] and chapter_labels(tab)[4] == "Best 8 of 8"
+  visit_chapter(tab, "Sinai")
+  expect not tab.is_visible(bring_back)
+  tab.click("Undo")
+  expect tab.is_visible("That changed your snake, which this chapter doesn't use.")
+  expect tab.is_visible(bring_back)
 }
 
 test "Share leaves out the kept signs" {

@@ -1,8 +1,8 @@
 // The buttons that lead back to the sheet.
 import test_tabs { BrowserTab, css, wait }
 import ./alphabet { Alphabet }
-import ./helpers/alphabets { old_pictures, vee_ox, weak_ox }
-import ./helpers/gestures { choose_sign, press_keys, send, visit_chapter }
+import ./helpers/alphabets { blunt_signs, old_pictures, vee_ox, weak_ox }
+import ./helpers/gestures { choose_sign, open_to_reshape, press_keys, send, visit_chapter }
 import ./helpers/saves { open_with, saved_signs }
 import ./helpers/screen { chosen_sign, on_sheet }
 import ./spelling { spell }
@@ -18,6 +18,15 @@ test "Enter on Redraw leaves a keyboard player on the sheet, with the pen up" {
   expect on_sheet(tab) == "170,140 830,140 500,860" and not tab.is_visible("Lift the pen")
   tab.press("space")
   expect on_sheet(tab) == "170,140 170,140" and tab.is_visible("Lift the pen")
+}
+
+test "Redraw doesn't end reshaping" {
+  tab = open_to_reshape(blunt_signs, "Water")
+  send(tab)
+  tab.click("Worn house")
+  tab.click("Redraw the house")
+  expect chosen_sign(tab) == "House" and tab.count(css(".handle")) == 4
+  expect tab.is_visible("Done") and tab.is_focused(css("#sheet"))
 }
 
 test "Space on Draw next leaves a keyboard player on the sheet, with the pen up" {

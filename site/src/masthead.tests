@@ -1,7 +1,7 @@
 // How it works, and what really became of each picture.
 import test_tabs { css, open_tab }
 import ./helpers/alphabets { simple_signs }
-import ./helpers/gestures { choose_sign, send }
+import ./helpers/gestures { choose_sign, send, visit_chapter }
 import ./helpers/saves { open_with }
 
 with test_tabs
@@ -29,6 +29,19 @@ test "the real history follows the sign on the sheet, and a win shows it for eve
     "House, then Phoenician bet, then B",
     "Water, then Phoenician mem, then M",
   ]
+}
+
+test "the later signs have their own histories" {
+  tab = open_tab("/")
+  visit_chapter(tab, "Rome")
+  for (title, caption) in [
+    ("Snake", "Snake, then Phoenician nun, then N"),
+    ("Eye", "Eye, then Phoenician ayin, then O"),
+    ("Hand", "Hand, then Phoenician kap, then K"),
+  ] {
+    choose_sign(tab, title)
+    expect tab.texts(css("figcaption")) == [caption]
+  }
 }
 
 test "the rules explain reshaping and the standings, with their keys" {

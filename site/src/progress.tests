@@ -90,6 +90,18 @@ test "a saved best that no game could give is ignored, and the next score replac
   expect chapter_labels(tab)[..2] == ["Best 5 of 5", "Best 6 of 6"]
 }
 
+test "each chapter shows its highest possible score, from an old save or a new one" {
+  tab = open_blank_tab()
+  store_old_bests(tab, `"Tyre":7,"Rome":3`)
+  for (place, score) in [("Sinai", 6), ("Byblos", 0), ("Tyre", 2), ("Euboea", -1), ("Rome", 6)] {
+    store_best(tab, place, score)
+  }
+
+  tab.visit("/")
+  expect chapter_labels(tab)[..5]
+    == ["1850 BC", "Best 0 of 6", "Best 7 of 7", "750 BC", "Best 6 of 8"]
+}
+
 test "two tabs that are scored at the same time each keep their chapter's best" {
   (first, second) = (open_with(sturdy_signs), open_tab("/"))
   visit_chapter(second, "Byblos")

@@ -1,6 +1,6 @@
 // Reshaping a sign. slipping.tests and putting_back.tests have the gestures that change nothing.
 import test_tabs { css, open_tab }
-import ./helpers/alphabets { tied_house }
+import ./helpers/alphabets { blunt_signs, tied_house }
 import ./helpers/gestures {
   choose_sign, draw, open_to_reshape, point, press_keys, slide, sweep, touch, visit_chapter,
 }
@@ -86,6 +86,21 @@ test "a press alone, a drag that comes back and a drag on the bare sheet change 
   draw(tab, [500, 140, 170, 140, 500, 860, 830, 140])
   expect on_sheet(tab) == "170,140 500,860 830,140" and tab.is_disabled("Undo")
   expect not tab.is_visible("Lift the pen")
+}
+
+test "a mouse reaches a side from 0.4 of a square away, and a finger from 0.65" {
+  (is_finger, y, sides) = each((false, 600, 1), (false, 602, 0), (true, 624, 1), (true, 626, 0))
+  tab = open_to_reshape(blunt_signs, "Water")
+  tab.resize(1280, 800)
+  if is_finger {
+    touch(tab, 300, y, 1)
+    tab.finger_up(finger: 1)
+  } else {
+    draw(tab, [300, y])
+  }
+
+  expect tab.count(css(".chosen-side")) == sides and tab.count(css(".chosen")) == sides
+  expect spell(saved_signs(tab)) == blunt_signs and tab.is_disabled("Undo")
 }
 
 test "a finger reaches farther, a second is ignored, and one that's interrupted moves nothing" {

@@ -1,8 +1,9 @@
 // Links: copying one, and opening one. bringing_back.tests has the signs that they replace.
 import random
-import test_tabs { css, open_tab }
+import test_tabs { css, open_tab, role }
 import ./helpers/alphabets {
-  busiest_alphabet, old_pictures, other_ox, simple_signs, sturdy_alphabet,
+  blunt_signs, busiest_alphabet, old_pictures, other_ox, simple_signs, sturdy_alphabet,
+  sturdy_signs,
 }
 import ./helpers/gestures { choose_sign, send, take_link, visit_chapter }
 import ./helpers/saves { open_with, saved_signs }
@@ -36,6 +37,15 @@ test "a link leaves the player's signs alone unless it's accepted, and that can 
   expect on_sheet(tab) == "170,140 830,140 500,860"
   tab.click("Undo")
   expect on_sheet(tab) == "170,140 500,860 830,140" and tab.is_enabled("Send it to the reader")
+}
+
+test "Escape turns a link down, and takes its signs out of the address" {
+  tab = open_with(sturdy_signs)
+  tab.visit("/?signs={blunt_signs}")
+  expect tab.count(role(:dialog)) == 1 and tab.address().contains("signs")
+  tab.press("escape")
+  expect tab.count(role(:dialog)) == 0 and not tab.address().contains("signs")
+  expect spell(saved_signs(tab)) == sturdy_signs and not tab.is_visible("Bring back my signs")
 }
 
 test "a link that's been cut short doesn't erase the signs that it has lost" {
