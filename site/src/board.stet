@@ -2,11 +2,12 @@
 import icons { Icon }
 import ./desk
 import ./glyph { Ink, svg_points }
+import ./input { Pointer }
 import ./journey
 import ./pen { farthest_toward }
-import ./point { Point, nearest_point, sheet_size, square_size }
+import ./point { Point, sheet_size, square_size }
 import ./portfolio
-import ./reshaping { Leeway }
+import ./reshaping
 import ./sharing { ShareButton }
 import ./stroke { Stroke, length, passes }
 import ./things { dot_radius }
@@ -36,46 +37,20 @@ pub view Board() {
   </div>
 }
 
-// How near a press has to be to a handle or a side.
-const pointer_reach = 40
-const finger_reach = 65
-
-// How many pixels a press has to go to become a drag.
-const pointer_leeway = 4.0
-const finger_leeway = 10.0
-
-fn spot_of(event: PointerEvent) -> (F64, F64) {
-  scale = F64(sheet_size) / max(event.width, 1.0)
-  (event.x * scale, event.y * scale)
+fn press(pointer: Pointer) {
+  if reshaping.is_on { reshaping.press(pointer) } else { desk.press(pointer) }
 }
 
-fn press(event: PointerEvent) {
-  (x, y) = spot_of(event)
-  if reshaping.is_on {
-    reach: u8 = if event.touch { finger_reach } else { pointer_reach }
-    radius = if event.touch { finger_leeway } else { pointer_leeway }
-    reshaping.press(event.id, x, y, reach, Leeway { x: event.client_x, y: event.client_y, radius })
-  } else {
-    desk.press(event.id, nearest_point(x, y))
-  }
+fn move(pointer: Pointer) {
+  if reshaping.is_on { reshaping.move(pointer) } else { desk.move(pointer) }
 }
 
-fn move(event: PointerEvent) {
-  (x, y) = spot_of(event)
-  if reshaping.is_on {
-    reshaping.move(event.id, x, y, (event.client_x, event.client_y))
-  } else {
-    desk.move(event.id, nearest_point(x, y))
-  }
+fn release(pointer: Pointer) {
+  if reshaping.is_on { reshaping.release(pointer) } else { desk.release(pointer) }
 }
 
-fn release(event: PointerEvent) {
-  (x, y) = spot_of(event)
-  if reshaping.is_on {
-    reshaping.release(event.id, x, y, (event.client_x, event.client_y))
-  } else {
-    desk.release(event.id, nearest_point(x, y))
-  }
+fn cancel(pointer: Pointer) {
+  if reshaping.is_on { reshaping.cancel(pointer) } else { desk.cancel(pointer) }
 }
 
 fn steer(event: KeyEvent) {
@@ -120,12 +95,10 @@ view Sheet() {
     tabindex="0"
     on.keydown={steer(event)}
     on.pointerleave={desk.stop_aiming()}
-    on.pointerdown={if event.button == 0 { press(event) }}
-    on.pointermove={move(event)}
-    on.pointerup={release(event)}
-    on.pointercancel={
-      if reshaping.is_on { reshaping.cancel(event.id) } else { desk.cancel(event.id) }
-    }
+    on.pointerdown={if event.button == 0 { press(Pointer.of(event)) }}
+    on.pointermove={move(Pointer.of(event))}
+    on.pointerup={release(Pointer.of(event))}
+    on.pointercancel={cancel(Pointer.of(event))}
   >
     for at in square_size..sheet_size by square_size {
       <path class="ruling" d="M {at} 0 V {sheet_size} M 0 {at} H {sheet_size}"/>

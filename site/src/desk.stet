@@ -1,16 +1,11 @@
 // The sign that the player is working on, and the gestures that draw it.
 import widgets/toasts
+import ./input { Pointer, least_step, tap_slack }
 import ./pen { Draft }
 import ./point { Point, distance, nearest_point }
 import ./portfolio
 import ./reshaping
 import ./things { Thing, names_of }
-
-// A freehand stroke takes a new point only once the pointer has gone this far.
-const least_step = 14
-
-// A press that moves less than this is a tap.
-const tap_slack = 30
 
 pub var thing = Thing.ox
 pub live sign = portfolio.alphabet.signs.get(@thing)
@@ -21,8 +16,8 @@ pub var draft: Draft? = none
 // The last attempt, if it missed a dot. It stays on the sheet, to show what went wrong.
 pub var refused: Draft? = none
 
-// The number is that of the finger or mouse that's on the sheet. Any other is ignored.
-type Grip = free | pressing(Int, Point) | sweeping(Int)
+// This holds the press of the finger or mouse that's on the sheet. Any other is ignored.
+type Grip = free | pressing(Pointer) | sweeping(Pointer)
 var grip = Grip.free
 
 // Where the pointer or the arrow keys would put the next corner.
@@ -55,42 +50,45 @@ pub fn abandon() {
   reshaping.put_back()
 }
 
-pub fn press(id: Int, place: Point) {
-  if @grip == :free { @grip = :pressing(id, place) }
+pub fn press(pointer: Pointer) {
+  if @grip is :free { @grip = :pressing(pointer) }
 }
 
-pub fn move(id: Int, place: Point) {
+pub fn move(pointer: Pointer) {
+  place = pointer.place()
   @aim = place
+  if not is_held_by(pointer) { return }
 
   // Once a ruled line is under way, a slip of the hand is still a tap, and doesn't start afresh.
-  if @grip is :pressing(pressed, start)
-      and pressed == id
-      and distance(start, place) >= tap_slack
+  if @grip is :pressing(pressed)
+      and not pointer.is_tap_from(pressed)
       and (@draft?.points.size else 0) <= 1 {
-    (@draft, @refused, @grip) = (Draft(@thing, start), none, :sweeping(id))
+    (@draft, @refused, @grip) = (Draft(@thing, pressed.place()), none, :sweeping(pressed))
   }
 
-  if @grip == :sweeping(id) and edit @draft is some(draft) {
+  if @grip is :sweeping(_) and edit @draft is some(draft) {
     if distance(draft.tip(), place) >= least_step { draft.line_to(place) }
   }
 }
 
-pub fn release(id: Int, place: Point) {
-  if @grip == :sweeping(id) {
-    if edit @draft is some(draft) { draft.line_to(place) }
+pub fn release(pointer: Pointer) {
+  if not is_held_by(pointer) { return }
+  if @grip is :sweeping(_) {
+    if edit @draft is some(draft) { draft.line_to(pointer.place()) }
     lift_pen()
-  } else if @grip is :pressing(pressed, _) and pressed == id {
+  } else {
     @grip = :free
-    tap(place, tap_slack)
+    tap(pointer.place(), tap_slack)
   }
 }
 
-pub fn cancel(id: Int) {
-  match @grip {
-    :sweeping(held) if held == id => abandon()
-    :pressing(held, _) if held == id => @grip = :free
-    else => return
-  }
+pub fn cancel(pointer: Pointer) {
+  if not is_held_by(pointer) { return }
+  if @grip is :sweeping(_) { abandon() } else { @grip = :free }
+}
+
+fn is_held_by(pointer: Pointer) -> Bool {
+  @grip is :pressing(pressed) | :sweeping(pressed) and pointer.is_same_as(pressed)
 }
 
 // The first tap puts the pen down, each one after rules a line, and one on the tip lifts the pen.
@@ -107,7 +105,7 @@ fn tap(place: Point, slack: Int) {
 
 // Keys don't slip, so only the very tip counts as the tip.
 pub fn tap_at_aim() {
-  if @grip == :free { tap(nudge(0, 0), 1) }
+  if @grip is :free { tap(nudge(0, 0), 1) }
 }
 
 // Moves the aim, which starts at the tip of the pen or on the first dot.

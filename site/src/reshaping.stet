@@ -1,6 +1,7 @@
 // The gestures that change the chosen sign one point at a time.
 import ./desk
 import ./hold { Hold, Part, part_near, without_point }
+import ./input { Pointer }
 import ./point { Point, nearest_point }
 import ./portfolio
 import ./stroke { Stroke }
@@ -10,14 +11,8 @@ pub var is_on = false
 // The chosen point or side. It stays chosen once it's been let go.
 pub var chosen: Hold? = none
 
-// The circle in which a press may slip without becoming a drag, in the window's pixels.
-pub data Leeway { x: F64, y: F64, radius: F64 }
-
-fn Leeway.has(self, pixel: (F64, F64)) -> Bool { (pixel.0 - @x).hypot(pixel.1 - @y) < @radius }
-
-// A pointer keeps its distance from the point that it took, so that the point doesn't jump to it.
-// Its leeway is gone once it has left it.
-data Grasp { id: Int, across: F64, down: F64, leeway: Leeway? }
+// `taken_at` is where the held point was at the press. Once a press is a drag, it stays one.
+data Grasp { pressed: Pointer, taken_at: Point, is_drag: Bool = false }
 
 type Grip = free | keys | pointer(Grasp)
 var grip = Grip.free
@@ -48,18 +43,17 @@ pub fn toggle() {
 
 fn choose(take hold: Hold?) { (@chosen, @grip, @refused) = (hold, :free, none) }
 
-// x and y are in the sheet's units, and may be off its edge.
-pub fn press(id: Int, x: F64, y: F64, reach: u8, leeway: Leeway) {
+pub fn press(pointer: Pointer) {
   if @grip is :pointer(_) { return }
   sign = desk.sign else return
-  place = nearest_point(x, y)
-  hold = hold_near(sign, place, reach) else return choose(none)
+  hold = hold_near(sign, pointer) else return choose(none)
   choose(hold)
-  @grip = :pointer(Grasp { id, across: F64(hold.place.x) - x, down: F64(hold.place.y) - y, leeway })
+  @grip = :pointer(Grasp { pressed: pointer, taken_at: hold.place })
 }
 
 // A pointer can take over the point that the keys are holding. Any other press puts that back.
-fn hold_near(sign: Stroke, place: Point, reach: u8) -> Hold? {
+fn hold_near(sign: Stroke, pointer: Pointer) -> Hold? {
+  (place, reach) = (pointer.place(), pointer.reach())
   if @held is some(hold)
       and part_near(hold.points(), place, reach) is some(:point(i))
       and hold.position() == i {
@@ -69,24 +63,26 @@ fn hold_near(sign: Stroke, place: Point, reach: u8) -> Hold? {
   Hold(sign, try part_near(sign.points, place, reach), pressed: place)
 }
 
-pub fn move(id: Int, x: F64, y: F64, pixel: (F64, F64)) {
-  if edit @grip is :pointer(grasp) and grasp.id == id and edit @chosen is some(hold) {
-    if grasp.leeway?.has(pixel) == true { return }
-    grasp.leeway = none
-    hold.move_to(nearest_point(x + grasp.across, y + grasp.down))
+pub fn move(pointer: Pointer) {
+  if is_held_by(pointer) and edit @grip is :pointer(grasp) and edit @chosen is some(hold) {
+    if not grasp.is_drag and pointer.is_slip_from(grasp.pressed) { return }
+    grasp.is_drag = true
+    hold.move_to(pointer.carry(grasp.taken_at, grasp.pressed))
   }
 }
 
-pub fn release(id: Int, x: F64, y: F64, pixel: (F64, F64)) {
-  move(id, x, y, pixel)
-  if is_held_by(id) { let_go() }
+pub fn release(pointer: Pointer) {
+  move(pointer)
+  if is_held_by(pointer) { let_go() }
 }
 
-pub fn cancel(id: Int) {
-  if is_held_by(id) { put_back() }
+pub fn cancel(pointer: Pointer) {
+  if is_held_by(pointer) { put_back() }
 }
 
-fn is_held_by(id: Int) -> Bool { @grip is :pointer(grasp) and grasp.id == id }
+fn is_held_by(pointer: Pointer) -> Bool {
+  @grip is :pointer(grasp) and pointer.is_same_as(grasp.pressed)
+}
 
 // With nothing chosen yet, this starts from one end or the other.
 pub fn choose_next(is_backward: Bool) {
