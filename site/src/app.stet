@@ -7,7 +7,6 @@ import ./desk
 import ./journey
 import ./masthead { Masthead }
 import ./portfolio { Direction }
-import ./reshaping
 import ./results { Results }
 import ./scriptorium { Scriptorium }
 import ./sharing { Gift }
@@ -30,7 +29,7 @@ view Page() {
     class="page"
     on.keydown={
       // A point stays held when the focus leaves the sheet.
-      if event.key == "Escape" { reshaping.put_back() }
+      if event.key == "Escape" and desk.is_reshaping { desk.abandon_gesture() }
       if @listener.press(event, commands) is some(direction) {
         desk.retrace(direction, journey.rack)
       }

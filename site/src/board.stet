@@ -1,8 +1,9 @@
 // The sheet that the player draws on.
 import icons { Icon }
 import ./desk
+import ./drawing
 import ./glyph { Ink, svg_points }
-import ./input { Pointer }
+import ./input { Input, Pointer }
 import ./journey
 import ./pen { farthest_toward }
 import ./point { Point, sheet_size, square_size }
@@ -12,81 +13,36 @@ import ./sharing { ShareButton }
 import ./stroke { Stroke, length, passes }
 import ./things { dot_radius }
 
-// The line that's on show: the one being drawn or reshaped, a refused attempt, or else the finished
-// sign.
-live line = desk.draft?.points
-  else reshaping.shape?.points
-  else desk.refused?.points
-  else desk.sign?.points
-  else []
-
-live ink_left = desk.thing.ink - length(@line)
-
 pub view Board() {
   <div class="board">
     <Sheet/>
     <InkWell/>
     <p
       class="advice"
-      class.refused={desk.refused is not none or reshaping.refused is not none}
+      class.refused={drawing.refused is not none or reshaping.refused is not none}
       role="status"
     >
-      if reshaping.is_on { {reshaping_advice()} } else { {advice()} }
+      if desk.is_reshaping { {reshaping_advice()} } else { {advice()} }
     </p>
     <Tools/>
   </div>
 }
 
-fn press(pointer: Pointer) {
-  if reshaping.is_on { reshaping.press(pointer) } else { desk.press(pointer) }
-}
-
-fn move(pointer: Pointer) {
-  if reshaping.is_on { reshaping.move(pointer) } else { desk.move(pointer) }
-}
-
-fn release(pointer: Pointer) {
-  if reshaping.is_on { reshaping.release(pointer) } else { desk.release(pointer) }
-}
-
-fn cancel(pointer: Pointer) {
-  if reshaping.is_on { reshaping.cancel(pointer) } else { desk.cancel(pointer) }
-}
-
 fn steer(event: KeyEvent) {
-  if event.ctrl or event.meta or event.alt { return }
-  step = if event.shift { square_size / 10 } else { square_size / 2 }
-  match event.key {
-    "ArrowLeft" => nudge(-step, 0)
-    "ArrowRight" => nudge(step, 0)
-    "ArrowUp" => nudge(0, -step)
-    "ArrowDown" => nudge(0, step)
-    " " if reshaping.is_on => reshaping.choose_next(event.shift)
-    "Enter" if reshaping.is_on => reshaping.let_go()
-    "Delete" | "Backspace" if reshaping.is_on => reshaping.remove()
-    " " => if not event.repeat { desk.tap_at_aim() }
-    "Enter" => desk.lift_pen()
-    "Escape" => desk.abandon()
-    else => return
-  }
-
-  event.prevent_default()
-}
-
-fn nudge(across: Int, down: Int) {
-  if reshaping.is_on { reshaping.nudge(across, down) } else { desk.nudge(across, down) }
+  input = Input.of_key(event) else return
+  if desk.handle(input) { event.prevent_default() }
 }
 
 view Sheet() {
   <svg
     id="sheet"
     class="sheet papyrus"
-    class.refused={desk.refused is not none}
-    class.reshaping={reshaping.is_on}
+    class.refused={drawing.refused is not none}
+    class.reshaping={desk.is_reshaping}
     viewBox="0 0 {sheet_size} {sheet_size}"
     role="application"
     aria-label={
-      if reshaping.is_on {
+      if desk.is_reshaping {
         "Reshaping sheet. Space chooses the next point or side, arrow keys move it, Enter lets go, and Delete removes a point."
       } else {
         "Drawing sheet. Arrow keys aim, Space makes a corner, and Enter lifts the pen."
@@ -94,38 +50,38 @@ view Sheet() {
     }
     tabindex="0"
     on.keydown={steer(event)}
-    on.pointerleave={desk.stop_aiming()}
-    on.pointerdown={if event.button == 0 { press(Pointer.of(event)) }}
-    on.pointermove={move(Pointer.of(event))}
-    on.pointerup={release(Pointer.of(event))}
-    on.pointercancel={cancel(Pointer.of(event))}
+    on.pointerleave={drawing.stop_aiming()}
+    on.pointerdown={if event.button == 0 { desk.handle(:press(Pointer.of(event))) }}
+    on.pointermove={desk.handle(:move(Pointer.of(event)))}
+    on.pointerup={desk.handle(:release(Pointer.of(event)))}
+    on.pointercancel={desk.handle(:cancel(Pointer.of(event)))}
   >
     for at in square_size..sheet_size by square_size {
       <path class="ruling" d="M {at} 0 V {sheet_size} M 0 {at} H {sheet_size}"/>
     }
     // The dotted guide is the sign that would be replaced, or the old picture if there's none yet.
     <polyline class="guide" points={svg_points((desk.sign else desk.thing.picture()).points)}/>
-    if @line.is_empty() {
+    if desk.line.is_empty() {
       <text class="prompt" x="500" y="66">"Draw one stroke through the three dots"</text>
     }
     <Dots/>
-    <g class="stroke"><Ink points={@line} nib={15}/></g>
-    if reshaping.is_on {
+    <g class="stroke"><Ink points={desk.line} nib={15}/></g>
+    if desk.is_reshaping {
       <Handles/>
-    } else if desk.draft is none and desk.refused is none and desk.sign is some(sign) {
+    } else if drawing.draft is none and drawing.refused is none and desk.sign is some(sign) {
       for i, corner in sign.corners() key i {
         <circle class="corner" cx={corner.x} cy={corner.y} r="5"/>
       }
     }
-    if desk.is_ruling and desk.draft?.tip() is some(tip) {
+    if drawing.is_ruling and drawing.draft?.tip() is some(tip) {
       <circle class="tip" cx={tip.x} cy={tip.y} r="26"/>
     }
-    if not reshaping.is_on and desk.aim is some(aim) { <Aim place={aim}/> }
+    if not desk.is_reshaping and drawing.aim is some(aim) { <Aim place={aim}/> }
   </svg>
 }
 
 view Handles() {
-  live points = reshaping.chosen?.points() else @line
+  live points = reshaping.chosen?.points() else desk.line
 
   for i, point in @points key i {
     <circle class="handle" cx={point.x} cy={point.y} r="17"/>
@@ -140,7 +96,7 @@ view Handles() {
 }
 
 view Aim(place: Point) {
-  if desk.is_ruling and desk.draft is some(draft) {
+  if drawing.is_ruling and drawing.draft is some(draft) {
     end = farthest_toward(draft.tip(), place, draft.ink_left())
     <polyline class="next-line" points={svg_points([draft.tip(), end])}/>
   }
@@ -148,21 +104,21 @@ view Aim(place: Point) {
 }
 
 view Tools() {
-  <div class="tools" class.crowded={reshaping.is_on}>
-    if desk.is_ruling {
-      <button class="small primary" on.click={desk.lift_pen()}>"Lift the pen"</button>
-      <button class="small ghost" on.click={desk.abandon()}>"Cancel"</button>
+  <div class="tools" class.crowded={desk.is_reshaping}>
+    if drawing.is_ruling {
+      <button class="small primary" on.click={drawing.lift_pen()}>"Lift the pen"</button>
+      <button class="small ghost" on.click={drawing.abandon()}>"Cancel"</button>
     } else {
       <button
         class="small"
-        class.primary={reshaping.is_on}
+        class.primary={desk.is_reshaping}
         disabled={desk.sign is none}
-        on.click={reshaping.toggle()}
+        on.click={desk.toggle_reshaping()}
       >
-        if reshaping.is_on { "Done" } else { "Reshape" }
+        if desk.is_reshaping { "Done" } else { "Reshape" }
       </button>
-      if reshaping.is_on {
-        <button class="small" disabled={not reshaping.can_remove} on.click={remove_point()}>
+      if desk.is_reshaping {
+        <button class="small" disabled={not reshaping.can_remove} on.click={desk.remove_point()}>
           "Remove point"
         </button>
       }
@@ -192,17 +148,11 @@ view Tools() {
   </div>
 }
 
-// The button may be disabled by its own press, which would strand the focus.
-fn remove_point() {
-  reshaping.remove()
-  Window.focus("sheet")
-}
-
 view Dots() {
   for i, dot in desk.thing.dots() key i {
     <circle
       class="dot"
-      class.reached={passes(@line, dot, dot_radius)}
+      class.reached={passes(desk.line, dot, dot_radius)}
       cx={dot.x}
       cy={dot.y}
       r={dot_radius}
@@ -211,17 +161,17 @@ view Dots() {
 }
 
 view InkWell() {
-  <div class="ink-well" class.overdrawn={@ink_left < 0}>
+  <div class="ink-well" class.overdrawn={desk.ink_left < 0}>
     "Ink"
     <div class="gauge" aria-hidden="true">
-      <div style.width="{F64(max(@ink_left, 0)) * 100.0 / F64(desk.thing.ink)}%"></div>
+      <div style.width="{F64(max(desk.ink_left, 0)) * 100.0 / F64(desk.thing.ink)}%"></div>
     </div>
     <span class="number">
-      if @ink_left < 0 {
+      if desk.ink_left < 0 {
         // This rounds up, or the last few drops would be 0.0.
-        "{in_squares(-@ink_left + square_size / 10 - 1)} squares too long"
+        "{in_squares(-desk.ink_left + square_size / 10 - 1)} squares too long"
       } else {
-        "{in_squares(@ink_left)} of {desk.thing.ink / square_size} squares left"
+        "{in_squares(desk.ink_left)} of {desk.thing.ink / square_size} squares left"
       }
     </span>
   </div>
@@ -231,7 +181,7 @@ view InkWell() {
 fn in_squares(ink: Int) -> Text { "{ink / square_size}.{ink % square_size * 10 / square_size}" }
 
 fn advice() -> Text {
-  if desk.refused is some(attempt) {
+  if drawing.refused is some(attempt) {
     missed = attempt.thing.missed_dots(attempt.points).size.with_noun("dot")
     cause = if is_dry() { "The ink ran out with {missed} to go." } else { "That missed {missed}." }
     return if desk.sign is none {
@@ -241,9 +191,9 @@ fn advice() -> Text {
     }
   }
 
-  if desk.draft is not none {
+  if drawing.draft is not none {
     if is_dry() { return "The pen is dry." }
-    if desk.is_ruling {
+    if drawing.is_ruling {
       return "Tap for each corner, and tap the last one again to lift the pen."
     }
 
@@ -285,4 +235,4 @@ fn faults_of(shape: Stroke) -> Text {
 }
 
 // A slanting line can't use up the very last drop, since its end is rounded.
-fn is_dry() -> Bool { @ink_left <= 1 }
+fn is_dry() -> Bool { desk.ink_left <= 1 }

@@ -1,13 +1,42 @@
 // What the player does on the sheet, and how exact a pointer has to be about it.
-import ./point { Point, distance, nearest_point, sheet_size }
+import ./point { Point, distance, nearest_point, sheet_size, square_size }
 
-// In drawing, a press that moves less than this is a tap. Like the next three, it's in sheet units.
+pub type Input =
+  | press(Pointer)
+  | move(Pointer)
+  | release(Pointer)
+  // The browser has taken the pointer away, as it does to scroll.
+  | cancel(Pointer)
+  | arrow(across: Int, down: Int)
+  | space(is_shifted: Bool, is_repeat: Bool)
+  | enter
+  | delete
+  | escape
+
+// This is none for a key that the sheet leaves to the browser, or to the page's shortcuts.
+pub fn Input.of_key(event: KeyEvent) -> Input? {
+  if event.ctrl or event.meta or event.alt { return none }
+  step = if event.shift { square_size / 10 } else { square_size / 2 }
+  match event.key {
+    "ArrowLeft" => :arrow(-step, 0)
+    "ArrowRight" => :arrow(step, 0)
+    "ArrowUp" => :arrow(0, -step)
+    "ArrowDown" => :arrow(0, step)
+    " " => :space(event.shift, event.repeat)
+    "Enter" => :enter
+    "Delete" | "Backspace" => :delete
+    "Escape" => :escape
+    else => none
+  }
+}
+
+// In drawing, a press that moves by fewer of the sheet's units than this is a tap.
 pub const tap_slack = 30
 
-// A freehand stroke takes a new point only once the pointer has gone this far.
+// A freehand stroke takes a new point only once the pointer has gone this many units.
 pub const least_step = 14
 
-// In reshaping, a press has to be this near to a handle or a side.
+// In reshaping, a press has to be within this many units of a handle or a side.
 const mouse_reach = 40
 const finger_reach = 65
 

@@ -46,7 +46,7 @@ task keep_best_score {
 pub fn go_to(next: Int) {
   if next == @stage { return }
   send.stop()
-  desk.put_pen_away()
+  desk.end_gesture()
   (@stage, @is_sent) = (next, false)
   desk.choose(@missing.first() else if @rack.has(desk.thing) { desk.thing } else { :ox })
 }
@@ -69,7 +69,7 @@ pub fn has_reached(generation: Int) -> Bool { not send.running or generation <= 
 pub action send() {
   restart if running
 
-  desk.put_pen_away()
+  desk.end_gesture()
   (@is_sent, @scribes_begun) = (true, 0)
   Window.scroll_to("results")
   if Window.matches_media("(prefers-reduced-motion: reduce)") { return }

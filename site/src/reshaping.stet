@@ -1,12 +1,10 @@
-// The gestures that change the chosen sign one point at a time.
-import ./desk
+// The gestures that change a sign one point at a time.
 import ./hold { Hold, Part, part_near, without_point }
-import ./input { Pointer }
+import ./input { Input, Pointer }
 import ./point { Point, nearest_point }
 import ./portfolio
 import ./stroke { Stroke }
-
-pub var is_on = false
+import ./things { Thing }
 
 // The chosen point or side. It stays chosen once it's been let go.
 pub var chosen: Hold? = none
@@ -19,34 +17,42 @@ var grip = Grip.free
 
 pub live held = if @grip == :free { none } else { @chosen }
 
-// The chosen sign as it would be if the held point were let go. It may not be allowed.
+// The sign as it would be if the held point were let go. It may not be allowed.
 pub live shape = @held?.shape()
 
 // The last shape that wasn't allowed, which the sheet explains.
 pub var refused: Stroke? = none
 
-// Whatever changes the sign, from an Undo to another tab, leaves nothing of the old one chosen.
-task follow_the_sign {
-  restart on desk.thing, desk.sign
+// `thing` is the one whose sign is being reshaped. Every input is of use.
+pub fn handle(input: Input, thing: Thing) -> Bool {
+  match input {
+    :press(pointer) => press(thing, pointer)
+    :move(pointer) => move(pointer)
+    :release(pointer) => release(thing, pointer)
+    :cancel(pointer) => cancel(pointer)
+    :arrow(across, down) => nudge(thing, across, down)
+    :space(is_shifted, _) => choose_next(thing, is_shifted)
+    :enter => let_go(thing)
+    :escape => put_back()
+    :delete => remove(thing)
+  }
 
-  @refused = none
-  if desk.sign is none { @is_on = false }
-  if @chosen?.sign != desk.sign { choose(none) }
+  true
 }
 
-pub fn toggle() {
-  desk.put_pen_away()
-  choose(none)
-  @is_on = not @is_on
-  if @is_on { desk.turn_to(desk.thing) }
+// Once the sign has changed, nothing of the old one stays chosen.
+pub fn follow(sign: Stroke?) {
+  @refused = none
+  if @chosen?.sign != sign { choose_nothing() }
 }
 
 fn choose(take hold: Hold?) { (@chosen, @grip, @refused) = (hold, :free, none) }
+pub fn choose_nothing() { choose(none) }
 
-pub fn press(pointer: Pointer) {
+fn press(thing: Thing, pointer: Pointer) {
   if @grip is :pointer(_) { return }
-  sign = desk.sign else return
-  hold = hold_near(sign, pointer) else return choose(none)
+  sign = portfolio.alphabet.signs.get(thing) else return
+  hold = hold_near(sign, pointer) else return choose_nothing()
   choose(hold)
   @grip = :pointer(Grasp { pressed: pointer, taken_at: hold.place })
 }
@@ -63,7 +69,7 @@ fn hold_near(sign: Stroke, pointer: Pointer) -> Hold? {
   Hold(sign, try part_near(sign.points, place, reach), pressed: place)
 }
 
-pub fn move(pointer: Pointer) {
+fn move(pointer: Pointer) {
   if is_held_by(pointer) and edit @grip is :pointer(grasp) and edit @chosen is some(hold) {
     if not grasp.is_drag and pointer.is_slip_from(grasp.pressed) { return }
     grasp.is_drag = true
@@ -71,12 +77,12 @@ pub fn move(pointer: Pointer) {
   }
 }
 
-pub fn release(pointer: Pointer) {
+fn release(thing: Thing, pointer: Pointer) {
   move(pointer)
-  if is_held_by(pointer) { let_go() }
+  if is_held_by(pointer) { let_go(thing) }
 }
 
-pub fn cancel(pointer: Pointer) {
+fn cancel(pointer: Pointer) {
   if is_held_by(pointer) { put_back() }
 }
 
@@ -85,16 +91,16 @@ fn is_held_by(pointer: Pointer) -> Bool {
 }
 
 // With nothing chosen yet, this starts from one end or the other.
-pub fn choose_next(is_backward: Bool) {
+fn choose_next(thing: Thing, is_backward: Bool) {
   if @grip != :free { return }
-  sign = desk.sign else return
+  sign = portfolio.alphabet.signs.get(thing) else return
   end = Part.point(if is_backward { sign.points.size - 1 } else { 0 })
   choose(Hold(sign, @chosen?.part.next(sign.points, is_backward) else end))
 }
 
-pub fn nudge(across: Int, down: Int) {
+fn nudge(thing: Thing, across: Int, down: Int) {
   if @grip is :pointer(_) { return }
-  var hold = @chosen else return choose_next(false)
+  var hold = @chosen else return choose_next(thing, false)
   hold.move_to(nearest_point(F64(hold.place.x + across), F64(hold.place.y + down)))
   choose(hold)
   @grip = :keys
@@ -102,10 +108,10 @@ pub fn nudge(across: Int, down: Int) {
 
 pub fn put_back() { choose(@chosen.map(hold => Hold(hold.sign, hold.part))) }
 
-pub fn let_go() {
+fn let_go(thing: Thing) {
   hold = @held else return
   put_back()
-  if hold.place != hold.start and keep(hold.shape(), hold.sign) {
+  if hold.place != hold.start and keep(thing, hold.shape(), hold.sign) {
     choose(Hold(hold.shape(), hold.part_in_shape()))
   }
 }
@@ -113,25 +119,25 @@ pub fn let_go() {
 pub live can_remove = @chosen?.position() is not none
 
 // A corner that's still being pulled out was never in the sign, so it only has to be put back.
-pub fn remove() {
+pub fn remove(thing: Thing) {
   hold = @chosen else return
   put_back()
   :point(i) = hold.part else return
   rest = without_point(hold.sign, i)
 
   // A side is chosen next, so that the keys carry on from here but a repeat removes nothing more.
-  if keep(rest, hold.sign) {
+  if keep(thing, rest, hold.sign) {
     choose(Hold(rest, :side((i - 1).clamp(0, rest.points.size - 2))))
   }
 }
 
 // Returns false if the shape isn't allowed, or another tab has changed the sign that it came from.
-fn keep(shape: Stroke, made_from: Stroke) -> Bool {
-  if not portfolio.still_has(desk.thing, made_from) { return false }
+fn keep(thing: Thing, shape: Stroke, made_from: Stroke) -> Bool {
+  if not portfolio.still_has(thing, made_from) { return false }
 
   // A corner that's pulled along its own side changes nothing, so a link's sign stays the link's.
   if shape == made_from { return true }
-  is_kept = portfolio.set_sign(desk.thing, shape)
+  is_kept = portfolio.set_sign(thing, shape)
   if not is_kept { @refused = shape }
   is_kept
 }

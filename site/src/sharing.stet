@@ -37,7 +37,7 @@ pub view Gift() {
   fn close() { router.replace("?") }
 
   fn accept() {
-    desk.abandon()
+    desk.abandon_gesture()
     portfolio.adopt(@offered)
     close()
   }
