@@ -6,10 +6,10 @@ import widgets/toasts
 import ./desk
 import ./journey
 import ./masthead { Masthead }
-import ./portfolio { Direction }
 import ./results { Results }
 import ./scriptorium { Scriptorium }
 import ./sharing { Gift }
+import ./sign_store { Direction }
 import ./standings { Standings }
 import ./studio { Studio }
 import ./timeline { Timeline }

@@ -5,13 +5,13 @@
 import widgets/toasts
 import ./drawing
 import ./input { Input }
-import ./portfolio
 import ./reshaping
+import ./sign_store
 import ./stroke { length }
 import ./things { Thing, names_of }
 
 pub var thing = Thing.ox
-pub live sign = portfolio.alphabet.signs.get(@thing)
+pub live sign = sign_store.alphabet.signs.get(@thing)
 pub var is_reshaping = false
 
 // The line that's on show: the one being drawn or reshaped, a refused attempt, or else the finished
@@ -77,32 +77,32 @@ pub fn remove_point() {
 
 pub fn use_picture() {
   abandon_gesture()
-  portfolio.set_sign(@thing, @thing.picture())
+  sign_store.set_sign(@thing, @thing.picture())
 }
 
 pub fn erase() {
   abandon_gesture()
-  portfolio.erase(@thing)
+  sign_store.erase(@thing)
 }
 
 // The button goes with its own press, which would strand the focus.
 pub fn bring_back() {
   abandon_gesture()
-  portfolio.bring_back()
+  sign_store.bring_back()
   Window.focus("sheet")
 }
 
 // Undo takes back an unfinished stroke or a held point first, and Redo waits for it. After that,
 // each turns to the sign that it has changed, if that's one of those on the rack, and names any
 // that aren't.
-pub fn retrace(direction: portfolio.Direction, rack: [Thing]) {
+pub fn retrace(direction: sign_store.Direction, rack: [Thing]) {
   if drawing.draft is not none or reshaping.held is not none {
     if direction == :back { abandon_gesture() }
     return
   }
 
   abandon_gesture()
-  changed = portfolio.retrace(direction)
+  changed = sign_store.retrace(direction)
   if changed is [only] and rack.has(only) { @thing = only }
   hidden = changed.filter(it => not rack.has(it))
   if not hidden.is_empty() {

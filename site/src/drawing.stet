@@ -2,7 +2,7 @@
 import ./input { Input, Pointer, least_step, tap_slack }
 import ./pen { Draft }
 import ./point { Point, distance, nearest_point }
-import ./portfolio
+import ./sign_store
 import ./things { Thing }
 
 // The stroke under the pen. The earlier sign stays until this one is finished and allowed.
@@ -110,7 +110,7 @@ pub fn lift_pen() {
   finished = @draft else return
   abandon()
   if finished.points.size == 1 { return }
-  if not portfolio.set_sign(finished.thing, finished.steadied()) { @refused = finished }
+  if not sign_store.set_sign(finished.thing, finished.steadied()) { @refused = finished }
 }
 
 pub fn abandon() { (@draft, @refused, @grip) = (none, none, :free) }

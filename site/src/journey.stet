@@ -2,8 +2,8 @@
 import ./chapters { chapters }
 import ./desk
 import ./hiring
-import ./portfolio
 import ./progress
+import ./sign_store
 import ./things { Thing }
 import ./trial { Outcome, hand_down }
 import ./workshop { own_chapter }
@@ -15,15 +15,15 @@ pub const workshop_stage = chapters.size
 
 pub var stage = progress.first_to_win() else 0
 pub live is_in_workshop = @stage == workshop_stage
-pub live chapter = chapters.get(@stage) else own_chapter(hiring.line, portfolio.alphabet)
+pub live chapter = chapters.get(@stage) else own_chapter(hiring.line, sign_store.alphabet)
 pub live rack = if @is_in_workshop { Thing.all.list() } else { @chapter.things() }
-pub live missing = portfolio.alphabet.missing(@chapter.things())
+pub live missing = sign_store.alphabet.missing(@chapter.things())
 
 // Once the alphabet has been sent, the results follow every change to it.
 var is_sent = false
 
 pub live lineages = if @is_sent {
-  hand_down(portfolio.alphabet, @chapter.things(), @chapter.habits())
+  hand_down(sign_store.alphabet, @chapter.things(), @chapter.habits())
 } else {
   none
 }

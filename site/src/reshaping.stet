@@ -2,7 +2,7 @@
 import ./hold { Hold, Part, part_near, without_point }
 import ./input { Input, Pointer }
 import ./point { Point, nearest_point }
-import ./portfolio
+import ./sign_store
 import ./stroke { Stroke }
 import ./things { Thing }
 
@@ -51,7 +51,7 @@ pub fn choose_nothing() { choose(none) }
 
 fn press(thing: Thing, pointer: Pointer) {
   if @grip is :pointer(_) { return }
-  sign = portfolio.alphabet.signs.get(thing) else return
+  sign = sign_store.alphabet.signs.get(thing) else return
   hold = hold_near(sign, pointer) else return choose_nothing()
   choose(hold)
   @grip = :pointer(Grasp { pressed: pointer, taken_at: hold.place })
@@ -93,7 +93,7 @@ fn is_held_by(pointer: Pointer) -> Bool {
 // With nothing chosen yet, this starts from one end or the other.
 fn choose_next(thing: Thing, is_backward: Bool) {
   if @grip != :free { return }
-  sign = portfolio.alphabet.signs.get(thing) else return
+  sign = sign_store.alphabet.signs.get(thing) else return
   end = Part.point(if is_backward { sign.points.size - 1 } else { 0 })
   choose(Hold(sign, @chosen?.part.next(sign.points, is_backward) else end))
 }
@@ -133,11 +133,11 @@ pub fn remove(thing: Thing) {
 
 // Returns false if the shape isn't allowed, or another tab has changed the sign that it came from.
 fn keep(thing: Thing, shape: Stroke, made_from: Stroke) -> Bool {
-  if not portfolio.still_has(thing, made_from) { return false }
+  if not sign_store.still_has(thing, made_from) { return false }
 
   // A corner that's pulled along its own side changes nothing, so a link's sign stays the link's.
   if shape == made_from { return true }
-  is_kept = portfolio.set_sign(thing, shape)
+  is_kept = sign_store.set_sign(thing, shape)
   if not is_kept { @refused = shape }
   is_kept
 }

@@ -7,7 +7,7 @@ import widgets/toasts
 import ./alphabet { Alphabet }
 import ./desk
 import ./glyph { Glyph }
-import ./portfolio
+import ./sign_store
 import ./spelling { read_alphabet, spell }
 import ./things { Thing, names_of }
 
@@ -15,7 +15,7 @@ action copy_link() {
   skip if running
 
   address = window.location.origin + window.location.pathname
-  if await Clipboard.write("{address}?signs={spell(portfolio.alphabet)}") {
+  if await Clipboard.write("{address}?signs={spell(sign_store.alphabet)}") {
     toasts.show("Copied a link to your alphabet.", kind: :success)
   } else {
     toasts.show("This browser wouldn't copy the link.", kind: :error)
@@ -23,7 +23,11 @@ action copy_link() {
 }
 
 pub view ShareButton() {
-  <button class="small ghost" disabled={portfolio.alphabet.signs.is_empty()} on.click={copy_link()}>
+  <button
+    class="small ghost"
+    disabled={sign_store.alphabet.signs.is_empty()}
+    on.click={copy_link()}
+  >
     <Icon name={icons.link}/>"Share"
   </button>
 }
@@ -32,13 +36,13 @@ pub view ShareButton() {
 pub view Gift() {
   live offered = read_alphabet(router.query("signs") else "")
   live at_stake =
-    Thing.all.filter(it => @offered.signs.has(it) and portfolio.alphabet.signs.has(it))
+    Thing.all.filter(it => @offered.signs.has(it) and sign_store.alphabet.signs.has(it))
 
   fn close() { router.replace("?") }
 
   fn accept() {
     desk.abandon_gesture()
-    portfolio.adopt(@offered)
+    sign_store.adopt(@offered)
     close()
   }
 

@@ -6,16 +6,16 @@ import ./chapters { chapters }
 import ./desk
 import ./forecast { Forecast }
 import ./journey
-import ./portfolio
 import ./progress
 import ./reshaping
-import ./standing { Standing, Verdict, standing_in }
+import ./scorecard { Scorecard, Verdict, scorecard_for }
+import ./sign_store
 import ./things { Thing, names_of }
 
 // Each forecast starts from the one before, so a change costs only its own sign's trials. That
 // matters for a link's signs, which can have thousands of corners.
 var earlier = Forecast(chapters)
-live kept = @earlier.updated(portfolio.alphabet)
+live kept = @earlier.updated(sign_store.alphabet)
 
 live forecast = if reshaping.shape is some(shape) {
   @kept.with_sign(desk.thing, shape)
@@ -25,16 +25,16 @@ live forecast = if reshaping.shape is some(shape) {
 
 task remember_forecast {
   run while chapters.any(chapter => progress.best(chapter) is not none)
-  restart on portfolio.alphabet
+  restart on sign_store.alphabet
 
   @earlier = @kept
 }
 
-live standings = List.filled_by(chapters.size, stage => {
+live scorecards = List.filled_by(chapters.size, stage => {
   if progress.best(chapters[stage]) is none {
-    Standing.not_sent
+    Scorecard.not_sent
   } else {
-    standing_in(@forecast, stage)
+    scorecard_for(@forecast, stage)
   }
 })
 
@@ -42,7 +42,7 @@ live shows_kept = reshaping.shape is some(shape) and not desk.thing.allows(shape
 live survives = not chapters.size.any_below(stage => not is_full(stage))
 
 fn is_full(stage: Int) -> Bool {
-  @standings[stage] is :scores(score, _) and score == chapters[stage].full_marks()
+  @scorecards[stage] is :scores(score, _) and score == chapters[stage].full_marks()
 }
 
 // The last row has no thing, and gives the scores.
@@ -88,16 +88,16 @@ view Heading(column: Column) {
 view Row(title: Str, thing: Thing?) {
   <tr class.current={thing == desk.thing} class.totals={thing is none}>
     <th scope="row">{title}</th>
-    for stage, standing in @standings key stage {
+    for stage, scorecard in @scorecards key stage {
       if thing is some(sign) {
         <td class.used={chapters[stage].things().has(sign)}>
-          if standing.verdict_for(sign) is some(verdict) {
+          if scorecard.verdict_for(sign) is some(verdict) {
             <Margin verdict={verdict} stage={stage}/>
           }
         </td>
       } else {
         <td class.full={is_full(stage)}>
-          match standing {
+          match scorecard {
             :not_sent => <small>"Not sent yet"</small>
             :lacks(missing) => <small>"Lacks the {names_of(missing)}"</small>
             :scores(score, _) => <b>"{score} of {chapters[stage].full_marks()}"</b>

@@ -5,7 +5,7 @@ import ./board { Board }
 import ./desk
 import ./glyph { Glyph }
 import ./journey
-import ./portfolio
+import ./sign_store
 import ./things { Thing }
 
 pub view Studio(things: [Thing]) {
@@ -26,7 +26,7 @@ pub view Studio(things: [Thing]) {
 }
 
 view Tile(thing: Thing) {
-  if portfolio.alphabet.signs.get(thing) is some(sign) {
+  if sign_store.alphabet.signs.get(thing) is some(sign) {
     <Glyph stroke={sign}/>
   } else {
     <Glyph stroke={thing.picture()} class="undrawn"/>

@@ -3,8 +3,8 @@ import icons { Icon }
 import widgets/tabs
 import ./chapters { Chapter, chapters }
 import ./journey
-import ./portfolio
 import ./progress
+import ./sign_store
 
 pub view Timeline() {
   <tabs.Tabs
@@ -52,7 +52,7 @@ pub view Onward() {
 
 // A chapter may have been won with signs that were later redrawn, which leaves one more challenge.
 pub view Finale() {
-  live failed = chapters.filter(chapter => not chapter.is_won_by(portfolio.alphabet))
+  live failed = chapters.filter(chapter => not chapter.is_won_by(sign_store.alphabet))
 
   <p class="finale">
     if @failed.is_empty() {

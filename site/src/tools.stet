@@ -3,9 +3,9 @@ import icons { Icon }
 import ./desk
 import ./drawing
 import ./journey
-import ./portfolio
 import ./reshaping
 import ./sharing { ShareButton }
+import ./sign_store
 
 pub view Tools() {
   <div class="tools" class.crowded={desk.is_reshaping}>
@@ -21,7 +21,7 @@ pub view Tools() {
       <UndoButtons/>
       <ShareButton/>
     }
-    if portfolio.can_bring_back {
+    if sign_store.can_bring_back {
       <button class="small bring-back" on.click={desk.bring_back()}>"Bring back my signs"</button>
     }
   </div>
@@ -47,14 +47,14 @@ view ReshapingButtons() {
 view UndoButtons() {
   <button
     class="small ghost"
-    disabled={not portfolio.history.can_undo() and reshaping.held is none}
+    disabled={not sign_store.history.can_undo() and reshaping.held is none}
     on.click={desk.retrace(:back, journey.rack)}
   >
     <Icon name={icons.undo_2}/>"Undo"
   </button>
   <button
     class="small ghost"
-    disabled={not portfolio.history.can_redo() or reshaping.held is not none}
+    disabled={not sign_store.history.can_redo() or reshaping.held is not none}
     on.click={desk.retrace(:forward, journey.rack)}
   >
     <Icon name={icons.redo_2}/>"Redo"

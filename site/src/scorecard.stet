@@ -1,13 +1,13 @@
-// One column of the standings: how an alphabet fares in one chapter.
+// How an alphabet fares in one chapter, which makes one column of the standings.
 import ./forecast { Forecast }
 import ./things { Thing }
 import ./trial { Lineage, Outcome, hand_down, score }
 
 pub data Verdict { thing: Thing, margin: Int, outcome: Outcome, read_as: Thing? }
 
-pub type Standing = not_sent | lacks(List<Thing>) | scores(Int, List<Verdict>)
+pub type Scorecard = not_sent | lacks(List<Thing>) | scores(Int, List<Verdict>)
 
-pub fn standing_in(forecast: Forecast, stage: Int) -> Standing {
+pub fn scorecard_for(forecast: Forecast, stage: Int) -> Scorecard {
   require 0 <= stage < forecast.chapters.size
   spec played = forecast.chapters[stage]
   spec sent = hand_down(forecast.alphabet, played.things(), played.habits())
@@ -46,7 +46,7 @@ fn verdict_on(lineage: Lineage, position: Int) -> Verdict {
   }
 }
 
-pub fn Standing.verdict_for(self, thing: Thing) -> Verdict? {
+pub fn Scorecard.verdict_for(self, thing: Thing) -> Verdict? {
   :scores(_, verdicts) = self else return none
   verdicts.first_where(it => it.thing == thing)
 }

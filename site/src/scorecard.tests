@@ -13,25 +13,26 @@ test "the alphabet that survives has these margins" {
     (3, 7, "3 30 62 2 31"),
     (4, 8, "6 7 15 2 20 5"),
   )
-  :scores(earned, verdicts) = standing_in(sturdy(), stage) else panic("there are no figures")
+  :scores(earned, verdicts) = scorecard_for(sturdy(), stage) else panic("there are no figures")
   expect earned == full_marks and verdicts.map(it => "{it.margin}").join(" ") == margins
 }
 
 test "a sign that's behind two others which tie is unreadable" {
   snake = read_alphabet(short_snake).signs[:snake]
-  expect standing_in(sturdy().with_sign(:snake, snake), 3).verdict_for(:snake)
+  expect scorecard_for(sturdy().with_sign(:snake, snake), 3).verdict_for(:snake)
     == Verdict { thing: :snake, margin: -2, outcome: :unreadable, read_as: none }
 }
 
 test "a sign that isn't allowed changes no figure" {
-  expect standing_in(sturdy().with_sign(:ox, stroke_of([0, 0, 900, 0])), 0)
-    == standing_in(sturdy(), 0)
+  expect scorecard_for(sturdy().with_sign(:ox, stroke_of([0, 0, 900, 0])), 0)
+    == scorecard_for(sturdy(), 0)
 }
 
 test "a chapter names just the signs that it lacks" {
   var signs = sturdy().alphabet
   for thing in [Thing.hand, :snake] { signs.erase(thing) }
   forecast = sturdy().updated(signs)
-  expect standing_in(forecast, 0) is :scores(5, _) and standing_in(forecast, 1) == :lacks([:snake])
-  expect standing_in(forecast, 4) == :lacks([:snake, :hand])
+  expect scorecard_for(forecast, 0) is :scores(5, _)
+    and scorecard_for(forecast, 1) == :lacks([:snake])
+  expect scorecard_for(forecast, 4) == :lacks([:snake, :hand])
 }
