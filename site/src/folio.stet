@@ -1,4 +1,5 @@
-// The player's alphabet, together with the signs that links have replaced in it.
+// The player's alphabet, together with the signs that links have replaced in it. Those are the
+// "kept" signs, and the code calls no other sign that.
 import ./alphabet { Alphabet }
 import ./stroke { Stroke }
 import ./things { Thing }

@@ -1,4 +1,4 @@
-// What the reader would say in each chapter, kept so that one sign can change at little cost.
+// What the reader would say in each chapter, remembered so that one sign can change at little cost.
 import ./alphabet { Alphabet }
 import ./chapters { Chapter }
 import ./shape { Shape }

@@ -111,7 +111,7 @@ pub fn put_back() { choose(@chosen.map(hold => Hold(hold.sign, hold.part))) }
 fn let_go(thing: Thing) {
   hold = @held else return
   put_back()
-  if hold.place != hold.start and keep(thing, hold.shape(), hold.sign) {
+  if hold.place != hold.start and save(thing, hold.shape(), hold.sign) {
     choose(Hold(hold.shape(), hold.part_in_shape()))
   }
 }
@@ -126,18 +126,18 @@ pub fn remove(thing: Thing) {
   rest = without_point(hold.sign, i)
 
   // A side is chosen next, so that the keys carry on from here but a repeat removes nothing more.
-  if keep(thing, rest, hold.sign) {
+  if save(thing, rest, hold.sign) {
     choose(Hold(rest, :side((i - 1).clamp(0, rest.points.size - 2))))
   }
 }
 
 // Returns false if the shape isn't allowed, or another tab has changed the sign that it came from.
-fn keep(thing: Thing, shape: Stroke, made_from: Stroke) -> Bool {
+fn save(thing: Thing, shape: Stroke, made_from: Stroke) -> Bool {
   if not sign_store.still_has(thing, made_from) { return false }
 
   // A corner that's pulled along its own side changes nothing, so a link's sign stays the link's.
   if shape == made_from { return true }
-  is_kept = sign_store.set_sign(thing, shape)
-  if not is_kept { @refused = shape }
-  is_kept
+  is_saved = sign_store.set_sign(thing, shape)
+  if not is_saved { @refused = shape }
+  is_saved
 }

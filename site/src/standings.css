@@ -11,8 +11,8 @@
 header { display: flex; align-items: baseline; justify-content: space-between; gap: 0.5rem; height: 1.2rem; margin: 0 }
 .remark { margin: 0; color: var(--muted-foreground); font-size: min(0.85rem, 3.7cqi); line-height: 1.2rem; white-space: nowrap }
 .remark.survives { color: var(--right); font-weight: 600 }
-.kept .remark { color: var(--wrong); font-weight: 600 }
-.kept td { font-style: italic; opacity: 0.8 }
+.saved .remark { color: var(--wrong); font-weight: 600 }
+.saved td { font-style: italic; opacity: 0.8 }
 
 .margins { --edge: 0px; border: 1px solid var(--rule); border-radius: 8px; background: var(--panel); box-shadow: none }
 .margins :global(table) { width: 100%; table-layout: fixed }

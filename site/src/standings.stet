@@ -15,19 +15,19 @@ import ./things { Thing, names_of }
 // Each forecast starts from the one before, so a change costs only its own sign's trials. That
 // matters for a link's signs, which can have thousands of corners.
 var earlier = Forecast(chapters)
-live kept = @earlier.updated(sign_store.alphabet)
+live saved_forecast = @earlier.updated(sign_store.alphabet)
 
 live forecast = if reshaping.shape is some(shape) {
-  @kept.with_sign(desk.thing, shape)
+  @saved_forecast.with_sign(desk.thing, shape)
 } else {
-  @kept
+  @saved_forecast
 }
 
 task remember_forecast {
   run while chapters.any(chapter => progress.best(chapter) is not none)
   restart on sign_store.alphabet
 
-  @earlier = @kept
+  @earlier = @saved_forecast
 }
 
 live scorecards = List.filled_by(chapters.size, stage => {
@@ -38,7 +38,8 @@ live scorecards = List.filled_by(chapters.size, stage => {
   }
 })
 
-live shows_kept = reshaping.shape is some(shape) and not desk.thing.allows(shape)
+// While a held shape isn't allowed, the figures are the saved sign's. The screen calls that "kept".
+live shows_saved = reshaping.shape is some(shape) and not desk.thing.allows(shape)
 live survives = not chapters.size.any_below(stage => not is_full(stage))
 
 fn is_full(stage: Int) -> Bool {
@@ -58,10 +59,10 @@ pub view Standings() {
   )
   live table = data_table.table(@rows, row => row.title, @columns)
 
-  <section class="standings" class.kept={@shows_kept} aria-label="The standings">
+  <section class="standings" class.saved={@shows_saved} aria-label="The standings">
     <header>
       <h3>"Standings"</h3>
-      <p class="remark" class.survives={@survives and not @shows_kept} role="status">{remark()}</p>
+      <p class="remark" class.survives={@survives and not @shows_saved} role="status">{remark()}</p>
     </header>
     <data_table.Table table={@table} label="Standings" cards={false} class="margins">
       view header(_, column) { <Heading column={column}/> }
@@ -73,7 +74,7 @@ pub view Standings() {
 }
 
 fn remark() -> Text {
-  match (@shows_kept, @survives) {
+  match (@shows_saved, @survives) {
     (false, false) => "How far each worn sign leads its closest rival"
     (false, true) => "This one alphabet survives every chapter."
     (true, false) => "Not allowed, so these are the kept {desk.thing.name}'s figures."

@@ -64,14 +64,14 @@ test "full marks in the table set no best score" {
   expect column(tab, "Sinai").ends_with("|5 of 5") and chapter_labels(tab)[0] == "Best 3 of 5"
 }
 
-test "a held shape that isn't allowed leaves the kept sign's figures, marked as such" {
+test "a held shape that isn't allowed leaves the saved sign's figures, marked as such" {
   tab = open_all_sent(tied_house)
   tab.click("Reshape")
   press_keys(tab, "space space space up")
-  expect column(tab, "Sinai") == tied_column and tab.count(css(".standings.kept")) == 1
+  expect column(tab, "Sinai") == tied_column and tab.count(css(".standings.saved")) == 1
   expect remark_in(tab) == "Not allowed, so these are the kept ox's figures."
   press_keys(tab, each("shift+down", "enter", "escape"))
-  expect not remark_in(tab).contains("kept") and tab.count(css(".standings.kept")) == 0
+  expect not remark_in(tab).contains("kept") and tab.count(css(".standings.saved")) == 0
 }
 
 test "one alphabet that's sent in all five chapters is said to survive them" {
@@ -153,7 +153,7 @@ test "a margin in the open chapter cuts a trip short, and turns an open comparis
   expect chosen_sign(tab) == "Water" and compared_sign(tab) == "Worn house"
 }
 
-test "choosing a margin puts a held point back, and sends the kept signs" {
+test "choosing a margin puts a held point back, and sends the saved signs" {
   tab = open_with(tied_house)
   send(tab)
   choose_sign(tab, "House")
