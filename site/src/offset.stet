@@ -1,5 +1,5 @@
 // Whether a straight line comes close to a cell's center. Nothing here is rounded.
-import ./parabola { Share }
+import ./parabola_spec { Share }
 import ./point { Coordinate }
 
 // Any point of the sheet is well within this, in the units that the reader uses.

@@ -1,5 +1,5 @@
 // Places on a square sheet. They're whole numbers, so that "straight on" and "a tie" are exact.
-import ./parabola { Parabola, Share, lowest_is_reached, nowhere_lower }
+import ./parabola_spec { Parabola, Share, lowest_is_reached, nowhere_lower }
 
 pub const sheet_size = 1000
 

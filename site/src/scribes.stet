@@ -1,15 +1,15 @@
 // How a sign wears down as one scribe after another copies it.
 import json { Json }
-import ./cutting { keeps_within }
-import ./point { Point, at, bend, distance, sheet_size, square_size, squared_gap }
-import ./stroke { Stroke, keeps_order, tidied }
+import ./flipping { flip }
+import ./flipping_spec { is_mirror_image }
+import ./point { square_size }
+import ./stroke { Stroke, keeps_order }
 import ./tilting { Turn, tilt }
+import ./tilting_spec { is_tilted }
 import ./trimming { Lines, Spacing, trim, trims_either_way }
-import ./turning { is_mirror_image, is_tilted, mirror_keeps_corners }
-import ./wear {
-  goes_before, goes_first, is_sturdy, is_too_slight, spared, wear_keeps_order, wears_either_way,
-  worn_down,
-}
+import ./trimming_spec { keeps_within }
+import ./wearing { wear_away }
+import ./wearing_spec { is_sturdy, wear_keeps_order, wears_either_way, worn_down }
 
 pub type Habit =
   // Leaves out each corner that has a side shorter than this.
@@ -45,6 +45,7 @@ pub fn Habit.copy_of(self, previous: Stroke) -> Stroke {
   claim if is_wearing and is_sturdy(self, previous.points) { result == previous }
 
   claim if self == :mirrors { is_mirror_image(previous.points, result.points) }
+
   claim if self is :tilts(degrees) and Turn.by(degrees).is_in_range() {
     is_tilted(previous.points, result.points, Turn.by(degrees))
   }
@@ -94,102 +95,6 @@ pub proof fn copies_either_way(habit: Habit, forward: Stroke, backward: Stroke) 
 
   wears_either_way(habit, forward.points)
   if habit is :trims(spacing) { trims_either_way(forward, backward, Lines.apart(spacing)) }
-}
-
-// What a scribe goes by, to decide that a corner isn't worth drawing.
-type Measure = shorter_side | turn
-
-spec fn Measure.habit(self, limit: Int) -> Habit {
-  match self {
-    :shorter_side => :drops_corners(limit)
-    :turn => :straightens(limit)
-  }
-}
-
-fn Measure.of_corner(self, points: [Point], corner: Int) -> Int {
-  (before, here, after) = (points[corner - 1], points[corner], points[corner + 1])
-  match self {
-    :shorter_side => min(distance(before, here), distance(here, after))
-    :turn => bend(before, here, after)
-  }
-}
-
-// Leaves out the slightest corners, and looks again, until every corner measures up to the limit.
-fn wear_away(previous: Stroke, measure: Measure, limit: Int) -> Stroke {
-  claim result.points.size <= previous.points.size
-  claim every point in result.points { previous.points.has(point) }
-  claim result.points.first() == previous.points.first()
-  claim result.points.last() == previous.points.last()
-  spec habit = measure.habit(limit)
-  claim is_sturdy(habit, result.points) and result.points == worn_down(habit, previous.points)
-  claim if is_sturdy(habit, previous.points) { identical(result, previous) }
-  claim terminates
-
-  var worn = previous
-  loop {
-    // The rest of the wear leads to the same place as the whole of it.
-    invariant worn_down(habit, worn.points) == worn_down(habit, previous.points)
-    decreases worn.points.size
-
-    going = slightest_corners(worn.points, measure, limit)
-    if going.is_empty() { return worn }
-    var kept = List<Point>()
-    for i, point in worn.points {
-      invariant kept == spared(habit, worn.points, i)
-      invariant if i > 0 { kept.first() == worn.points.first() }
-
-      if not going.has(i) { kept.push(point) }
-    }
-
-    prove goes_first(habit, worn.points, going[0])
-    prove worn_down(habit, worn.points) == worn_down(habit, tidied(kept))
-    worn = Stroke.through(kept)
-  }
-}
-
-// Of the corners that fall short of the limit, the position of the one that juts out least. A short
-// side has a corner at each end, and this spares the one that does more for the sign's shape.
-// Ties go by height and then from the left. Corners that tie at the very same place are all given,
-// since in a stroke that goes back the way it came, only the pen's direction tells them apart.
-fn slightest_corners(points: [Point], measure: Measure, limit: Int) -> List<Int> {
-  spec habit = measure.habit(limit)
-  claim every corner: Int { result.has(corner) == goes_first(habit, points, corner) }
-  claim result.is_empty() == is_sturdy(habit, points)
-
-  var slightest = List<Int>(), least = (0, 0, 0)
-  for corner in 1..points.size - 1 {
-    invariant every other: Int {
-      slightest.has(other)
-        == (other < corner
-          and is_too_slight(habit, points, other)
-          and least == (wear.jut(points, other), Int(points[other].y), Int(points[other].x)))
-    }
-
-    invariant every other in 1..corner {
-      if is_too_slight(habit, points, other) {
-        not slightest.is_empty() and not goes_before(points, other, slightest[0])
-      }
-    }
-
-    if measure.of_corner(points, corner) >= limit { continue }
-    here = points[corner]
-    rank = (squared_gap(here, points[corner - 1], points[corner + 1]), Int(here.y), Int(here.x))
-    if slightest.is_empty() or rank < least {
-      (slightest, least) = ([corner], rank)
-    } else if rank == least {
-      slightest.push(corner)
-    }
-  }
-
-  slightest
-}
-
-fn flip(previous: Stroke) -> Stroke {
-  claim is_mirror_image(previous.points, result.points)
-
-  flipped = previous.points.map(point => at(sheet_size - point.x, point.y))
-  proof mirror_keeps_corners(previous.points, flipped)
-  Stroke.through(flipped)
 }
 
 // The lines that show on this scribe's copies.

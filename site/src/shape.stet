@@ -1,9 +1,9 @@
 // What the reader sees of a sign, which is the cells of a coarse grid that have ink in them.
 // Nothing is left of where the sign stood, how large it was, or the route that the pen took.
-import ./covering { is_covered, is_same_place, stays_in_the_box }
 import ./offset { Offset, at_any_scale, comes_within, is_within }
-import ./parabola { Share }
+import ./parabola_spec { Share }
 import ./point { Coordinate, Point, sheet_size }
+import ./shape_spec { is_covered, is_same_place, stays_in_the_box }
 import ./stroke { Bounds, Stroke }
 
 const last_cell = 24

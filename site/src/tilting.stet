@@ -1,7 +1,7 @@
 // How a scribe turns a whole sign.
 import ./point { nearest_point, sheet_size }
 import ./stroke { Stroke }
-import ./turning { Placing, is_tilted, is_turned, lands_at, spans_the_sheet }
+import ./tilting_spec { Placing, is_tilted, is_turned, lands_at, spans_the_sheet }
 
 // The sine and cosine of a tilt. The prover can't work them out, so tests check that they're right.
 pub data Turn { sin: F64, cos: F64 }

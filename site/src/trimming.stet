@@ -1,10 +1,10 @@
 // How a scribe keeps a sign between two ruled lines.
-import ./cutting {
+import ./point { Coordinate, Point, at, sheet_size }
+import ./stroke { Stroke, tidied, tidies_either_way, tidying_keeps_height }
+import ./trimming_spec {
   first_meets, fits, is_tail, is_tip_at, is_wholly_beyond, leaves_either_way, left_by,
   loses_its_tail, meets_at, reaches_alike,
 }
-import ./point { Coordinate, Point, at, sheet_size }
-import ./stroke { Stroke, tidied, tidies_either_way, tidying_keeps_height }
 
 // From 2 to 9 squares, by half squares.
 pub type Spacing = Int where 200 <= it <= 900 and it % 50 == 0

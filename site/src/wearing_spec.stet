@@ -1,5 +1,5 @@
-// What it means to drop corners or straighten bends, for the claims in scribes.stet. None of it
-// runs, and it mustn't be merged with the code that it checks.
+// What it means to drop corners or straighten bends, for the claims in wearing.stet and
+// scribes.stet. None of it runs, and it mustn't be merged with the code that it checks.
 import ./point { Point, bend, distance, measures_either_way, squared_gap }
 import ./scribes { Habit }
 import ./stroke { keeps_order, tidied, tidies_either_way, tidying_keeps_order }

@@ -1,6 +1,6 @@
 // What it means for two strokes to leave the same ink, for the claims in shape.stet. None of it
 // runs.
-import ./parabola { Share }
+import ./parabola_spec { Share }
 import ./point { Point }
 import ./stroke { Bounds }
 
