@@ -45,3 +45,6 @@ test "no chapter is won while one of its signs is missing" {
 
 expect chapters[0].things() == [:ox, :house, :water]
 expect chapters.map(chapter => chapter.things().size) == [3, 4, 5, 5, 6]
+
+// Scores are saved under the place's name.
+expect Set.of(chapters.map(chapter => chapter.place)).size == chapters.size

@@ -40,7 +40,7 @@ pub live is_perfect = @score == @chapter.full_marks()
 task keep_best_score {
   restart on @score, @stage
 
-  if @score is some(earned) and not @is_in_workshop { progress.record(@chapter, earned) }
+  if @score is some(earned) and not @is_in_workshop { progress.record(@stage, earned) }
 }
 
 pub fn go_to(next: Int) {

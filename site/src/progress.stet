@@ -5,46 +5,31 @@
 import storage
 import widgets/toasts
 import ./bests { Bests }
-import ./chapters { Chapter, chapters }
+import ./chapters { chapters }
+import ./old_save { OldSave }
 
 const prefix = "score/"
 
-// Earlier versions of the page kept their scores here. It's only read.
-live older = storage.slot("best-scores", Bests {})
-
-var earned = with_saved(Bests {})
+// The scores that have a key, or will get one once there's room.
+var earned = with_saved(Bests())
 live other_tabs = storage.watch(prefix, on.outside_change: catch_up())
 
-fn catch_up() { @earned = with_saved(@earned) }
+// An old save's scores count too. They're left out of `earned`, so that they're never saved again.
+live old_slot = storage.slot("best-scores", OldSave {})
+live bests = @old_slot.value.added_to(@earned)
 
-fn key_for(chapter: Chapter, score: Int) -> Text { "{prefix}{chapter.place}/{score}" }
-
-fn is_saved(chapter: Chapter, score: Int) -> Bool {
-  Storage.get(:local, key_for(chapter, score)) is not none
-}
-
-fn with_saved(take bests: Bests) -> Bests {
-  for chapter in chapters {
-    for score in 0..=chapter.full_marks() {
-      if is_saved(chapter, score) { bests.record(chapter, score) }
-    }
-  }
-
-  bests
-}
-
-pub fn best(chapter: Chapter) -> Int? { @earned.higher_in(chapter, @older.value) }
-pub fn is_won(chapter: Chapter) -> Bool { best(chapter) == chapter.full_marks() }
-pub fn first_to_win() -> Int? { chapters.find_where(chapter => not is_won(chapter)) }
+pub fn best(stage: Int) -> Int? { @bests.best_in(stage) }
+pub fn is_won(stage: Int) -> Bool { best(stage) == chapters[stage].full_marks() }
+pub fn first_to_win() -> Int? { List.filled_by(chapters.size, is_won).find(false) }
 
 // Whether the last save failed. Its warning stays up, so another would only pile on top of it.
 var has_warned = false
 
-pub fn record(chapter: Chapter, score: Int) {
-  @earned.record(chapter, score)
+pub fn record(stage: Int, score: Int) {
+  @earned.record(stage, score)
 
   // This also saves any best that there was no room for before.
-  has_failed = not chapters.all(it => save_best(it))
+  has_failed = chapters.size.any_below(it => not save_best(it))
   if has_failed and not @has_warned {
     toasts.show("Your best scores couldn't be saved on this device.", kind: :error, duration: 0s)
   }
@@ -52,7 +37,25 @@ pub fn record(chapter: Chapter, score: Int) {
   @has_warned = has_failed
 }
 
-fn save_best(chapter: Chapter) -> Bool {
-  score = @earned.best_in(chapter) else return true
-  is_saved(chapter, score) or Storage.set(:local, key_for(chapter, score), "earned")
+fn save_best(stage: Int) -> Bool {
+  score = @earned.best_in(stage) else return true
+  is_saved(stage, score) or Storage.set(:local, key_for(stage, score), "earned")
 }
+
+fn catch_up() { @earned = with_saved(@earned) }
+
+fn with_saved(take known: Bests) -> Bests {
+  for stage, chapter in chapters {
+    for score in 0..=chapter.full_marks() {
+      if is_saved(stage, score) { known.record(stage, score) }
+    }
+  }
+
+  known
+}
+
+fn is_saved(stage: Int, score: Int) -> Bool {
+  Storage.get(:local, key_for(stage, score)) is not none
+}
+
+fn key_for(stage: Int, score: Int) -> Text { "{prefix}{chapters[stage].place}/{score}" }

@@ -24,18 +24,14 @@ live forecast = if reshaping.shape is some(shape) {
 }
 
 task remember_forecast {
-  run while chapters.any(chapter => progress.best(chapter) is not none)
+  run while chapters.size.any_below(stage => progress.best(stage) is not none)
   restart on sign_store.alphabet
 
   @earlier = @saved_forecast
 }
 
 live scorecards = List.filled_by(chapters.size, stage => {
-  if progress.best(chapters[stage]) is none {
-    Scorecard.not_sent
-  } else {
-    scorecard_for(@forecast, stage)
-  }
+  if progress.best(stage) is none { Scorecard.not_sent } else { scorecard_for(@forecast, stage) }
 })
 
 // While a held shape isn't allowed, the figures are the saved sign's. The screen calls that "kept".

@@ -17,7 +17,7 @@ pub view Timeline() {
   >
     view label(stage) {
       if chapters.get(stage) is some(chapter) {
-        <Stop chapter={chapter} number={stage + 1}/>
+        <Stop chapter={chapter} stage={stage}/>
       } else {
         <span class="seal"><Icon name={icons.feather}/></span>
         <span class="stop"><b>"Workshop"</b><small>"Your own scribes"</small></span>
@@ -26,14 +26,14 @@ pub view Timeline() {
   </tabs.Tabs>
 }
 
-view Stop(chapter: Chapter, number: Int) {
-  <span class="seal" class.won={progress.is_won(chapter)} aria-hidden="true">
-    if progress.is_won(chapter) { <Icon name={icons.check}/> } else { "{number}" }
+view Stop(chapter: Chapter, stage: Int) {
+  <span class="seal" class.won={progress.is_won(stage)} aria-hidden="true">
+    if progress.is_won(stage) { <Icon name={icons.check}/> } else { "{stage + 1}" }
   </span>
   <span class="stop">
     <b>{chapter.place}</b>
     <small>
-      if progress.best(chapter) is some(best) {
+      if progress.best(stage) is some(best) {
         "Best {best} of {chapter.full_marks()}"
       } else {
         {chapter.date}
