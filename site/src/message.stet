@@ -21,10 +21,9 @@ pub fn Message.new(text: Str) -> Message {
 
 pub fn Message.signs(self) -> List<Thing> { @phrases.map(phrase => phrase.thing) }
 
-// The message all in words, as it was meant.
-pub fn Message.text(self) -> Text {
-  @phrases.map(phrase => phrase.words + phrase.thing.name).join("") + @ending
-}
-
 expect Message("Lead the [ox] to [water].").signs() == [:ox, :water]
-expect Message("Lead the [ox] to [water].").text() == "Lead the ox to water."
+
+expect Message("Lead the [ox] to [water].") == Message {
+  phrases: [Phrase { words: "Lead the ", thing: :ox }, Phrase { words: " to ", thing: :water }],
+  ending: ".",
+}

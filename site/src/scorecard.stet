@@ -3,7 +3,9 @@ import ./forecast { Forecast }
 import ./things { Thing }
 import ./trial { Lineage, Outcome, hand_down, score }
 
-pub data Verdict { thing: Thing, margin: Int, outcome: Outcome, read_as: Thing? }
+pub data Verdict { thing: Thing, margin: Int, read_as: Thing? }
+
+pub fn Verdict.outcome(self) -> Outcome { Outcome.of(@thing, @read_as) }
 
 pub type Scorecard = not_sent | lacks(List<Thing>) | scores(Int, List<Verdict>)
 
@@ -36,12 +38,12 @@ pub fn scorecard_for(forecast: Forecast, stage: Int) -> Scorecard {
 // `position` is where the sign's own original comes among the reader's figures.
 fn verdict_on(lineage: Lineage, position: Int) -> Verdict {
   claim result.thing == lineage.thing and result.read_as == lineage.read_as
-  claim result.outcome == lineage.outcome() and result.margin == lineage.reading.margin_of(position)
+  claim result.outcome() == lineage.outcome()
+    and result.margin == lineage.reading.margin_of(position)
 
   Verdict {
     thing: lineage.thing,
     margin: lineage.reading.margin_of(position),
-    outcome: lineage.outcome(),
     read_as: lineage.read_as,
   }
 }

@@ -19,8 +19,9 @@ test "the alphabet that survives has these margins" {
 
 test "a sign that's behind two others which tie is unreadable" {
   snake = read_alphabet(short_snake).signs[:snake]
-  expect scorecard_for(sturdy().with_sign(:snake, snake), 3).verdict_for(:snake)
-    == Verdict { thing: :snake, margin: -2, outcome: :unreadable, read_as: none }
+  verdict = scorecard_for(sturdy().with_sign(:snake, snake), 3).verdict_for(:snake)
+  expect verdict == Verdict { thing: :snake, margin: -2, read_as: none }
+  expect verdict?.outcome() == :unreadable
 }
 
 test "a sign that isn't allowed changes no figure" {

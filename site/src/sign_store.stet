@@ -30,34 +30,23 @@ pub fn still_has(thing: Thing, stroke: Stroke) -> Bool {
 
 // Returns false if the stroke isn't allowed for that thing.
 pub fn set_sign(thing: Thing, stroke: Stroke) -> ignorable Bool {
-  var changed = newest()
-  is_allowed = changed.set(thing, stroke)
-  save(changed)
-  is_allowed
+  change(folio => folio.set(thing, stroke))
 }
 
-pub fn erase(thing: Thing) {
-  var changed = newest()
-  changed.erase(thing)
-  save(changed)
-}
+pub fn erase(thing: Thing) { change(folio => folio.erase(thing)) }
+pub fn adopt(offered: Alphabet) { change(folio => folio.adopt(offered)) }
+pub fn bring_back() { change(folio => folio.bring_back()) }
 
-pub fn adopt(offered: Alphabet) {
+// Saves the change as one step of Undo, unless it changes nothing, and returns its answer.
+fn change<R: Owned>(make_change: fn(edit Folio) -> R) -> R {
   var changed = newest()
-  changed.adopt(offered)
-  save(changed)
-}
+  answer = make_change(edit changed)
+  if changed != @current {
+    @history.record(@current)
+    @saved.set(spell_folio(changed))
+  }
 
-pub fn bring_back() {
-  var changed = newest()
-  changed.bring_back()
-  save(changed)
-}
-
-fn save(changed: Folio) {
-  if changed == @current { return }
-  @history.record(@current)
-  @saved.set(spell_folio(changed))
+  answer
 }
 
 pub type Direction = back | forward

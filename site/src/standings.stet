@@ -107,16 +107,16 @@ view Row(title: Str, thing: Thing?) {
 
 view Margin(verdict: Verdict, stage: Int) {
   <button
-    class="plain margin {verdict.outcome.name}"
+    class="plain margin {verdict.outcome().name}"
     aria-label="{verdict.thing.title} in {chapters[stage].place}: {signed(verdict.margin)}, {in_words(verdict)}"
     on.click={journey.look_into(stage, verdict.thing)}
   >
     <b>{signed(verdict.margin)}</b>
     " "
     <small>
-      match verdict.outcome {
+      match verdict.outcome() {
         :correct => <Icon name={icons.check}/> "correct"
-        :misread => <Icon name={icons.x}/> "as {verdict.read_as?.name else ""}"
+        :misread => <Icon name={icons.x}/> {taken_for(verdict)}
         :unreadable => "unreadable"
       }
     </small>
@@ -124,9 +124,14 @@ view Margin(verdict: Verdict, stage: Int) {
 }
 
 fn in_words(verdict: Verdict) -> Text {
-  read_as = verdict.read_as else return "unreadable"
-  if read_as == verdict.thing { "read correctly" } else { "misread as {read_as.name}" }
+  match verdict.outcome() {
+    :correct => "read correctly"
+    :misread => "misread {taken_for(verdict)}"
+    :unreadable => "unreadable"
+  }
 }
+
+fn taken_for(verdict: Verdict) -> Text { "as {verdict.read_as?.name else ""}" }
 
 fn signed(margin: Int) -> Text {
   if margin > 0 { "+{margin}" } else if margin < 0 { "−{-margin}" } else { "0" }

@@ -14,10 +14,11 @@ pub table Thing | title: Str | ink: Int {
 }
 
 // Such as "ox, house and water".
-pub fn names_of(things: [Thing]) -> Text {
-  names = things.map(thing => thing.name)
-  if names.size <= 1 { return names.join("") }
-  "{names[..names.size - 1].join(", ")} and {names[names.size - 1]}"
+pub fn names_of(things: [Thing]) -> Text { in_a_list(things.map(thing => Text(thing.name))) }
+
+pub fn in_a_list(items: [Text]) -> Text {
+  if items.size <= 1 { return items.join("") }
+  "{items[..items.size - 1].join(", ")} and {items[items.size - 1]}"
 }
 
 // A stroke goes through a dot if it comes this close to the dot's center.

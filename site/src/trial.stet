@@ -14,12 +14,15 @@ pub fn Lineage.worn(self) -> Stroke { @copies[@copies.size - 1] }
 
 pub type Outcome = correct | misread | unreadable
 
+pub fn Outcome.of(meant: Thing, taken_for: Thing?) -> Outcome {
+  if taken_for is none { :unreadable } else if taken_for == meant { :correct } else { :misread }
+}
+
 pub fn Lineage.outcome(self) -> Outcome {
   claim (result == :correct) == (@read_as == @thing)
   claim (result == :unreadable) == (@read_as is none)
 
-  read_as = @read_as else return :unreadable
-  if read_as == @thing { :correct } else { :misread }
+  Outcome.of(@thing, @read_as)
 }
 
 // Returns what became of each thing's sign, or none if one of them hasn't been drawn.

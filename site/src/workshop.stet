@@ -4,7 +4,7 @@ import ./alphabet { Alphabet }
 import ./chapters { Chapter, Scribe, chapters }
 import ./message { Message }
 import ./scribes { Habit }
-import ./things { Thing }
+import ./things { Thing, in_a_list }
 
 // Each can be hired once, which is what limits the length of the line.
 const names: List<Text> = ["Ani", "Baruch", "Cassia", "Dudu", "Ezra", "Fabia", "Gaius", "Huy"]
@@ -51,7 +51,7 @@ pub fn own_chapter(line: [Scribe], drawn: Alphabet) -> Chapter {
     },
     hint: "The reader never turns the page, so a large tilt defeats most signs.",
     scribes: line.list(),
-    message: Message("For sale: {items[..items.size - 1].join(", ")} and {items[items.size - 1]}."),
+    message: Message("For sale: {in_a_list(items)}."),
   }
 }
 
