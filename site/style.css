@@ -73,22 +73,35 @@ dialog { background: var(--panel) }
   text-transform: uppercase;
 }
 
+/* The studio is the rack of signs and the sheet. Its sizes are all set here, and studio.css lays it
+   out by them. The standings and the scribes go below it, or beside it in a wide window. */
 .workbench {
-  --sheet-size: 31.25rem;
+  --rack-width: 4.4rem;
+  --rack-gap: 0.75rem;
+
+  /* This is 500 pixels, so that a pixel is 2 of the sheet's units. */
+  --full-sheet-size: 31.25rem;
+  --sheet-size: var(--full-sheet-size);
+  --studio-width: calc(var(--rack-width) + var(--rack-gap) + var(--sheet-size));
+
   display: grid;
   grid-template-columns: minmax(0, 1fr);
   gap: 0.4rem 2.5rem;
-  width: min(100%, 36.4rem);
+  width: min(100%, var(--studio-width));
   margin-inline: auto;
 }
 
 .beside { display: grid; grid-template-columns: minmax(0, 1fr); align-content: start; gap: 0.9rem }
 
 @media (width >= 64rem) {
-  /* The sheet gives way on a short screen, to keep its buttons in view. */
+  /* The sheet gives way on a short screen, to keep its buttons in view. Above it are the masthead
+     and the timeline, and below it are the gauge, the advice and a row of tools. Both heights are as
+     measured at 1280 pixels wide, with a little to spare. */
   .workbench {
-    --sheet-size: clamp(25rem, 100dvh - 18.5rem, 31.25rem);
-    grid-template-columns: calc(var(--sheet-size) + 5.15rem) minmax(0, 1fr);
+    --above-sheet: 10.5rem;
+    --below-sheet: 8rem;
+    --sheet-size: clamp(25rem, 100dvh - var(--above-sheet) - var(--below-sheet), var(--full-sheet-size));
+    grid-template-columns: var(--studio-width) minmax(0, 1fr);
     width: 100%;
   }
 }

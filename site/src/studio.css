@@ -36,17 +36,33 @@
 .studio .undrawn { color: #8a622047 }
 .studio .easel { margin: 0; padding: 0 }
 
+/* The rack stands beside the sheet. The sizes are the workbench's, in style.css. */
 @media (width >= 40rem) {
   .studio {
-    --rack-width: 4.4rem;
     position: relative;
     align-self: start;
     grid-template-columns: var(--rack-width) minmax(0, var(--sheet-size));
-    gap: 0.75rem;
+    gap: var(--rack-gap);
   }
 
-  .studio:has(:global(.bring-back)) .rack { margin-bottom: 2.9rem }
   .studio .rack { grid-template-columns: minmax(0, 1fr); align-content: start }
+
+  /* The tools fill their row, and a second would be off the screen. So "Bring back my signs" leaves
+     them for the foot of the rack, which makes room for its two lines and a gap above them. */
+  .studio :global(.bring-back) {
+    position: absolute;
+    inset: auto auto 0 0;
+    width: var(--rack-width);
+    height: auto;
+    padding: 0.25rem 0.1rem;
+    line-height: 1.15;
+    white-space: normal;
+  }
+
+  .studio:has(:global(.bring-back)) .rack {
+    --button-height: 2.4rem;
+    margin-bottom: calc(var(--button-height) + 0.5rem);
+  }
 }
 
 /* A chosen tab's colors aren't forced, so its text and its background have to be given as a pair. */
