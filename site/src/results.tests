@@ -1,10 +1,12 @@
 // What the reader makes of the message. The percentages here come from a separate calculation in
 // exact fractions.
 import random
-import test_tabs { BrowserTab, css, wait }
+import test_tabs { BrowserTab, css, open_tab, wait }
 import ./chapters { chapters }
-import ./helpers/alphabets { alphabet_of, sign_with_flourish, simple_signs, vee_ox, weak_ox }
-import ./helpers/gestures { choose_sign, draw, send, visit_chapter }
+import ./helpers/alphabets {
+  alphabet_of, sign_with_flourish, simple_signs, tied_house, vee_ox, weak_ox,
+}
+import ./helpers/gestures { choose_sign, draw, send, take_link, visit_chapter }
 import ./helpers/saves { open_with, store_best }
 import ./helpers/screen { chapter_labels, figures_on_show, ink_in }
 import ./point { at }
@@ -97,6 +99,18 @@ test "a house scores the same from either end, and an old best that was higher s
   expect tab.texts(css(".score")) == ["3 of 5 signs read correctly"]
   tab.reload()
   expect chapter_labels(tab)[0] == "Best 5 of 5"
+}
+
+test "README.md's example scores 3 of 5, and then 5 of 5" {
+  tab = open_tab("/")
+  take_link(tab, tied_house)
+  send(tab)
+  expect tab.texts(css(".score b")) == ["3 of 5"]
+  expect tab.texts(css(".evidence li"))[..2] == ["Ox 38%", "House 38%"]
+  choose_sign(tab, "House")
+  tab.click("Reshape")
+  draw(tab, [800, 700, 800, 600])
+  expect tab.texts(css(".score b")) == ["5 of 5"] and tab.count(css(".seal.won")) == 1
 }
 
 test "the reader waits for the last scribe, unless they're hurried" {
