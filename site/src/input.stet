@@ -44,7 +44,9 @@ const finger_reach = 65
 const mouse_leeway = 4.0
 const finger_leeway = 10.0
 
-data Spot { x: F64, y: F64 }
+// Don't call these x and y. Floats under the same names as a Point's whole numbers made every drag
+// slower in Chromium, probably because the two then share an object layout.
+data Spot { across: F64, down: F64 }
 
 // A finger or a mouse, at one moment. A stylus counts as a mouse. `on_sheet` is in the sheet's
 // units, and may be off its edge. `in_window` is in pixels.
@@ -56,15 +58,15 @@ pub fn Pointer.of(event: PointerEvent) -> Pointer {
   Pointer {
     id: event.id,
     is_finger: event.touch,
-    on_sheet: Spot { x: event.x * scale, y: event.y * scale },
-    in_window: Spot { x: event.client_x, y: event.client_y },
+    on_sheet: Spot { across: event.x * scale, down: event.y * scale },
+    in_window: Spot { across: event.client_x, down: event.client_y },
   }
 }
 
 // Whether both are the same finger or mouse, wherever it has gone.
 pub fn Pointer.is_same_as(self, other: Pointer) -> Bool { @id == other.id }
 
-pub fn Pointer.place(self) -> Point { nearest_point(@on_sheet.x, @on_sheet.y) }
+pub fn Pointer.place(self) -> Point { nearest_point(@on_sheet.across, @on_sheet.down) }
 
 pub fn Pointer.reach(self) -> u8 {
   if @is_finger { finger_reach } else { mouse_reach }
@@ -76,12 +78,13 @@ pub fn Pointer.is_tap_from(self, pressed: Pointer) -> Bool {
 
 pub fn Pointer.is_slip_from(self, pressed: Pointer) -> Bool {
   leeway = if pressed.is_finger { finger_leeway } else { mouse_leeway }
-  (@in_window.x - pressed.in_window.x).hypot(@in_window.y - pressed.in_window.y) < leeway
+  (from, to) = (pressed.in_window, @in_window)
+  (to.across - from.across).hypot(to.down - from.down) < leeway
 }
 
 // Where a point that was taken up at a press has got to. It keeps its distance from the pointer, so
 // that it doesn't jump to it.
 pub fn Pointer.carry(self, point: Point, pressed: Pointer) -> Point {
-  (across, down) = (F64(point.x) - pressed.on_sheet.x, F64(point.y) - pressed.on_sheet.y)
-  nearest_point(@on_sheet.x + across, @on_sheet.y + down)
+  (across, down) = (F64(point.x) - pressed.on_sheet.across, F64(point.y) - pressed.on_sheet.down)
+  nearest_point(@on_sheet.across + across, @on_sheet.down + down)
 }
